@@ -1,0 +1,14 @@
+# Notes
+## Open questions
+- **Does going back lose the later moments?** SPEC.md says that *any* kept moment can be returned to, so here it doesn't. Going back counts as one more change, and only a collection drops a bookmark. Changes made since the last bookmark are lost by going back, so mark first if you may want them again.
+- **Is the present always kept?** Here it is, whether or not it has a bookmark.
+- **Does a kept moment still show objects that it couldn't reach?** SPEC.md says both that it shows exactly the objects it had, and that unreachable ones are freed. Here a moment "had" what its root could reach. Before a collection the others can still be used, and after it they're absent from that moment, even if another moment keeps them alive.
+- **Should a history be saved to disk?** SPEC.md doesn't ask for it, so it lives in memory only.
+
+## Rules that must always hold
+1. Returning to a kept moment shows exactly the objects and values that it had, however often I've collected or gone back since.
+2. After a collection, an object is left only if one kept moment could reach it, by links that all existed at that same moment.
+3. Between neighboring kept moments, at most one log entry is left for each field.
+4. A link never leads nowhere, and an old reference never shows me some other object.
+5. A call that's refused changes nothing.
+6. Collecting doesn't go over the heap once for each kept moment.
