@@ -1,0 +1,3 @@
+// Versions of the heap are numbered from 0, oldest first.
+
+pub type Version = u32
