@@ -70,6 +70,15 @@ pub fn VersionSet.has(self, version: Version) -> Bool {
   at < spans.size and spans[at].start <= version
 }
 
+pub fn VersionSet.has_all(self, other: VersionSet) -> Bool {
+  if self == other { return true }
+  spans = @spans()
+  other.spans().all(wanted => {
+    at = spans.partition_point(span => span.end < wanted.end)
+    at < spans.size and spans[at].start <= wanted.start
+  })
+}
+
 // Whether any version is in both the set and the window.
 pub fn VersionSet.meets(self, window: Span) -> Bool {
   spans = @spans()

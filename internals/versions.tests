@@ -17,12 +17,13 @@ fn set_of(bits: u64) -> VersionSet {
   VersionSet.of_separate(spans)
 }
 
-test "union and without agree with bits, for every two sets of six versions" {
+test "union, without and has_all agree with bits, for every two sets of six versions" {
   sets = List.filled_by(64, bits => set_of(u64(bits)))
   for a in 0..64 {
     for b in 0..64 {
       expect sets[a].union(sets[b]) == sets[a | b]
       expect sets[a].without(sets[b]) == sets[a & ~b]
+      expect sets[a].has_all(sets[b]) == ((a & b) == b)
     }
   }
 }

@@ -1,0 +1,94 @@
+// Finds the versions in which each object is reachable, for all versions in one trace.
+//
+// An ordinary tracer marks an object with a bit. This one marks it with a set of versions, and a
+// link passes on only those versions in which it existed.
+//
+// Any order of visits gives the same answer, but a careless one sends each version through the heap
+// by itself. So objects are ranked with every link pointing upward, apart from those that close a
+// cycle, and are visited in sweeps. Without cycles, each object is then visited once. With them, a
+// sweep back down lets the versions that came through such links travel together too.
+
+import ./sweeps { SweepQueue }
+import ./versions { Accumulator, Span, VersionSet }
+
+// Objects are numbered from 0, which is the root.
+pub data Link { source: u32, target: u32, versions: Span }
+
+// `visit_count` measures the work that was done.
+pub data Trace { reachable_in: List<VersionSet>, visit_count: Int }
+
+pub fn trace_versions(object_count: Size, take links: List<Link>, all_versions: Span) -> Trace {
+  graph = Graph.new(object_count, links)
+  order = graph.reverse_postorder()
+  var ranks = List.filled(object_count, u32(0))
+  for rank, object in order { ranks[object] = u32(rank) }
+
+  var reachable_in = List.filled(object_count, VersionSet.empty), visit_count = 0
+  var arrivals = List.filled(object_count, Accumulator.new()), queue = SweepQueue.new(order.size)
+  arrivals[0].add(VersionSet.of(all_versions))
+  queue.add(ranks[0])
+  while queue.pop() is some(rank) {
+    object = order[rank]
+    fresh = arrivals[object].drain().without(reachable_in[object])
+    if fresh is :empty { continue }
+    reachable_in[object] = reachable_in[object].union(fresh)
+    visit_count += 1
+
+    for edge in graph.edges_from(object) {
+      passed = fresh.within(edge.versions)
+      if passed is :empty or reachable_in[edge.target].has_all(passed) { continue }
+      if arrivals[edge.target].is_empty() { queue.add(ranks[edge.target]) }
+      arrivals[edge.target].add(passed)
+    }
+  }
+
+  Trace { reachable_in, visit_count }
+}
+
+// The links of every version together. An object's edges run from its start to the next object's.
+type Graph { edge_starts: List<Size>, edges: List<Edge> }
+type Edge { target: u32, versions: Span }
+
+// This is a counting sort of the links by their source.
+fn Graph.new(object_count: Size, take links: List<Link>) -> Graph {
+  var edge_starts = List<Size>.filled(object_count + 1, 0)
+  for link in links { edge_starts[link.source] += 1 }
+  for object in 0..object_count { edge_starts[object + 1] += edge_starts[object] }
+
+  // Each number is now where an object's edges end, and placing them moves it back to their start.
+  var edges = List.filled(links.size, Edge { target: 0, versions: Span { start: 0, end: 0 } })
+  for link in reverse links {
+    edge_starts[link.source] -= 1
+    edges[edge_starts[link.source]] = Edge { target: link.target, versions: link.versions }
+  }
+
+  Graph { edge_starts, edges }
+}
+
+fn Graph.edges_from(self, object: u32) -> [Edge] {
+  @edges[@edge_starts[object]..@edge_starts[Int(object) + 1]]
+}
+
+type Frame { object: u32, next_edge: Size }
+
+// Lists the objects that the root leads to, ignoring versions. It keeps a stack of its own, since a
+// chain of links can be as long as the heap.
+fn Graph.reverse_postorder(self) -> List<u32> {
+  var is_entered = List.filled(@edge_starts.size - 1, false), order = List<u32>()
+  var path: List<Frame> = [Frame { object: 0, next_edge: 0 }]
+  is_entered[0] = true
+  while path.pop() is some(frame) {
+    rest = @edges_from(frame.object)[frame.next_edge..]
+    if rest.find_where(edge => not is_entered[edge.target]) is some(skipped) {
+      target = rest[skipped].target
+      is_entered[target] = true
+      path.push(Frame { object: frame.object, next_edge: frame.next_edge + skipped + 1 })
+      path.push(Frame { object: target, next_edge: 0 })
+    } else {
+      order.push(frame.object)
+    }
+  }
+
+  order.reverse()
+  order
+}

@@ -1,0 +1,77 @@
+import random
+
+fn span(start: Int, end: Int) -> Span { Span { start: u32(start), end: u32(end) } }
+
+fn link(source: Int, target: Int, start: Int, end: Int) -> Link {
+  Link { source: u32(source), target: u32(target), versions: span(start, end) }
+}
+
+test "links that never existed together don't make a path" {
+  traced = trace_versions(3, [link(0, 1, 0, 1), link(1, 2, 1, 2)], span(0, 2))
+  expect traced.reachable_in == [VersionSet.of(span(0, 2)), VersionSet.of(span(0, 1)), :empty]
+}
+
+// The plain way: an ordinary search of one version.
+fn reachable_at(links: [Link], version: u32) -> Set<u32> {
+  var found = Set.of([u32(0)]), count = 0
+  while found.size > count {
+    count = found.size
+    for link in links {
+      if found.has(link.source) and link.versions.start <= version < link.versions.end {
+        found.add(link.target)
+      }
+    }
+  }
+
+  found
+}
+
+test "it agrees with a separate search of each version" (seed: u32) {
+  var rng = random.new(seed)
+  object_count = rng.between(1, 20)
+  version_count = rng.between(1, 40)
+  longest = rng.between(1, version_count)
+  links = List.filled_by(rng.below(150), _ => {
+    start = rng.below(version_count)
+    end = min(start + rng.between(1, longest), version_count)
+    link(rng.below(object_count), rng.below(object_count), start, end)
+  })
+
+  traced = trace_versions(object_count, links, span(0, version_count))
+  for version in 0..u32(version_count) {
+    expected = reachable_at(links, version)
+    for object, versions in traced.reachable_in {
+      expect versions.has(version) == expected.has(u32(object))
+    }
+  }
+}
+
+// Each version enters a chain of objects at a different one. With a plain stack or queue as the
+// worklist, the versions would go along it one by one.
+const chain_size = 2000
+
+fn entries_to_chain() -> List<Link> {
+  List.filled_by(chain_size, version => link(0, 1 + version * 7 % chain_size, version, version + 1))
+}
+
+test "without cycles, each object is visited once" {
+  var links = entries_to_chain()
+  for object in 1..chain_size { links.push(link(object + 1, object, 0, chain_size)) }
+  traced = trace_versions(chain_size + 1, links, span(0, chain_size))
+  expect traced.visit_count == chain_size + 1
+  expect traced.reachable_in[1] == VersionSet.of(span(0, chain_size))
+}
+
+test "a doubly linked list or a ring is gone over twice, and not once for each version" {
+  is_ring = each(false, true)
+  var links = entries_to_chain()
+  for object in 1..chain_size {
+    links.push(link(object, object + 1, 0, chain_size))
+    if not is_ring { links.push(link(object + 1, object, 0, chain_size)) }
+  }
+
+  if is_ring { links.push(link(chain_size, 1, 0, chain_size)) }
+  traced = trace_versions(chain_size + 1, links, span(0, chain_size))
+  expect traced.visit_count <= 2 * chain_size + 1
+  expect traced.reachable_in.all(versions => versions == VersionSet.of(span(0, chain_size)))
+}
