@@ -2,7 +2,7 @@
 //
 // Writes go to the present version. Sealing it fixes its values, and starts the next version.
 
-import ./versions { Version }
+import ./versions { Span, Version }
 
 // `since` is the first version that held the value.
 type Cell<T: Owned> { value: T, since: Version }
@@ -71,4 +71,50 @@ pub fn Journal.restore(edit self, version: Version) {
       @set(cell, value)
     }
   }
+}
+
+// Forgets every sealed version that isn't listed, and the values that only those held. The list has
+// to be increasing. Afterward each kept version's number is its position in the list.
+pub fn Journal.keep_versions(edit self, kept: [Version]) {
+  require every i in 1..kept.size { kept[i - 1] < kept[i] }
+
+  // An old number maps to the first kept version at or after it, or else to the present.
+  var renumbered = List<Version>()
+  for position, version in kept { renumbered.grow_to(Int(version) + 1, Version(position)) }
+  renumbered.grow_to(@segment_starts.size + 1, Version(kept.size))
+
+  // The segments from one kept version up to the next become one. An entry there either covers
+  // that version, as at most one for each cell can, or covers no kept version at all.
+  var segment_starts = List<Size>(), end = 0
+  for position, version in kept {
+    segment_starts.push(end)
+    next = kept.get(position + 1) else @present()
+    for at in @segment_starts[version]..@segment_start(next) {
+      if @log[at].since > version { continue }
+      @log[at].since = renumbered[@log[at].since]
+      @log.swap(end, at)
+      end += 1
+    }
+  }
+
+  @log.truncate(end)
+  @segment_starts = segment_starts
+  for edit cell in @cells { cell.since = renumbered[cell.since] }
+}
+
+// The present has no entries, so its segment is an empty one at the end of the log.
+fn Journal.segment_start(self, version: Version) -> Size {
+  if version == @present() { @log.size } else { @segment_starts[version] }
+}
+
+// Visits every value, present or overwritten, with its cell and the versions that held it.
+pub fn Journal.each_value(self, visit: fn(u32, Span, T)) {
+  for version in 0..@present() {
+    for entry in @log[@segment_starts[version]..@segment_start(version + 1)] {
+      visit(entry.cell, Span { start: entry.since, end: version + 1 }, entry.value)
+    }
+  }
+
+  end = @present() + 1
+  for at, cell in @cells { visit(u32(at), Span { start: cell.since, end }, cell.value) }
 }

@@ -60,3 +60,43 @@ test "it agrees with a list of snapshots" (steps: List<Step>) {
     expect journal.values() == snapshot
   }
 }
+
+// Seals each row but the last as a version, and leaves the last as the present.
+fn journal_with_rows(rows: [List<Int>]) -> Journal<Int> {
+  var journal = journal_of(rows[0])
+  for row in rows[1..] {
+    _ = journal.seal()
+    for cell, value in row { journal.set(u32(cell), value) }
+  }
+
+  journal
+}
+
+test "keeping some versions leaves them as they were, with one entry at most for each change" (
+  past: List<([Few; 2], Bool)>,
+  present: [Few; 2],
+) {
+  var rows = List<List<Int>>(), kept = List<Version>()
+  for version, (row, is_kept) in past {
+    rows.push([row[0], row[1]])
+    if is_kept { kept.push(Version(version)) }
+  }
+
+  rows.push([present[0], present[1]])
+  var journal = journal_with_rows(rows)
+  journal.keep_versions(kept)
+  kept_rows = kept.map(version => copy rows[version]) + [rows[past.size]]
+
+  var told = List.filled(kept_rows.size, List.filled(2, List<Int>()))
+  journal.each_value((cell, versions, value) => {
+    expect not versions.is_empty()
+    for version in versions.start..versions.end { told[version][cell].push(value) }
+  })
+
+  expect told == kept_rows.map(row => row.map(value => [value].list()))
+  _ = journal.seal()
+  for version, row in kept_rows {
+    journal.restore(Version(version))
+    expect journal.values() == row
+  }
+}
