@@ -118,3 +118,80 @@ pub fn Journal.each_value(self, visit: fn(u32, Span, T)) {
   end = @present() + 1
   for at, cell in @cells { visit(u32(at), Span { start: cell.since, end }, cell.value) }
 }
+
+// While the log is read backward, each cell tracks where its next wanted value is. That's a
+// position in the log, or one of these.
+const nowhere = -1
+const in_cell = -2
+
+// Drops each value that isn't wanted in any of the versions that held it, and joins equal values
+// that then follow one another. Where a cell isn't wanted, restoring a version leaves it with one
+// of its other values. Cells that are left with no value are removed.
+//
+// Returns the new number of each cell that's left, followed by the new count of cells.
+pub fn Journal.retain(edit self, is_wanted: fn(u32, Span) -> Bool) -> List<u32> {
+  present = @present()
+  var successors = List.filled_by(@cells.size, cell => {
+    versions = Span { start: @cells[cell].since, end: present + 1 }
+    if is_wanted(u32(cell), versions) { in_cell } else { nowhere }
+  })
+
+  // The entries that stay gather at the end of the log, from `first_kept` on.
+  var first_kept = @log.size, segment_end = @log.size
+  for version in reverse 0..present {
+    for at in reverse @segment_starts[version]..segment_end {
+      cell = @log[at].cell
+      if not is_wanted(cell, Span { start: @log[at].since, end: version + 1 }) { continue }
+      if @absorb_entry(at, edit successors[cell]) { continue }
+      first_kept -= 1
+      @log.swap(first_kept, at)
+      successors[cell] = first_kept
+    }
+
+    segment_end = replace(edit @segment_starts[version], first_kept)
+  }
+
+  @log.remove_range(0, first_kept)
+  @log.shrink_to_fit()
+  for edit start in @segment_starts { start -= first_kept }
+  @retain_cells(cell => successors[cell] != nowhere)
+}
+
+// Lets the successor stand in for a log entry if it can, and returns whether it did.
+fn Journal.absorb_entry(edit self, at: Size, edit successor: Int) -> Bool {
+  since = @log[at].since
+  edit cell = @cells[@log[at].cell]
+  if successor == nowhere {
+    // The present value isn't wanted, so the last one that is can live in the cell.
+    swap(edit cell.value, edit @log[at].value)
+    cell.since = since
+    successor = in_cell
+  } else if successor == in_cell {
+    if cell.value != @log[at].value { return false }
+    cell.since = since
+  } else {
+    if @log[successor].value != @log[at].value { return false }
+    @log[successor].since = since
+  }
+
+  true
+}
+
+// Closes the gaps that removed cells leave. No log entry may refer to one of those.
+fn Journal.retain_cells(edit self, is_kept: fn(Size) -> Bool) -> List<u32> {
+  var renumbered = List<u32>(), end: u32 = 0
+  renumbered.reserve_exact(@cells.size + 1)
+  for cell in 0..@cells.size {
+    renumbered.push(end)
+    if is_kept(cell) {
+      @cells.swap(end, cell)
+      end += 1
+    }
+  }
+
+  renumbered.push(end)
+  @cells.truncate(end)
+  @cells.shrink_to_fit()
+  for edit entry in @log { entry.cell = renumbered[entry.cell] }
+  renumbered
+}

@@ -72,7 +72,7 @@ fn journal_with_rows(rows: [List<Int>]) -> Journal<Int> {
   journal
 }
 
-test "keeping some versions leaves them as they were, with one entry at most for each change" (
+test "keeping some versions leaves each with the values it had, and no entry that none of them held" (
   past: List<([Few; 2], Bool)>,
   present: [Few; 2],
 ) {
@@ -98,5 +98,37 @@ test "keeping some versions leaves them as they were, with one entry at most for
   for version, row in kept_rows {
     journal.restore(Version(version))
     expect journal.values() == row
+  }
+}
+
+// Each row is a version, and says of each cell what it holds and whether that's wanted.
+type Rows = List<[(Few, Bool); 3]> where not it.is_empty()
+
+test "retain keeps the wanted values, with exactly one entry for each change among them" (
+  rows: Rows,
+) {
+  var journal = journal_with_rows(rows.map(row => row.map(((value, _)) => Int(value))))
+  renumbered = journal.retain((cell, versions) => {
+    rows[versions.start..versions.end].any(row => row[cell].1)
+  })
+
+  var change_count = 0, cell_count = 0
+  for cell in 0..3 {
+    var wanted = rows.filter(row => row[cell].1).map(row => row[cell].0)
+    wanted.dedup()
+    if wanted.is_empty() { continue }
+    expect renumbered[cell] == cell_count
+    cell_count += 1
+    change_count += wanted.size - 1
+  }
+
+  expect journal.log_size() == change_count
+  expect journal.cell_count() == cell_count and renumbered[3] == cell_count
+  _ = journal.seal()
+  for version, row in rows {
+    journal.restore(Version(version))
+    for cell, (value, is_wanted) in row {
+      if is_wanted { expect journal.get(renumbered[cell]) == value }
+    }
   }
 }
