@@ -33,7 +33,7 @@ test "an object doesn't exist at a moment from before it was created" {
   expect history.set(sword, 0, :number(1)) fails :no_such_object
   expect history.set(history.root(), 0, :link(sword)) fails :dangling_link
   expect history.create([:links([history.root(), sword])]) fails :dangling_link
-  expect history.get(history.root(), 0) == :number(0) and history.object_count() == 2
+  expect history.get(history.root(), 0) == :number(0) and history.object_count == 2
 
   history.return_to(after)
   expect history.get(sword, 0) == :text("sword")

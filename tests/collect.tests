@@ -1,0 +1,89 @@
+import ../undoheap { History }
+import ./values { Value }
+
+test "changes between kept moments merge into one entry" {
+  var history = History<Value>.new([:number(0)])
+  root = history.root()
+  marks = List.filled_by(100, move => {
+    history.set(root, 0, :number(move))
+    history.mark()
+  })
+
+  history.collect([marks[50], marks[10], marks[50]])
+  expect history.bookmarks() == [marks[10], marks[50]] and history.log_size() == 2
+  expect history.get(root, 0) == :number(99)
+  for move in [10, 50, 10] {
+    history.return_to(marks[move])
+    expect history.get(root, 0) == :number(move)
+  }
+
+  expect history.return_to(marks[each(0, 11, 99)]) fails :no_such_bookmark
+}
+
+test "a change that was taken back before the next kept moment leaves no entry" {
+  var history = History<Value>.new([:number(20)])
+  rested = history.mark()
+  for hit_points in [5, 20] {
+    history.set(history.root(), 0, :number(hit_points))
+    _ = history.mark()
+  }
+
+  history.collect([rested])
+  expect history.log_size() == 0
+}
+
+test "a gem that only went into a chest after the chest was lost is freed" {
+  var history = History<Value>.new([:number(0)])
+  chest = history.create([:text("empty")])
+  history.set(history.root(), 0, :link(chest))
+  with_chest = history.mark()
+  history.set(history.root(), 0, :number(0))
+  gem = history.create([:text("ruby")])
+  history.set(chest, 0, :link(gem))
+  without_chest = history.mark()
+
+  history.collect([with_chest, without_chest])
+  expect history.object_count == 2 and history.log_size() == 1
+
+  // Only the earlier moment has the chest now, so it can't be brought into this one.
+  expect not history.has(chest) and not history.has(gem)
+  expect history.set(history.root(), 0, :link(chest)) fails :dangling_link
+  history.return_to(with_chest)
+  expect history.get(chest, 0) == :text("empty") and not history.has(gem)
+}
+
+test "a cycle is freed with the last moment that reached it" {
+  var history = History<Value>.new([:number(0)])
+  hero = history.create([:number(0)])
+  history.set(hero, 0, :link(history.create([:link(hero)])))
+  history.set(history.root(), 0, :link(hero))
+  alive = history.mark()
+  history.set(history.root(), 0, :number(0))
+
+  history.collect([alive])
+  expect history.object_count == 3
+  history.collect([])
+  expect history.object_count == 1 and history.log_size() == 0
+}
+
+test "a freed object's id doesn't find the one that takes its place" {
+  var history = History<Value>.new([])
+  before = history.mark()
+  goblin = history.create([:text("goblin")])
+  history.collect([before])
+  dragon = history.create([:text("dragon")])
+  expect history.get(goblin, 0) fails :no_such_object
+  expect history.get(dragon, 0) == :text("dragon")
+  history.return_to(before)
+  expect not history.has(dragon) and not history.has(goblin)
+}
+
+test "a list with a forgotten bookmark is refused, and nothing is collected" {
+  var history = History<Value>.new([])
+  forgotten = history.mark()
+  history.collect([])
+  marks = [history.mark(), history.mark()]
+  unlinked = history.create([])
+  expect history.collect([marks[0], forgotten]) fails :no_such_bookmark
+  expect history.bookmarks() == marks.list() and history.has(unlinked)
+}
