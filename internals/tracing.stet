@@ -30,7 +30,6 @@ pub fn trace_versions(object_count: Size, take links: List<Link>, all_versions: 
   while queue.pop() is some(rank) {
     object = order[rank]
     fresh = arrivals[object].drain().without(reachable_in[object])
-    if fresh is :empty { continue }
     reachable_in[object] = reachable_in[object].union(fresh)
     visit_count += 1
 
