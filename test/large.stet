@@ -1,0 +1,155 @@
+// Collects histories of the size that years of play would make, and of shapes that are hard for a
+// tracer. It checks what's left, and prints how long each part took.
+import random
+import ../undoheap { Bookmark, History, Linked, ObjectId }
+
+type Value = number(Int) | link(ObjectId)
+
+Value is Linked {
+  fn each_link(self, visit: fn(ObjectId)) {
+    if self is :link(target) { visit(target) }
+  }
+}
+
+// All that a moment shows, found by an ordinary trace.
+data View { object_count: Int, checksum: Int }
+
+fn view_of(history: History<Value>) -> View {
+  var numbers = Map.of_pairs([(history.root(), 0)]), waiting: List<ObjectId> = [history.root()]
+  var checksum = 0
+  while waiting.pop() is some(id) {
+    for field in 0..history.field_count(id) {
+      shown = match history.get(id, field) {
+        :number(number) => number
+        :link(target) => {
+          count = numbers.size
+          number = numbers.get_or_insert(target, count)
+          if number == count { waiting.push(target) }
+          ~number
+        }
+      }
+
+      checksum = checksum *% 1_000_003 +% shown
+    }
+  }
+
+  View { object_count: numbers.size, checksum }
+}
+
+// Collects, and checks that the first, middle and last of the kept moments are as they were.
+fn collect_and_check(name: Str, edit history: History<Value>, keep: [Bookmark]) {
+  var before = copy history
+  start = Clock.monotonic()
+  history.collect(keep)
+  Console.print("{name}: kept {keep.size} moments in {Clock.monotonic() - start}")
+  Console.print("  objects: {before.object_count} -> {history.object_count}")
+  Console.print("  log entries: {before.log_size()} -> {history.log_size()}")
+
+  var after = copy history
+  for bookmark in [keep[0], keep[keep.size / 2], keep[keep.size - 1]] {
+    before.return_to(bookmark)
+    after.return_to(bookmark)
+    if view_of(after) != view_of(before) { panic("a kept moment changed") }
+  }
+}
+
+// Returns the head of a new list.
+fn make_chain(edit history: History<Value>, size: Size) -> Value {
+  var head = Value.number(0)
+  for index in 0..size { head = :link(history.create([head, :number(index)])) }
+  head
+}
+
+// Ten years of weekly sessions, with a bookmark after every move. Each holder is a character or a
+// place, with a number that keeps changing and a few items, and each item links back to its holder.
+fn campaign() {
+  (session_count, moves_per_session, recent_moves, holder_count) = (520, 2000, 1000, 50_000)
+  start = Clock.monotonic()
+  var rng = random.new(1), history = History<Value>.new(List.filled(holder_count, :number(0)))
+  holders = List.filled_by(holder_count, index => {
+    holder = history.create(List.filled(5, :number(0)))
+    history.set(history.root(), index, :link(holder))
+    holder
+  })
+
+  var keep = List<Bookmark>()
+  move_count = session_count * moves_per_session
+  for move in 1..=move_count {
+    // A session stays in one part of the world.
+    region = (move / moves_per_session * 97) % (holder_count - 200)
+    (giver, taker) = (holders[region + rng.below(200)], holders[region + rng.below(200)])
+    (source, destination) = (1 + rng.below(4), 1 + rng.below(4))
+    history.set(giver, 0, :number(rng.below(100)))
+    if history.get(giver, source) is :link(item) {
+      history.set(item, 0, :link(taker))
+      history.set(taker, destination, :link(item))
+    }
+
+    history.set(giver, source, :link(history.create([:link(giver), :number(move)])))
+    bookmark = history.mark()
+    if move % moves_per_session == 0 or move > move_count - recent_moves { keep.push(bookmark) }
+  }
+
+  Console.print("campaign: played {move_count} moves in {Clock.monotonic() - start}")
+  collect_and_check("campaign", edit history, keep)
+  collect_and_check("campaign again", edit history, keep)
+  return_start = Clock.monotonic()
+  history.return_to(keep[0])
+  Console.print("campaign: went back ten years in {Clock.monotonic() - return_start}")
+}
+
+// Every moment reaches the same old entries, each by a path of a different length.
+fn diary() {
+  var history = History<Value>.new([:number(0)]), head = Value.number(0)
+  keep = List.filled_by(1_000_000, day => {
+    head = :link(history.create([head, :number(day)]))
+    history.set(history.root(), 0, head)
+    history.mark()
+  })
+
+  collect_and_check("diary", edit history, keep)
+  if history.object_count != keep.size + 1 { panic("a diary entry was lost") }
+}
+
+// A large map is linked at every other moment, so each of its objects has 500 runs of versions.
+fn flickering_map() {
+  var history = History<Value>.new([:number(0)])
+  map = make_chain(edit history, 1_000_000)
+  keep = List.filled_by(1001, moment => {
+    history.set(history.root(), 0, if moment % 2 == 0 { map } else { :number(0) })
+    history.mark()
+  })
+
+  collect_and_check("flickering map", edit history, keep)
+  if history.log_size() != 1000 { panic("only the root changed") }
+}
+
+// One large object graph changes hands at every moment, in no order.
+fn hot_potato() {
+  holder_count = 200_000
+  var history = History<Value>.new(List.filled(holder_count, :number(0)))
+  potato = make_chain(edit history, 200_000)
+  var holders = List.filled_by(holder_count, index => {
+    holder = history.create([:number(0)])
+    history.set(history.root(), index, :link(holder))
+    holder
+  })
+
+  var rng = random.new(2)
+  rng.shuffle(edit holders)
+  keep = holders.map(holder => {
+    history.set(holder, 0, potato)
+    bookmark = history.mark()
+    history.set(holder, 0, :number(0))
+    bookmark
+  })
+
+  collect_and_check("hot potato", edit history, keep)
+}
+
+fn main() {
+  campaign()
+  diary()
+  flickering_map()
+  hot_potato()
+}
