@@ -29,7 +29,7 @@ fn reachable_at(links: [Link], version: u32) -> Set<u32> {
 test "it agrees with a separate search of each version" (seed: u32) {
   var rng = random.new(seed)
   object_count = rng.between(1, 20)
-  version_count = rng.between(1, 40)
+  version_count = rng.between(1, 200)
   longest = rng.between(1, version_count)
   links = List.filled_by(rng.below(150), _ => {
     start = rng.below(version_count)

@@ -1,7 +1,8 @@
 // Sets of versions. Versions of the heap are numbered from 0, oldest first.
 //
-// An object is nearly always reachable in one unbroken run of versions. So a set is stored as its
-// runs, and its size and speed don't depend on how many versions there are.
+// An object is nearly always reachable in one unbroken run of versions, which is stored as its two
+// ends. Any other set is a bit set in which equal neighboring words are stored once. So a set of a
+// few long runs is small, and one of many short runs is still handled 64 versions at a time.
 
 pub type Version = u32
 
@@ -10,156 +11,202 @@ pub data Span { start: Version, end: Version }
 
 pub fn Span.is_empty(self) -> Bool { @start >= @end }
 
-fn Span.overlap(self, other: Span) -> Span {
-  Span { start: max(@start, other.start), end: min(@end, other.end) }
-}
+// Bit b of word w stands for version w * 64 + b. This many words cover every Version.
+const word_count: u32 = 1 << 26
+const all_bits: u64 = 0xffff_ffff_ffff_ffff
 
-// The spans are in order, none is empty, and there's a gap between each and the next, so equal
-// sets are stored alike. Several spans are shared rather than copied, because all the objects
-// behind a link that comes and goes get the same set.
-pub type VersionSet = empty | one([Span; 1]) | several(Frozen<List<Span>>)
+// Consecutive words that all have these bits, from where the previous stretch ends up to `end`.
+type Stretch { end: u32, bits: u64 }
+
+// Equal sets are stored alike: a run is never empty, and a scattered set has at least two runs. Its
+// stretches cover all the words, and each differs from the next. They're shared rather than copied,
+// because all the objects behind a link that comes and goes get the same set.
+pub type VersionSet = empty | run(Span) | scattered(Frozen<List<Stretch>>)
 
 pub fn VersionSet.of(span: Span) -> VersionSet {
-  if span.is_empty() { :empty } else { :one([span]) }
+  if span.is_empty() { :empty } else { :run(span) }
 }
 
-// The spans may be in any order, and may overlap, but none may be empty.
-fn VersionSet.of_any(take spans: List<Span>) -> VersionSet {
-  spans.sort_by(span => span.start)
-  var merged = List<Span>()
-  for span in spans {
-    if not merged.is_empty() and span.start <= merged[merged.size - 1].end {
-      edit last = merged[merged.size - 1]
-      last.end = max(last.end, span.end)
-    } else {
-      merged.push(span)
+// The stretches have to cover all the words, and each has to differ from the next.
+fn VersionSet.of_stretches(take stretches: List<Stretch>) -> VersionSet {
+  var hull = Span { start: 0, end: 0 }, version_count = 0, word: u32 = 0
+  for stretch in stretches {
+    if stretch.bits != 0 {
+      if version_count == 0 { hull.start = word * 64 + u32(stretch.bits.trailing_zeros()) }
+      hull.end = (stretch.end - 1) * 64 + u32(stretch.bits.bit_width())
+      version_count += Int(stretch.end - word) * stretch.bits.count_ones()
+    }
+
+    word = stretch.end
+  }
+
+  has_gaps = version_count < hull.end - hull.start
+  if has_gaps { :scattered(Frozen.of(stretches)) } else { VersionSet.of(hull) }
+}
+
+// The span's bits in one word, and how far they stay the same. The span mustn't be empty.
+fn Span.stretch_at(self, word: u32) -> Stretch {
+  (first, last) = (@start / 64, (@end - 1) / 64)
+  if word < first { return Stretch { end: first, bits: 0 } }
+  if word > last { return Stretch { end: word_count, bits: 0 } }
+  if first < word < last { return Stretch { end: last, bits: all_bits } }
+
+  var bits = all_bits
+  if word == first { bits &= all_bits <<% (@start % 64) }
+  if word == last { bits &= all_bits >> (63 - (@end - 1) % 64) }
+  Stretch { end: word + 1, bits }
+}
+
+// The same for a set. `cursor` starts at 0, and saves a search when words are asked for in order.
+inline fn VersionSet.stretch_at(self, word: u32, edit cursor: Size) -> Stretch {
+  match self {
+    :empty => Stretch { end: word_count, bits: 0 }
+    :run(span) => span.stretch_at(word)
+    :scattered(stretches) => {
+      if stretches[cursor].end <= word { cursor += 1 }
+      if stretches[cursor].end <= word {
+        cursor = stretches.partition_point(stretch => stretch.end <= word)
+      }
+
+      stretches[cursor]
     }
   }
-
-  VersionSet.of_separate(merged)
 }
 
-// The spans have to be as a set stores them.
-fn VersionSet.of_separate(take spans: List<Span>) -> VersionSet {
-  match spans.size {
-    0 => :empty
-    1 => :one([spans[0]])
-    else => :several(Frozen.of(spans))
+// Returns the set whose words are `mix` of those of a and b. Where a's word is `decisive`, the
+// result mustn't depend on b, whose stretches there are skipped.
+fn combine(a: VersionSet, b: VersionSet, decisive: u64, mix: fn(u64, u64) -> u64) -> VersionSet {
+  var stretches = List<Stretch>(), word: u32 = 0, a_cursor: Size = 0, b_cursor: Size = 0
+  stretches.reserve(a.weight() + 4)
+  while word < word_count {
+    left = a.stretch_at(word, edit a_cursor)
+    right = b.stretch_at(word, edit b_cursor)
+    word = if left.bits == decisive { left.end } else { min(left.end, right.end) }
+    bits = mix(left.bits, right.bits)
+    if stretches.last() is some(last) and last.bits == bits { stretches.pop() }
+    stretches.push(Stretch { end: word, bits })
   }
+
+  VersionSet.of_stretches(stretches)
 }
 
-fn VersionSet.spans(self) -> [Span] {
-  match self {
-    :empty => []
-    :one(spans) => spans[..]
-    :several(spans) => spans.value[..]
+// Whether the test passes for any word of a that isn't 0, together with b's word in that place.
+fn any_word(a: VersionSet, b: VersionSet, passes: fn(u64, u64) -> Bool) -> Bool {
+  var word: u32 = 0, a_cursor: Size = 0, b_cursor: Size = 0
+  while word < word_count {
+    left = a.stretch_at(word, edit a_cursor)
+    if left.bits == 0 {
+      word = left.end
+      continue
+    }
+
+    right = b.stretch_at(word, edit b_cursor)
+    if passes(left.bits, right.bits) { return true }
+    word = min(left.end, right.end)
   }
+
+  false
 }
 
-// The spans that have a version in common with the window, which mustn't be empty.
-fn spans_meeting(spans: [Span], window: Span) -> [Span] {
-  from spans
-
-  rest = spans[spans.partition_point(span => span.end <= window.start)..]
-  rest[..rest.partition_point(span => span.start < window.end)]
+// Roughly what it costs to read the whole set.
+fn VersionSet.weight(self) -> Size {
+  if self is :scattered(stretches) { stretches.size } else { 1 }
 }
 
 pub fn VersionSet.has(self, version: Version) -> Bool {
-  spans = @spans()
-  at = spans.partition_point(span => span.end <= version)
-  at < spans.size and spans[at].start <= version
+  if self is :run(span) { return span.start <= version < span.end }
+  var cursor: Size = 0
+  ((@stretch_at(version / 64, edit cursor).bits >> (version % 64)) & 1) == 1
 }
 
 pub fn VersionSet.has_all(self, other: VersionSet) -> Bool {
-  if self == other { return true }
-  spans = @spans()
-  other.spans().all(wanted => {
-    at = spans.partition_point(span => span.end < wanted.end)
-    at < spans.size and spans[at].start <= wanted.start
-  })
+  if self is :empty { return other is :empty }
+  if self is :run(a) and other is :run(b) { return a.start <= b.start and b.end <= a.end }
+  not any_word(other, self, (wanted, held) => (wanted & ~held) != 0)
 }
 
 // Whether any version is in both the set and the window.
 pub fn VersionSet.meets(self, window: Span) -> Bool {
-  spans = @spans()
-  at = spans.partition_point(span => span.end <= window.start)
-  at < spans.size and not spans[at].overlap(window).is_empty()
+  match self {
+    :empty => false
+    :run(span) => max(span.start, window.start) < min(span.end, window.end)
+    :scattered(_) => any_word(VersionSet.of(window), self, (a, b) => (a & b) != 0)
+  }
 }
 
 // The versions that are in both the set and the window.
 pub fn VersionSet.within(self, window: Span) -> VersionSet {
   match self {
     :empty => :empty
-    :one([span]) => VersionSet.of(span.overlap(window))
-    :several(spans) => {
-      if window.is_empty() { return :empty }
-      if window.start <= spans[0].start and spans[spans.size - 1].end <= window.end { return self }
-      VersionSet.of_separate(spans_meeting(spans.value, window).map(span => span.overlap(window)))
+    :run(span) => {
+      VersionSet.of(Span { start: max(span.start, window.start), end: min(span.end, window.end) })
+    }
+    :scattered(stretches) => {
+      if is_inside(stretches.value, window) { return self }
+      if not @meets(window) { return :empty }
+      combine(VersionSet.of(window), self, 0, (a, b) => a & b)
     }
   }
+}
+
+// Whether all of a scattered set is in the window. Only its two ends need a look, since neighboring
+// stretches can't both be 0.
+fn is_inside(stretches: [Stretch], window: Span) -> Bool {
+  (first_word, first) = if stretches[0].bits == 0 { (stretches[0].end, 1) } else { (u32(0), 0) }
+  last = stretches[stretches.size - if stretches[stretches.size - 1].bits == 0 { 2 } else { 1 }]
+  window.start <= first_word * 64 + u32(stretches[first].bits.trailing_zeros())
+    and (last.end - 1) * 64 + u32(last.bits.bit_width()) <= window.end
 }
 
 // The versions that aren't in the other set.
 pub fn VersionSet.without(self, other: VersionSet) -> VersionSet {
-  if other is :empty { return self }
-  if self == other { return :empty }
-
-  var left = List<Span>()
-  for span in @spans() {
-    var start = span.start
-    for hole in spans_meeting(other.spans(), span) {
-      if start < hole.start { left.push(Span { start, end: hole.start }) }
-      start = hole.end
-    }
-
-    if start < span.end { left.push(Span { start, end: span.end }) }
-  }
-
-  VersionSet.of_separate(left)
+  if other is :empty { self } else { combine(self, other, 0, (a, b) => a & ~b) }
 }
 
 pub fn VersionSet.union(self, other: VersionSet) -> VersionSet {
-  @simple_union(other) else VersionSet.of_any(copy @spans() + other.spans())
+  @simple_union(other) else combine(self, other, all_bits, (a, b) => a | b)
 }
 
 // Returns the union if it needs no new list.
 fn VersionSet.simple_union(self, other: VersionSet) -> VersionSet? {
   if self is :empty { return other }
-  if self is :one([a]) and other is :one([b]) and a.start <= b.end and b.start <= a.end {
-    return :one([Span { start: min(a.start, b.start), end: max(a.end, b.end) }])
+  if self is :run(a) and other is :run(b) and a.start <= b.end and b.start <= a.end {
+    return :run(Span { start: min(a.start, b.start), end: max(a.end, b.end) })
   }
 
-  if other is :empty or self == other { self } else { none }
+  if @has_all(other) { self } else { none }
 }
 
 // The union of many sets that arrive in any order. An item that changed hands in every version
-// gets one set from each holder, and calling `union` for each would take quadratic time.
-pub type Accumulator { merged: VersionSet = :empty, loose: List<Span> = [] }
+// gets one set from each holder, and adding each to one large set would take quadratic time. So
+// sets are merged with others of about their weight, and `heavier` has those that are waiting for
+// one, heaviest first.
+pub type Accumulator { lightest: VersionSet = :empty, heavier: List<VersionSet> = [] }
 
-// Loose spans wait until they outnumber the merged ones by this much, which pays for the merge.
-const merge_margin = 16
+// A set of this weight is cheap enough to merge with any other.
+const small_weight = 32
+
+fn is_worth_merging(heavy: VersionSet, light: VersionSet) -> Bool {
+  heavy.weight() <= max(small_weight, 2 * light.weight())
+}
 
 pub fn Accumulator.new() -> Accumulator { Accumulator {} }
 
-pub fn Accumulator.is_empty(self) -> Bool { @merged is :empty }
+pub fn Accumulator.is_empty(self) -> Bool { @lightest is :empty }
 
 pub fn Accumulator.add(edit self, versions: VersionSet) {
-  if @merged.simple_union(versions) is some(union) {
-    @merged = union
-    return
+  if versions is :empty { return }
+  if not is_worth_merging(@lightest, versions) { @heavier.push(replace(edit @lightest, :empty)) }
+  @lightest = @lightest.union(versions)
+  while @heavier.last() is some(heavy) and is_worth_merging(heavy, @lightest) {
+    @lightest = heavy.union(@lightest)
+    @heavier.pop()
   }
-
-  @loose.extend(versions.spans())
-  if @loose.size >= @merged.spans().size + merge_margin { @merge() }
 }
 
 // Returns the union, and leaves the accumulator empty.
 pub fn Accumulator.drain(edit self) -> VersionSet {
-  if not @loose.is_empty() { @merge() }
-  replace(edit @merged, :empty)
-}
-
-fn Accumulator.merge(edit self) {
-  @loose.extend(@merged.spans())
-  @merged = VersionSet.of_any(@loose.take())
+  var all = replace(edit @lightest, :empty)
+  while @heavier.pop() is some(heavy) { all = heavy.union(all) }
+  all
 }

@@ -1,24 +1,48 @@
-// The model of a set is a number with one bit for each version.
+import random
 
-fn has_bit(bits: u64, version: Int) -> Bool { ((bits >> version) & 1) == 1 }
+// Cuts divide the versions into pieces, and the model of a set is a number with a bit for each
+// piece. These put the cuts within one word, at the edges of words, far apart, and at the very end.
+type Cuts = [Version; 7]
 
-fn set_of(bits: u64) -> VersionSet {
-  var spans = List<Span>(), version = 0
-  while version < 64 {
-    start = version
-    while version < 64 and has_bit(bits, version) { version += 1 }
-    if start < version {
-      spans.push(Span { start: Version(start), end: Version(version) })
+const layouts: [Cuts; 5] = [
+  [0, 1, 2, 3, 4, 5, 6],
+  [0, 63, 64, 65, 127, 128, 129],
+  [64, 128, 192, 320, 384, 640, 704],
+  [5, 200, 201, 1000, 70_000, 70_001, 9_000_000],
+  [1, 0xffff_ff00, 0xffff_ff7f, 0xffff_ffc0, 0xffff_ffc1, 0xffff_fffe, 0xffff_ffff],
+]
+
+fn has_bit(bits: Int, piece: Int) -> Bool { ((bits >> piece) & 1) == 1 }
+
+fn set_of(cuts: Cuts, bits: Int) -> VersionSet {
+  var set = VersionSet.empty
+  for piece in 0..6 {
+    if has_bit(bits, piece) {
+      set = set.union(VersionSet.of(Span { start: cuts[piece], end: cuts[piece + 1] }))
     }
-
-    version += 1
   }
 
-  VersionSet.of_separate(spans)
+  set
 }
 
-test "union, without and has_all agree with bits, for every two sets of six versions" {
-  sets = List.filled_by(64, bits => set_of(u64(bits)))
+test "a set has the versions that it was built from, and no others" {
+  cuts = each(layouts)
+  for bits in 0..64 {
+    set = set_of(cuts, bits)
+    for piece in 0..6 {
+      (start, last) = (cuts[piece], cuts[piece + 1] - 1)
+      for version in [start, start + (last - start) / 2, last] {
+        expect set.has(version) == has_bit(bits, piece)
+      }
+    }
+
+    expect not set.has(cuts[6]) and (cuts[0] == 0 or not set.has(cuts[0] - 1))
+  }
+}
+
+test "union, without and has_all agree with bits, for every two sets of six pieces" {
+  cuts = each(layouts)
+  sets = List.filled_by(64, bits => set_of(cuts, bits))
   for a in 0..64 {
     for b in 0..64 {
       expect sets[a].union(sets[b]) == sets[a | b]
@@ -28,29 +52,38 @@ test "union, without and has_all agree with bits, for every two sets of six vers
   }
 }
 
-test "has, meets and within agree with bits, for every set and span of seven versions" {
-  for bits in u64(0)..128 {
-    set = set_of(bits)
-    for start in Version(0)..=7 {
-      expect set.has(start) == has_bit(bits, start)
-      for end in Version(0)..=7 {
-        window: u64 = if start < end { (u64(1) << end) - (u64(1) << start) } else { 0 }
-        expect set.within(Span { start, end }) == set_of(bits & window)
-        expect set.meets(Span { start, end }) == ((bits & window) != 0)
+test "meets and within agree with bits, for every set and span of six pieces" {
+  cuts = each(layouts)
+  for bits in 0..64 {
+    set = set_of(cuts, bits)
+    for from in 0..=6 {
+      for to in 0..=6 {
+        window = Span { start: cuts[from], end: cuts[to] }
+        shared = if from < to { bits & ((1 << to) - (1 << from)) } else { 0 }
+        expect set.within(window) == set_of(cuts, shared)
+        expect set.meets(window) == (shared != 0)
       }
     }
   }
 }
 
-test "an accumulator gives the union of what was added" (parts: List<(u64, u64)>) {
-  var accumulator = Accumulator.new(), all: u64 = 0
-  for (bits, mask) in parts {
-    accumulator.add(set_of(bits & mask))
-    all |= bits & mask
-    expect accumulator.is_empty() == (all == 0)
+test "an accumulator gives the union of what was added" (seed: u32) {
+  var rng = random.new(seed), accumulator = Accumulator.new(), model = List.filled(10_000, false)
+  for _ in 0..rng.below(60) {
+    var part = VersionSet.empty
+    for _ in 0..rng.below(6) {
+      start = rng.below(9900)
+      end = start + rng.below(100)
+      part = part.union(VersionSet.of(Span { start: Version(start), end: Version(end) }))
+      model[start..end].fill(true)
+    }
+
+    accumulator.add(part)
+    expect accumulator.is_empty() == not model.has(true)
   }
 
-  expect accumulator.drain() == set_of(all)
+  all = accumulator.drain()
+  expect List.filled_by(model.size, version => all.has(Version(version))) == model
   expect accumulator.is_empty() and accumulator.drain() is :empty
 }
 
