@@ -75,3 +75,27 @@ test "a doubly linked list or a ring is gone over twice, and not once for each v
   expect traced.visit_count <= 2 * chain_size + 1
   expect traced.reachable_in.all(versions => versions == VersionSet.of(span(0, chain_size)))
 }
+
+test "a tile map with doors takes a few visits for each tile" {
+  (width, version_count) = (80, 500)
+  tile_count = width * width
+  var rng = random.new(1), links = List<Link>(), doors = List<Link>()
+  for tile in 0..tile_count {
+    for offset in [1, width, tile_count - 1, tile_count - width] {
+      (source, target) = (1 + tile, 1 + (tile + offset) % tile_count)
+      if rng.chance(0.03) {
+        doors.push(link(source, target, 0, rng.between(1, version_count)))
+      } else {
+        links.push(link(source, target, 0, version_count))
+      }
+    }
+  }
+
+  for version in 0..version_count {
+    links.push(link(0, 1 + rng.below(tile_count), version, version + 1))
+  }
+
+  // The doors come first, as links from the log do.
+  traced = trace_versions(tile_count + 1, doors + links, span(0, version_count))
+  expect traced.visit_count <= 4 * tile_count
+}

@@ -147,9 +147,38 @@ fn hot_potato() {
   collect_and_check("hot potato", edit history, keep)
 }
 
+// Each tile links to its four neighbors unless a door is shut. The root links only to the tile that
+// the party is on, so every moment enters this one large cycle at a different place.
+fn tile_map() {
+  width = 500
+  tile_count = width * width
+  offsets = [1, width, tile_count - 1, tile_count - width]
+  var history = History<Value>.new([:number(0)]), rng = random.new(3)
+  tiles = List.filled_by(tile_count, _ => history.create(List.filled(4, :number(0))))
+  for index, tile in tiles {
+    for side, offset in offsets {
+      history.set(tile, side, :link(tiles[(index + offset) % tile_count]))
+    }
+  }
+
+  keep = List.filled_by(1000, _ => {
+    history.set(history.root(), 0, :link(tiles[rng.below(tile_count)]))
+    for _ in 0..50 {
+      (index, side) = (rng.below(tile_count), rng.below(4))
+      neighbor = tiles[(index + offsets[side]) % tile_count]
+      history.set(tiles[index], side, if rng.chance(0.5) { :number(0) } else { :link(neighbor) })
+    }
+
+    history.mark()
+  })
+
+  collect_and_check("tile map", edit history, keep)
+}
+
 fn main() {
   campaign()
   diary()
   flickering_map()
   hot_potato()
+  tile_map()
 }
