@@ -22,6 +22,10 @@ const last_generation: u32 = 0xffff_ffff
 pub type ObjectId { slot: u32, generation: u32 }
 ObjectId is Equal
 
+ObjectId is Shown {
+  fn text(self) -> Text { "#{@slot}.{@generation}" }
+}
+
 // Refers to a moment. Use it only with the History that it came from. Earlier ones sort first.
 pub type Bookmark { serial: Int }
 Bookmark is Ordered

@@ -53,3 +53,8 @@ test "an object may have no fields" {
   expect history.field_count(history.create([])) == 0
   expect history.get(history.root(), 0) fails :no_such_field
 }
+
+test "a value can be printed, even if it has a link" {
+  history = History<Value>.new([])
+  expect "{Value.link(history.root())}" == "link(#0.0)"
+}
