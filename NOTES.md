@@ -11,4 +11,10 @@
 3. Between neighboring kept moments, at most one log entry is left for each field.
 4. A link never leads nowhere, and an old reference never shows me some other object.
 5. A call that's refused changes nothing.
-6. Collecting doesn't go over the heap once for each kept moment.
+6. Collecting never rebuilds the kept moments one by one: they share a single trace. README.md gives that trace's worst case.
+
+## Other rules
+- An id prints as its slot and generation, as in `#3.0`.
+- The list that `collect` takes may be in any order and have repeats. If any bookmark in it was already forgotten, the whole call is refused.
+- An object's number of fields is fixed when it's created.
+- A collection gives back the memory of fields and log entries. A freed object's slot, of a few dozen bytes, is kept for the next object that's created.

@@ -1,2 +1,82 @@
 # undoheap
-A heap with undo, and a collector for its history. SPEC.md says what it's for, and NOTES.md lists its rules.
+A heap of linked objects with undo, and a collector for its history. It stores the present objects and a log of overwritten fields. You say which moments still matter, and it merges the changes between them and frees every object that none of them can reach.
+
+To add it to a Stet program, run `stet add DIR local/undoheap`, where DIR is this folder. Then:
+
+```stet
+import local/undoheap { History, Linked, ObjectId }
+
+// Choose what a field can hold, and say where its links are.
+type Field = nothing | text(Text) | link(ObjectId)
+
+Field is Linked {
+  fn each_link(self, visit: fn(ObjectId)) {
+    match self {
+      :nothing | :text(_) => {}
+      :link(target) => visit(target)
+    }
+  }
+}
+
+fn main() {
+  var history = History<Field>.new([:nothing])  // The root has one field: what the hero holds.
+  hero = history.root()
+
+  torch = history.create([:text("torch")])
+  history.set(hero, 0, :link(torch))
+  session_end = history.mark()
+
+  history.set(hero, 0, :link(history.create([:text("potion")])))
+  _ = history.mark()
+  history.set(hero, 0, :nothing)
+
+  history.collect([session_end])  // Neither that moment nor the present has the potion.
+  Console.print("{history.object_count} objects")  // 2 objects
+
+  history.return_to(session_end)
+  Console.print("{history.get(torch, 0)}")  // text("torch")
+}
+```
+
+demo/main.stet is a slightly larger program to start from.
+
+| Call | What it does |
+|-|-|
+| `History.new(values)`, `root()` | Starts a history with a root object, and returns that object's id. |
+| `create(values)` | Makes an object with one field for each value. |
+| `get(id, field)`, `set(id, field, value)` | Reads or writes a field. They're numbered from 0. |
+| `has(id)`, `field_count(id)` | Says whether an object exists at present, and how many fields it has. |
+| `mark()` | Gives the present a bookmark. It's cheap enough to call after every move. |
+| `return_to(bookmark)` | Makes the present what it was then. Later bookmarks stay valid, so this is redo too. Changes since the last `mark` are lost. |
+| `collect(bookmarks)` | Keeps the present and those moments, and forgets the other bookmarks. |
+| `bookmarks()`, `object_count`, `log_size()` | Says what's stored. |
+
+A call fails with a `Problem` if it names an object, a field or a bookmark that isn't there, or would store a link to an object that isn't.
+
+- Only links keep an object alive. An id in a variable of yours doesn't, and nor does one that `each_link` leaves out.
+- After a collection, an object exists only at the moments that could reach it. To bring back one from an old session, go there, read its fields, and create a copy.
+- Ids and bookmarks belong to the History that made them. Using them with another one isn't detected.
+- A field's type has to be usable as a Map's key, so that merging equal values loses nothing. Store a float as its `bits()`.
+
+## How it collects
+1. The log is cut down to one entry for each field between neighboring kept moments (internals/journal.stet).
+2. One trace finds the set of kept moments at which each object is reachable. A link passes on only the moments at which it existed (internals/tracing.stet).
+3. Values that no kept moment shows are dropped, equal neighbors are joined, and objects with an empty set are freed.
+
+## Speed
+`get` and `set` take constant time, apart from the size of the value and, for an object that came and went, a binary search. `return_to` reads the log back to its bookmark. These times for `collect` are from test/large.stet, on one core:
+
+| History | Objects | Log entries | Moments kept | Time |
+|-|-:|-:|-:|-:|
+| Ten years of weekly sessions, a million moves | 1,090,001 → 442,273 | 3,914,645 → 539,993 | 1,519 | 0.25 s |
+| A list that grows at every moment | 1,000,001 | 999,999 | 1,000,000 | 0.11 s |
+| A tile map with doors, entered at a new tile each time | 250,001 | 26,110 | 1,000 | 0.7 s |
+
+The trace visits each object once if the links have no cycles, and usually a few times if they do. Its worst case is a long cycle whose order keeps changing, where it can come near one visit for each kept moment. A doubly linked list of 20,000 objects, with 20 of them moved between each two of 1,000 kept moments, takes 3 s.
+
+## What's proved and what's tested
+**Proved,** for the field types that the programs here use: a `create`, `set`, `mark`, `return_to` or `collect` that's refused changes nothing, and after a `set` succeeds, a `get` of that field can only return the new value. That it leaves other fields alone is only tested.
+
+**Only tested:** everything else, including which calls are refused. tests/model.tests runs random steps beside a model that copies the whole heap at each moment and traces each copy separately. It checks that every kept moment shows exactly what it had, that exactly the reachable objects survive, that stale ids find nothing, and that the log has exactly one entry for each change that the kept moments can see. internals/tracing.tests counts the trace's visits on hard shapes. The limits of about four billion objects, fields and bookmarks aren't tested.
+
+**Checked at run time:** the package's own indexes and arithmetic, where a bug would panic.
