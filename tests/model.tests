@@ -2,6 +2,7 @@
 // ordinary trace of each copy.
 import random
 import ../undoheap { Bookmark, History, ObjectId, Problem }
+import ./plain_log { PlainLog }
 import ./values { Value }
 
 type Snapshot = Map<ObjectId, List<Value>>
@@ -44,20 +45,34 @@ fn change_count(snapshots: [Snapshot]) -> Int {
 }
 
 // A History beside its model. `ids` and `marks` have all that were ever handed out, so that steps
-// try stale ones too.
+// try stale ones too. `slots` has the latest id of each slot, with its generation.
 type Pair {
   history: History<Value>,
   present: Snapshot,
   moments: Map<Bookmark, Snapshot>,
   ids: List<ObjectId>,
   marks: List<Bookmark>,
+  log: PlainLog,
+  slots: List<(ObjectId, Int)>,
+  vacant_slots: List<Int>,
 }
 
 fn Pair.new() -> Pair {
   fields = List.filled(3, Value.number(0))
   history = History<Value>.new(fields)
   root = history.root()
-  Pair { history, present: Map.of_pairs([(root, fields)]), moments: Map(), ids: [root], marks: [] }
+  var log = PlainLog.new()
+  log.create(root, fields)
+  Pair {
+    history,
+    present: Map.of_pairs([(root, fields)]),
+    moments: Map(),
+    ids: [root],
+    marks: [],
+    log,
+    slots: [(root, 0)],
+    vacant_slots: [],
+  }
 }
 
 fn Pair.is_dangling(self, value: Value) -> Bool {
@@ -74,6 +89,11 @@ fn Pair.create(edit self, values: List<Value>) {
   expect not @ids.has(id)
   @ids.push(id)
   @present[id] = values
+  @log.create(id, values)
+
+  slot = @vacant_slots.pop() else @slots.size
+  if slot == @slots.size { @slots.push((id, 0)) } else { @slots[slot] = (id, @slots[slot].1 + 1) }
+  expect "{id}" == "#{slot}.{@slots[slot].1}"
 }
 
 fn Pair.set(edit self, id: ObjectId, field: Int, value: Value) {
@@ -90,6 +110,7 @@ fn Pair.set(edit self, id: ObjectId, field: Int, value: Value) {
   } else {
     @history.set(id, field, value)
     fields[field] = value
+    @log.set(id, field, value)
   }
 }
 
@@ -98,15 +119,21 @@ fn Pair.mark(edit self) {
   expect @marks.all(earlier => earlier < bookmark)
   @marks.push(bookmark)
   @moments[bookmark] = @present
+  @log.seal()
 }
 
 fn Pair.return_to(edit self, bookmark: Bookmark) {
   if @moments.get(bookmark) is some(snapshot) {
     @history.return_to(bookmark)
     @present = snapshot
+    @log.restore(@version_of(bookmark))
   } else {
     expect @history.return_to(bookmark) fails :no_such_bookmark
   }
+}
+
+fn Pair.version_of(self, bookmark: Bookmark) -> Int {
+  @moments.count((other, _) => other < bookmark)
 }
 
 fn Pair.collect(edit self, keep: [Bookmark]) {
@@ -117,6 +144,8 @@ fn Pair.collect(edit self, keep: [Bookmark]) {
 
   @history.collect(keep)
   root = @ids[0]
+  kept =
+    @moments.keys().filter(bookmark => keep.has(bookmark)).map(bookmark => @version_of(bookmark))
   @moments.retain((bookmark, _) => keep.has(bookmark))
   for _, edit snapshot in @moments { snapshot = reachable_part(snapshot, root) }
   @present = reachable_part(@present, root)
@@ -126,6 +155,16 @@ fn Pair.collect(edit self, keep: [Bookmark]) {
   expect @history.object_count == survivors
   expect @history.log_size() == change_count(snapshots)
   @expect_every_moment()
+
+  @log.collect(kept, (id, version) => snapshots[version].has(id))
+  for slot, (id, _) in @slots {
+    if not snapshots.any(snapshot => snapshot.has(id)) { @vacant_slots.push_unique(slot) }
+  }
+}
+
+fn Pair.expect_present(self) {
+  expect shown_by(@history, @ids) == @present
+  expect @history.log_size() == @log.entry_count()
 }
 
 fn Pair.expect_every_moment(self) {
@@ -191,9 +230,57 @@ test "a History agrees with a full copy of each moment" (seed: u64) {
   collect_chance = [0.01, 0.05, 0.2][rng.below(3)]
   for _ in 0..200 {
     pair.take_step(edit rng, collect_chance)
-    expect shown_by(pair.history, pair.ids) == pair.present
+    pair.expect_present()
   }
 
   pair.expect_every_moment()
   pair.collect(pair.moments.keys())
+}
+
+// A tracker's step. Unlike `take_step`, it keeps most objects reachable, and often goes back
+// several times in a row.
+fn Pair.play(edit self, edit rng: random.Rng) {
+  match rng.below(10) {
+    0 => {
+      holder = @pick_id(edit rng)
+      @create([:link(holder), @pick_value(edit rng), :links([])])
+      @set(holder, rng.between(1, 2), :link(@ids[@ids.size - 1]))
+    }
+    1 | 2 => @edit_list(edit rng)
+    3 | 4 => @set(@pick_id(edit rng), rng.below(2), @pick_value(edit rng))
+    5 => for _ in 0..rng.between(1, 3) {
+      moments = @moments.keys()
+      choices = if rng.chance(0.7) { moments.last_items(3) } else { moments[..] }
+      if rng.choice(choices) is some(bookmark) { @return_to(bookmark) }
+    }
+    else => @mark()
+  }
+}
+
+fn Pair.edit_list(edit self, edit rng: random.Rng) {
+  id = @pick_id(edit rng)
+  fields = @present.get(id) else return
+  var targets = targets_of(fields[2])
+  if not targets.is_empty() and rng.chance(0.4) { targets.remove(rng.below(targets.size)) }
+  if rng.chance(0.7) {
+    targets.insert(rng.between(0, targets.size), @pick_id(edit rng))
+  }
+
+  @set(id, 2, :links(targets))
+}
+
+test "it also agrees when each collection keeps most of what the last one kept" (seed: u64) {
+  var rng = random.new(seed), pair = Pair.new(), endings = List<Bookmark>()
+  for _ in 0..25 {
+    for _ in 0..rng.below(16) {
+      pair.play(edit rng)
+      pair.expect_present()
+    }
+
+    moments = pair.moments.keys()
+    if rng.chance(0.6) { endings.extend(moments.last_items(1)) }
+    if rng.chance(0.1) and not endings.is_empty() { endings.remove(rng.below(endings.size)) }
+    if rng.chance(0.7) { pair.collect(endings + moments.last_items(rng.below(5))) }
+    pair.expect_present()
+  }
 }
