@@ -4,7 +4,7 @@ fn journal_of(values: [Int]) -> Journal<Int> {
   journal
 }
 
-fn Journal.values(self) -> List<T> { @cells.map(cell => cell.value) }
+fn Journal.values(self) -> List<T> { List.filled_by(@cell_count(), cell => copy @get(u32(cell))) }
 
 test "a cell is logged once, however often it's written between two seals" {
   var journal = journal_of([0])
@@ -27,6 +27,24 @@ test "looking at an old version and coming back leaves nothing in the log" {
   journal.restore(later)
   _ = journal.seal()
   expect journal.values() == [3, 2] and journal.log_size() == 1
+}
+
+test "a cell with a long past is read correctly at every version, with nothing written" {
+  var journal = journal_of([0, 0])
+  for value in 0..1000 {
+    journal.set(u32(value % 2), value)
+    _ = journal.seal()
+  }
+
+  stored = journal.log.size
+  for step in 0..5000 {
+    version = 1 + step * 7 % 999
+    journal.restore(Version(version))
+    expect journal.get(u32(version % 2)) == version
+    expect journal.get(u32(1 - version % 2)) == version - 1
+  }
+
+  expect journal.log.size == stored and journal.postponed.size <= 2000
 }
 
 type Few = u8 where it < 3
