@@ -6,16 +6,15 @@
 
 pub module
 
-import ./internals/journal { Journal }
+import ./internals/journal { CellRange, Journal, Merge }
+import ./internals/links { LinkJoiner }
+import ./internals/slots { Slots }
 import ./internals/tracing { Link, trace_versions }
-import ./internals/versions { Span, Version, VersionSet }
+import ./internals/versions { Span, Version }
+import ./internals/window { Window }
 
 // Objects, fields and versions are all numbered in 32 bits, which keeps the log small.
 const max_count = 0xffff_ffff
-
-// A slot that reaches this generation is never used again, since starting over would revive its
-// old ids.
-const last_generation: u32 = 0xffff_ffff
 
 // Refers to an object. Use it only with the History that it came from. It stays the same through
 // collections, and once its object is freed it never refers to another.
@@ -52,46 +51,24 @@ Problem is Shown {
   }
 }
 
-// An object's fields are consecutive cells of `History.fields`.
-type Slot {
-  first_cell: u32,
-  field_count: u32,
-  // The number of objects that have been freed from this slot.
-  generation: u32,
-  // The versions in which the last collection found the object reachable. That's all of them for an
-  // object that was created since, and none for a vacant slot.
-  reachable_in: VersionSet,
-}
-
-// A collection drops an object's values from the versions that can't reach it, so the object has to
-// be absent from those, and from every later moment that's built on one of them. A moment's
-// `origin` is the version of the last collection that it's built on.
-type Mark { bookmark: Bookmark, origin: Version }
-
 pub type History<V: Linked> {
-  slots: List<Slot>,
-  vacant_slots: List<u32>,
+  slots: Slots,
   // The number of objects that are stored, for the present or for any other moment.
   pub readonly object_count: Size,
   fields: Journal<V>,
-  // For each slot, whether its object has been created. Going back undoes that like any change.
-  is_created: Journal<Bool>,
-  // One for each sealed version.
-  marks: List<Mark>,
-  present_origin: Version,
+  // The bookmarks of the versions that the last collection kept. Those of later versions have
+  // consecutive serials, up to the next one.
+  kept_marks: List<Bookmark>,
   next_serial: Int,
 }
 
 // Starts a history whose only object is the root, with these fields.
 pub fn History.new(take root_fields: List<V>) -> History<V> fails Problem {
   var history = History<V> {
-    slots: [],
-    vacant_slots: [],
+    slots: Slots.new(),
     object_count: 0,
     fields: Journal.new(),
-    is_created: Journal.new(),
-    marks: [],
-    present_origin: 0,
+    kept_marks: [],
     next_serial: 0,
   }
 
@@ -103,12 +80,7 @@ pub fn History.new(take root_fields: List<V>) -> History<V> fails Problem {
 pub fn History.root(self) -> ObjectId { ObjectId { slot: 0, generation: 0 } }
 
 // Whether the object exists at present.
-pub fn History.has(self, id: ObjectId) -> Bool {
-  slot = @slots.get(id.slot) else return false
-  slot.generation == id.generation
-    and @is_created.get(id.slot)
-    and slot.reachable_in.has(@present_origin)
-}
+pub fn History.has(self, id: ObjectId) -> Bool { @slots.has(id.slot, id.generation) }
 
 // Makes an object with one field for each value. Link to it before the next collection, or that
 // will free it.
@@ -118,31 +90,23 @@ pub fn History.create(edit self, take values: List<V>) -> ObjectId fails Problem
   for value in values { @check_links(value) }
   if values.size > max_count - @fields.cell_count() { fail :full }
 
-  index = @vacant_slots.pop() else @add_slot()
-  generation = @slots[index].generation
-  @slots[index] = Slot {
-    first_cell: u32(@fields.cell_count()),
-    field_count: u32(values.size),
-    generation,
-    reachable_in: VersionSet.of(Span { start: 0, end: max_count }),
+  slot = @slots.next_index()
+  if slot >= max_count { fail :full }
+
+  start = u32(@fields.cell_count())
+  @slots.add(CellRange { start, end: start + u32(values.size) })
+  @object_count += 1
+  for value in take values {
+    @fields.add_cell(value, since: @fields.present(), owner: slot)
   }
 
-  @is_created.set(index, true)
-  @object_count += 1
-  for value in take values { @fields.add_cell(value, since: @fields.present()) }
-  ObjectId { slot: index, generation }
-}
-
-fn History.add_slot(edit self) -> u32 fails Problem {
-  if @slots.size >= max_count { fail :full }
-  @slots.push(Slot { first_cell: 0, field_count: 0, generation: 0, reachable_in: :empty })
-  @is_created.add_cell(false, since: 0)
-  u32(@slots.size - 1)
+  ObjectId { slot, generation: @slots.generation_of(slot) }
 }
 
 pub fn History.field_count(self, id: ObjectId) -> Size fails Problem {
   if not @has(id) { fail :no_such_object }
-  @slots[id.slot].field_count
+  cells = @slots.cells_of(id.slot)
+  cells.end - cells.start
 }
 
 pub fn History.get(self, id: ObjectId, field: Int) -> read V fails Problem {
@@ -160,7 +124,7 @@ pub fn History.set(edit self, id: ObjectId, field: Int, take value: V) fails Pro
 
 fn History.cell_of(self, id: ObjectId, field: Int) -> u32 fails Problem {
   if not 0 <= field < @field_count(id) { fail :no_such_field }
-  @slots[id.slot].first_cell + u32(field)
+  @slots.cells_of(id.slot).start + u32(field)
 }
 
 // Because every stored value passes this check, an object that exists links only to ones that do.
@@ -174,13 +138,12 @@ fn History.check_links(self, value: V) fails Problem {
 pub fn History.mark(edit self) -> Bookmark fails Problem {
   tested claim if fails { identical(self, old self) }
 
-  if @marks.size >= max_count - 1 { fail :full }  // The present needs a number too.
+  if @fields.present() >= max_count - 1 { fail :full }  // The present needs a number too.
 
   bookmark = Bookmark { serial: @next_serial }
   @next_serial += 1
-  @marks.push(Mark { bookmark, origin: @present_origin })
   _ = @fields.seal()
-  _ = @is_created.seal()
+  @slots.seal()
   bookmark
 }
 
@@ -191,18 +154,26 @@ pub fn History.return_to(edit self, bookmark: Bookmark) fails Problem {
 
   version = @version_of(bookmark)
   @fields.restore(version)
-  @is_created.restore(version)
-  @present_origin = @marks[version].origin
+  @slots.restore(version)
 }
 
 fn History.version_of(self, bookmark: Bookmark) -> Version fails Problem {
-  version = @marks.partition_point(mark => mark.bookmark < bookmark)
-  if version == @marks.size or @marks[version].bookmark != bookmark { fail :no_such_bookmark }
-  Version(version)
+  fresh = bookmark.serial - @next_serial + @fields.present()
+  if @kept_marks.size <= fresh < @fields.present() { return Version(fresh) }
+
+  kept = @kept_marks.partition_point(mark => mark < bookmark)
+  if @kept_marks.get(kept) != bookmark { fail :no_such_bookmark }
+  Version(kept)
+}
+
+fn History.bookmark_of(self, version: Int) -> Bookmark {
+  @kept_marks.get(version) else Bookmark { serial: @next_serial - @fields.present() + version }
 }
 
 // The bookmarks that can be returned to, oldest first.
-pub fn History.bookmarks(self) -> List<Bookmark> { @marks.map(mark => mark.bookmark) }
+pub fn History.bookmarks(self) -> List<Bookmark> {
+  List.filled_by(@fields.present(), version => @bookmark_of(version))
+}
 
 // The number of overwritten values in the log.
 pub fn History.log_size(self) -> Size { @fields.log_size() }
@@ -217,62 +188,73 @@ pub fn History.collect(edit self, keep: [Bookmark]) fails Problem {
   kept.sort()
   kept.dedup()
 
-  // Merging first means that links which no kept moment had never reach the trace.
-  @fields.keep_versions(kept)
-  @marks = List.filled_by(kept.size, version => {
-    Mark { bookmark: @marks[kept[version]].bookmark, origin: Version(version) }
-  })
-
-  @present_origin = @fields.present()
-
-  owners = @cell_owners()
-  all_versions = Span { start: 0, end: @fields.present() + 1 }
-  traced = trace_versions(@slots.size, @links(owners), all_versions)
-  new_cells = @fields.retain((cell, versions) => traced.reachable_in[owners[cell]].meets(versions))
-  @sweep(take traced.reachable_in, new_cells)
+  @kept_marks = kept.map(version => @bookmark_of(version))
+  @keep_versions(kept)
 }
 
-// For each cell, the slot of the object that it's a field of.
-fn History.cell_owners(self) -> List<u32> {
-  var owners = List.filled(@fields.cell_count(), u32(0))
-  for index, slot in @slots {
-    owners[slot.first_cell..slot.first_cell + slot.field_count].fill(u32(index))
+fn History.keep_versions(edit self, kept: [Version]) {
+  start = @slots.begin_collection(kept)
+  var merge = @fields.begin_merge(Window.new(start, kept, @fields.present()))
+  traced = trace_versions(@slots.count(), @links(merge), merge.window.span())
+
+  var needs_review = traced.reachable_in.map(versions => versions.changes_after(start))
+  for slot in @slots.recent { needs_review[slot] = true }
+
+  // An object that's been gone for a long time can still be written to, by going back to it.
+  for cell in merge.changed_cells {
+    slot = @fields.owner_of(cell)
+    if traced.reachable_in[slot] is :empty { needs_review[slot] = true }
   }
 
-  owners
+  var reviewed = List<u32>()
+  for slot, is_needed in needs_review {
+    if is_needed { reviewed.push(u32(slot)) }
+  }
+
+  reachable_in = reviewed.map(slot => copy traced.reachable_in[slot])
+  var freed = @slots.finish_collection(
+    reviewed,
+    reachable_in,
+    Version(kept.size),
+    (cells, lifetime) => {
+      for cell in cells.start..cells.end { @fields.merge_cell(edit merge, cell, lifetime) }
+    },
+  )
+
+  @fields.finish_merge(merge)
+  @object_count -= freed.size
+  freed.retain(cells => cells.start < cells.end)
+  freed.sort_by_int(cells => cells.start)
+  @fields.remove_cells(freed, (slot, first_cell) => @slots.move_cells(slot, first_cell))
 }
 
-// Every link in a present or logged value.
-fn History.links(self, owners: [u32]) -> List<Link> {
-  var links = List<Link>()
-  @fields.each_value((cell, versions, value) => {
-    value.each_link(target => {
-      links.push(Link { source: owners[cell], target: target.slot, versions })
-    })
-  })
+// Every link that a kept version in the window has.
+fn History.links(self, merge: Merge) -> List<Link> {
+  var links = List<Link>(), joiner = LinkJoiner.new()
+  for source in 0..u32(@slots.count()) {
+    cells = @slots.cells_of(source)
+    for cell in cells.start..cells.end {
+      each_link_of(@fields, merge, cell, edit joiner, (target, versions) => {
+        links.push(Link { source, target, versions: merge.window.kept_part(versions) })
+      })
+    }
+  }
 
   links
 }
 
-// Frees the objects that no version reaches, and tells the others where their cells have moved.
-fn History.sweep(edit self, take reachable_in: List<VersionSet>, new_cells: [u32]) {
-  // From here on it's `reachable_in` that says at which kept moments a survivor exists.
-  @is_created = Journal.new()
-  for _ in @marks { _ = @is_created.seal() }
+// Visits the target of each link that a cell has in the window, with its span by the old numbers.
+fn each_link_of<V: Linked>(
+  fields: Journal<V>,
+  merge: Merge,
+  cell: u32,
+  edit joiner: LinkJoiner,
+  visit: fn(u32, Span),
+) {
+  fields.each_value(merge, cell, (value, since) => {
+    value.each_link(target => joiner.add_link(target.slot))
+    joiner.end_value(since, visit)
+  })
 
-  for index, versions in take reachable_in {
-    edit slot = @slots[index]
-    survives = versions is not :empty
-    if survives {
-      slot.first_cell = new_cells[slot.first_cell]
-    } else if slot.reachable_in is not :empty {
-      (slot.first_cell, slot.field_count) = (0, 0)
-      slot.generation += 1
-      if slot.generation < last_generation { @vacant_slots.push(u32(index)) }
-      @object_count -= 1
-    }
-
-    slot.reachable_in = versions
-    @is_created.add_cell(survives, since: 0)
-  }
+  joiner.finish(visit)
 }

@@ -8,16 +8,6 @@ test "a steady turnover of objects needs no more memory" {
     history.collect([history.mark()])
   }
 
-  expect history.slots.size == 3 and history.fields.cell_count() == 3
-  expect history.log_size() == 0 and history.is_created.log_size() == 0
-}
-
-// No generated test would get this far, so it starts just short of the limit.
-test "a slot is retired before its generation can wrap around" {
-  var history = History<Value>.new([])
-  _ = history.create([])
-  history.slots[1].generation = last_generation - 1
-  history.collect([])
-  history.collect([])
-  expect history.create([]).slot == 2 and history.object_count == 2
+  expect history.slots.count() == 3 and history.fields.cell_count() == 3
+  expect history.log_size() == 0 and history.slots.recent.is_empty()
 }

@@ -1,6 +1,6 @@
 fn journal_of(values: [Int]) -> Journal<Int> {
   var journal = Journal<Int>.new()
-  for value in values { journal.add_cell(value, 0) }
+  for owner, value in values { journal.add_cell(value, 0, u32(owner)) }
   journal
 }
 
@@ -102,16 +102,17 @@ test "keeping some versions leaves each with the values it had, and no entry tha
 
   rows.push([present[0], present[1]])
   var journal = journal_with_rows(rows)
-  journal.keep_versions(kept)
+  journal.finish_merge(journal.begin_merge(Window.new(0, kept, journal.present())))
   kept_rows = kept.map(version => copy rows[version]) + [rows[past.size]]
 
-  var told = List.filled(kept_rows.size, List.filled(2, List<Int>()))
-  journal.each_value((cell, versions, value) => {
-    expect not versions.is_empty()
-    for version in versions.start..versions.end { told[version][cell].push(value) }
-  })
+  var change_count = 0
+  for version in 1..kept_rows.size {
+    for cell in 0..2 {
+      change_count += Int(kept_rows[version][cell] != kept_rows[version - 1][cell])
+    }
+  }
 
-  expect told == kept_rows.map(row => row.map(value => [value].list()))
+  expect journal.log_size() == change_count
   _ = journal.seal()
   for version, row in kept_rows {
     journal.restore(Version(version))
@@ -122,13 +123,28 @@ test "keeping some versions leaves each with the values it had, and no entry tha
 // Each row is a version, and says of each cell what it holds and whether that's wanted.
 type Rows = List<[(Few, Bool); 3]> where not it.is_empty()
 
-test "retain keeps the wanted values, with exactly one entry for each change among them" (
+test "merging keeps the wanted values, with exactly one entry for each change among them" (
   rows: Rows,
 ) {
   var journal = journal_with_rows(rows.map(row => row.map(((value, _)) => Int(value))))
-  renumbered = journal.retain((cell, versions) => {
-    rows[versions.start..versions.end].any(row => row[cell].1)
-  })
+  kept = List.filled_by(rows.size - 1, version => Version(version))
+  var merge = journal.begin_merge(Window.new(0, kept, journal.present()))
+  var unwanted = List<CellRange>()
+  for cell in 0..u32(3) {
+    var wanted = VersionSet.empty
+    for start in 0..Version(rows.size) {
+      if rows[start][cell].1 {
+        wanted = wanted.union(VersionSet.of(Span { start, end: start + 1 }))
+      }
+    }
+
+    journal.merge_cell(edit merge, cell, wanted)
+    if wanted is :empty { unwanted.push(CellRange { start: cell, end: cell + 1 }) }
+  }
+
+  journal.finish_merge(merge)
+  var renumbered: List<u32> = [0, 1, 2]
+  journal.remove_cells(unwanted, (owner, cell) => { renumbered[owner] = cell })
 
   var change_count = 0, cell_count = 0
   for cell in 0..3 {
@@ -141,7 +157,7 @@ test "retain keeps the wanted values, with exactly one entry for each change amo
   }
 
   expect journal.log_size() == change_count
-  expect journal.cell_count() == cell_count and renumbered[3] == cell_count
+  expect journal.cell_count() == cell_count
   _ = journal.seal()
   for version, row in rows {
     journal.restore(Version(version))

@@ -33,6 +33,10 @@ pub fn Landmarks.truncate(edit self, entry_count: Size, cell_at: fn(Size) -> u32
   }
 }
 
+pub fn Landmarks.move_cell(edit self, from: u32, to: u32) {
+  if @by_cell.swap_remove(from) is some(positions) { @by_cell[to] = positions }
+}
+
 // The cell's first landmark at or after a position.
 pub fn Landmarks.first_from(self, cell: u32, start: Size) -> Size? {
   positions = try @by_cell.get(cell)

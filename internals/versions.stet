@@ -6,6 +6,9 @@
 
 pub type Version = u32
 
+// The end of a span that includes the present, and so whatever versions come next.
+pub const forever: Version = 0xffff_ffff
+
 // The versions from start up to, but not including, end.
 pub data Span { start: Version, end: Version }
 
@@ -132,6 +135,12 @@ pub fn VersionSet.meets(self, window: Span) -> Bool {
     :run(span) => max(span.start, window.start) < min(span.end, window.end)
     :scattered(_) => any_word(VersionSet.of(window), self, (a, b) => (a & b) != 0)
   }
+}
+
+// Whether the set has any later version but not this one, or this one but not every later one.
+pub fn VersionSet.changes_after(self, version: Version) -> Bool {
+  rest = Span { start: version, end: forever }
+  @meets(rest) and not @has_all(VersionSet.of(rest))
 }
 
 // The versions that are in both the set and the window.

@@ -87,3 +87,19 @@ test "a list with a forgotten bookmark is refused, and nothing is collected" {
   expect history.collect([marks[0], forgotten]) fails :no_such_bookmark
   expect history.bookmarks() == marks.list() and history.has(unlinked)
 }
+
+test "a change to a long-lost object, made on a visit to the past, leaves no entry" {
+  var history = History<Value>.new([:number(0)])
+  torch = history.create([:text("lit")])
+  history.set(history.root(), 0, :link(torch))
+  with_torch = history.mark()
+  history.set(history.root(), 0, :number(0))
+  without_torch = history.mark()
+  for _ in 0..2 { history.collect([with_torch, without_torch]) }
+
+  history.return_to(with_torch)
+  history.set(torch, 0, :text("out"))
+  history.set(history.root(), 0, :number(0))
+  history.collect([with_torch, without_torch])
+  expect history.log_size() == 1
+}

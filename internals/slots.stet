@@ -1,0 +1,177 @@
+// The table of objects: where each one's fields are, and at which moments it exists.
+
+import ./journal { CellRange, Journal }
+import ./versions { Span, Version, VersionSet }
+
+// A slot that reaches this generation is never used again, since starting over would revive its
+// old ids.
+const last_generation: u32 = 0xffff_ffff
+
+// An object that was created since the last collection is young, and has a cell in
+// `Slots.is_created`. Any other has the versions in which it was found reachable, which for a
+// vacant slot is none.
+type Lifetime = young(u32) | traced(VersionSet)
+
+// An object's fields are consecutive cells. `generation` is the number of objects that have been
+// freed from this slot.
+type Slot { cells: CellRange, generation: u32, lifetime: Lifetime }
+
+pub type Slots {
+  slots: List<Slot> = [],
+  vacant: List<u32> = [],
+  // Going back undoes a creation like any change. Version 0 here stands for all the versions that
+  // the last collection kept, and the fresh ones follow it.
+  is_created: Journal<Bool>,
+  // A collection drops an object's values from the versions that can't reach it, so the object has
+  // to be absent from those, and from every later moment that's built on one of them. A moment's
+  // origin is the version of the last collection that it's built on.
+  present_origin: Version = 0,
+  fresh_origins: List<Version> = [],
+  first_fresh: Version = 0,
+  // The objects that are young, or that came or went after the last window's start.
+  pub readonly recent: List<u32> = [],
+  last_start: Version = 0,
+}
+
+pub fn Slots.new() -> Slots { Slots { is_created: no_creations() } }
+
+fn no_creations() -> Journal<Bool> {
+  var is_created = Journal<Bool>.new()
+  _ = is_created.seal()
+  is_created
+}
+
+pub fn Slots.count(self) -> Size { @slots.size }
+pub fn Slots.cells_of(self, index: u32) -> CellRange { @slots[index].cells }
+pub fn Slots.generation_of(self, index: u32) -> u32 { @slots[index].generation }
+
+// Whether the slot holds an object of this generation, and that exists at present.
+pub fn Slots.has(self, index: u32, generation: u32) -> Bool {
+  slot = @slots.get(index) else return false
+  slot.generation == generation and match slot.lifetime {
+    :young(cell) => @is_created.get(cell)
+    :traced(versions) => versions.has(@present_origin)
+  }
+}
+
+// The slot that `add` will use.
+pub fn Slots.next_index(self) -> u32 { @vacant.last() else u32(@slots.size) }
+
+pub fn Slots.add(edit self, cells: CellRange) {
+  index = @next_index()
+  young = u32(@is_created.cell_count())
+  @is_created.add_cell(false, since: 0, owner: index)
+  @is_created.set(young, true)
+  @recent.push(index)
+  if @vacant.pop() is none {
+    @slots.push(Slot { cells, generation: 0, lifetime: :young(young) })
+  } else {
+    @slots[index] = Slot { cells, generation: @generation_of(index), lifetime: :young(young) }
+  }
+}
+
+pub fn Slots.move_cells(edit self, index: u32, start: u32) {
+  edit cells = @slots[index].cells
+  cells = CellRange { start, end: start + (cells.end - cells.start) }
+}
+
+pub fn Slots.seal(edit self) {
+  @fresh_origins.push(@present_origin)
+  _ = @is_created.seal()
+}
+
+pub fn Slots.restore(edit self, version: Version) {
+  if version < @first_fresh {
+    @present_origin = version
+    @is_created.restore(0)
+  } else {
+    @present_origin = @fresh_origins[version - @first_fresh]
+    @is_created.restore(version - @first_fresh + 1)
+  }
+}
+
+// Chooses where a collection's window starts, and lists in `recent` the objects that it has to
+// review even if it doesn't trace them. `kept` has to be increasing.
+pub fn Slots.begin_collection(edit self, kept: [Version]) -> Version {
+  var start: Version = 0
+  while start + 1 < @first_fresh and kept.get(start + 1) == start + 1 { start += 1 }
+
+  // An object that's absent at the start may have values on both sides that need joining, so the
+  // window is widened until there's no such object.
+  var step = 1
+  loop {
+    if start < @last_start or start == 0 { @list_recent(start) }
+    if not @recent.any(index => @slots[index].lifetime.has_gap_at(start)) { break }
+    start = Version(max(Int(start) - step, 0))
+    step *= 2
+  }
+
+  @last_start = start
+  start
+}
+
+fn Lifetime.has_gap_at(self, version: Version) -> Bool {
+  self is :traced(versions)
+    and not versions.has(version)
+    and versions.changes_after(version)
+    and versions.meets(Span { start: 0, end: version })
+}
+
+fn Slots.list_recent(edit self, start: Version) {
+  @recent.clear()
+  for index, slot in @slots {
+    is_recent = match slot.lifetime {
+      :young(_) => true
+      :traced(versions) => versions is not :empty and (start == 0 or versions.changes_after(start))
+    }
+
+    if is_recent { @recent.push(u32(index)) }
+  }
+}
+
+// Gives these objects the versions of the window in which they're reachable, and tells `merge` the
+// cells and the whole lifetime of each. They have to include the recent ones. Returns the cells of
+// the objects that this frees.
+pub fn Slots.finish_collection(
+  edit self,
+  objects: [u32],
+  reachable_in: [VersionSet],
+  present: Version,
+  merge: fn(CellRange, VersionSet),
+) -> List<CellRange> {
+  var freed = List<u32>(), recent = List<u32>()
+
+  // The objects behind one link get equal lifetimes in a row, and should share a single set.
+  var last_before = VersionSet.empty, lifetime = VersionSet.empty
+  for at, index in objects {
+    edit slot = @slots[index]
+    before = match slot.lifetime {
+      :young(_) => VersionSet.empty
+      :traced(versions) => versions.within(Span { start: 0, end: @last_start })
+    }
+
+    if at == 0 or before != last_before or reachable_in[at] != reachable_in[at - 1] {
+      lifetime = before.union(reachable_in[at])
+      last_before = before
+    }
+
+    merge(slot.cells, lifetime)
+    slot.lifetime = :traced(lifetime)
+    if lifetime is :empty { freed.push(index) }
+    if lifetime.changes_after(@last_start) { recent.push(index) }
+  }
+
+  @recent = recent
+  @is_created = no_creations()
+  @fresh_origins = []
+  (@present_origin, @first_fresh) = (present, present)
+  freed.sort()
+  freed.map(index => @free(index))
+}
+
+fn Slots.free(edit self, index: u32) -> CellRange {
+  edit slot = @slots[index]
+  slot.generation += 1
+  if slot.generation < last_generation { @vacant.push(index) }
+  replace(edit slot.cells, CellRange { start: 0, end: 0 })
+}
