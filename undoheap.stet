@@ -9,7 +9,8 @@ pub module
 import ./internals/journal { CellRange, Journal, Merge }
 import ./internals/links { LinkJoiner }
 import ./internals/slots { Slots }
-import ./internals/tracing { Link, trace_versions }
+import ./internals/support { Findings, Support, lasts_throughout }
+import ./internals/tracing { Link }
 import ./internals/versions { Span, Version }
 import ./internals/window { Window }
 
@@ -56,6 +57,7 @@ pub type History<V: Linked> {
   // The number of objects that are stored, for the present or for any other moment.
   pub readonly object_count: Size,
   fields: Journal<V>,
+  support: Support,
   // The bookmarks of the versions that the last collection kept. Those of later versions have
   // consecutive serials, up to the next one.
   kept_marks: List<Bookmark>,
@@ -68,6 +70,7 @@ pub fn History.new(take root_fields: List<V>) -> History<V> fails Problem {
     slots: Slots.new(),
     object_count: 0,
     fields: Journal.new(),
+    support: Support.new(),
     kept_marks: [],
     next_serial: 0,
   }
@@ -193,28 +196,12 @@ pub fn History.collect(edit self, keep: [Bookmark]) fails Problem {
 }
 
 fn History.keep_versions(edit self, kept: [Version]) {
-  start = @slots.begin_collection(kept)
+  start = @slots.begin_collection(kept, @support.has_base())
   var merge = @fields.begin_merge(Window.new(start, kept, @fields.present()))
-  traced = trace_versions(@slots.count(), @links(merge), merge.window.span())
-
-  var needs_review = traced.reachable_in.map(versions => versions.changes_after(start))
-  for slot in @slots.recent { needs_review[slot] = true }
-
-  // An object that's been gone for a long time can still be written to, by going back to it.
-  for cell in merge.changed_cells {
-    slot = @fields.owner_of(cell)
-    if traced.reachable_in[slot] is :empty { needs_review[slot] = true }
-  }
-
-  var reviewed = List<u32>()
-  for slot, is_needed in needs_review {
-    if is_needed { reviewed.push(u32(slot)) }
-  }
-
-  reachable_in = reviewed.map(slot => copy traced.reachable_in[slot])
+  findings = @trace(merge)
   var freed = @slots.finish_collection(
-    reviewed,
-    reachable_in,
+    findings.objects,
+    findings.reachable_in,
     Version(kept.size),
     (cells, lifetime) => {
       for cell in cells.start..cells.end { @fields.merge_cell(edit merge, cell, lifetime) }
@@ -228,19 +215,39 @@ fn History.keep_versions(edit self, kept: [Version]) {
   @fields.remove_cells(freed, (slot, first_cell) => @slots.move_cells(slot, first_cell))
 }
 
-// Every link that a kept version in the window has.
-fn History.links(self, merge: Merge) -> List<Link> {
-  var links = List<Link>(), joiner = LinkJoiner.new()
-  for source in 0..u32(@slots.count()) {
-    cells = @slots.cells_of(source)
+// Finds the versions that reach each object that may have come or gone in the window.
+fn History.trace(edit self, merge: Merge) -> Findings {
+  var joiner = LinkJoiner.new(), asked = copy @slots.recent
+  @support.begin_trace(@slots.count())
+  for cell in merge.changed_cells {
+    source = @fields.owner_of(cell)
+    if not @support.is_ranked(source) {
+      // Even an object that's been gone for a long time can be written to, by going back to it.
+      asked.push(source)
+      continue
+    }
+
+    each_link_of(@fields, merge, cell, edit joiner, (target, versions) => {
+      if not lasts_throughout(versions) {
+        @support.add_link(Link { source, target, versions }, merge.window)
+      }
+    })
+  }
+
+  var suspect_count = 0
+  while @support.suspect(suspect_count) is some(source) {
+    suspect_count += 1
+    (cells, is_ranked) = (@slots.cells_of(source), @support.is_ranked(source))
     for cell in cells.start..cells.end {
       each_link_of(@fields, merge, cell, edit joiner, (target, versions) => {
-        links.push(Link { source, target, versions: merge.window.kept_part(versions) })
+        if lasts_throughout(versions) or not is_ranked {
+          @support.add_link(Link { source, target, versions }, merge.window)
+        }
       })
     }
   }
 
-  links
+  @support.finish_trace(merge.window, asked)
 }
 
 // Visits the target of each link that a cell has in the window, with its span by the old numbers.

@@ -45,15 +45,19 @@ fn Journal.segment_start(self, version: Version) -> Size {
   if version == @present() { @log.size } else { @segment_starts[version] }
 }
 
-// Visits the values that a cell has in the window's kept versions, newest first, each with the old
-// number of its first version. The cell mustn't have been merged yet.
+// Visits the values that a cell has in the window's kept versions, or in the last version that the
+// previous collection kept. They come newest first, each with the old number of its first version.
+// The cell mustn't have been merged yet.
 pub fn Journal.each_value(self, merge: Merge, cell: u32, visit: fn(T, Version)) {
   visit(@cells[cell].value, @cells[cell].since)
   var at = @cells[cell].previous
   while at >= merge.first_entry {
     entry = @log[at]
     is_kept = merge.window.renumber(entry.since) < merge.ends[at - merge.first_entry]
-    if is_kept { visit(entry.value, entry.since) }
+    if is_kept or (entry.since < @first_fresh and at >= @segment_starts[@first_fresh - 1]) {
+      visit(entry.value, entry.since)
+    }
+
     at = entry.previous
   }
 }

@@ -91,8 +91,9 @@ pub fn Slots.restore(edit self, version: Version) {
 }
 
 // Chooses where a collection's window starts, and lists in `recent` the objects that it has to
-// review even if it doesn't trace them. `kept` has to be increasing.
-pub fn Slots.begin_collection(edit self, kept: [Version]) -> Version {
+// review even if it doesn't trace them. `kept` has to be increasing. A trace that has no base can't
+// tell which objects were lost.
+pub fn Slots.begin_collection(edit self, kept: [Version], has_base: Bool) -> Version {
   var start: Version = 0
   while start + 1 < @first_fresh and kept.get(start + 1) == start + 1 { start += 1 }
 
@@ -100,7 +101,7 @@ pub fn Slots.begin_collection(edit self, kept: [Version]) -> Version {
   // window is widened until there's no such object.
   var step = 1
   loop {
-    if start < @last_start or start == 0 { @list_recent(start) }
+    if start < @last_start or (start == 0 and not has_base) { @list_recent(start) }
     if not @recent.any(index => @slots[index].lifetime.has_gap_at(start)) { break }
     start = Version(max(Int(start) - step, 0))
     step *= 2

@@ -4,7 +4,7 @@ test "a slot is retired before its generation can wrap around" {
   slots.add(CellRange { start: 0, end: 0 })
   slots.slots[0].generation = last_generation - 1
   for freed_count in [1, 0] {
-    _ = slots.begin_collection([])
+    _ = slots.begin_collection([], has_base: false)
     objects = copy slots.recent
     freed = slots.finish_collection(objects, objects.map(_ => VersionSet.empty), 0, (_, _) => {})
     expect freed.size == freed_count and slots.is_created.log_size() == 0

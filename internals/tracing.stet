@@ -12,7 +12,7 @@
 // takes a long cycle whose order keeps changing to come near that.
 
 import ./sweeps { SweepQueue }
-import ./versions { Accumulator, Span, VersionSet }
+import ./versions { Accumulator, Span, Version, VersionSet }
 
 // Objects are numbered from 0, which is the root.
 pub data Link { source: u32, target: u32, versions: Span }
@@ -20,9 +20,9 @@ pub data Link { source: u32, target: u32, versions: Span }
 // `visit_count` measures the work that was done.
 pub data Trace { reachable_in: List<VersionSet>, visit_count: Int }
 
-pub fn trace_versions(object_count: Size, take links: List<Link>, all_versions: Span) -> Trace {
-  graph = Graph.new(object_count, links)
-  order = graph.reverse_postorder()
+pub fn Graph.trace(self, all_versions: Span) -> Trace {
+  object_count = @edge_starts.size - 1
+  order = @reverse_postorder()
   var ranks = List.filled(object_count, u32(0))
   for rank, object in order { ranks[object] = u32(rank) }
 
@@ -36,7 +36,7 @@ pub fn trace_versions(object_count: Size, take links: List<Link>, all_versions: 
     reachable_in[object] = reachable_in[object].union(fresh)
     visit_count += 1
 
-    for edge in graph.edges_from(object) {
+    for edge in @edges_from(object) {
       passed = fresh.within(edge.versions)
       if passed is :empty or reachable_in[edge.target].has_all(passed) { continue }
       if arrivals[edge.target].is_empty() { queue.add(ranks[edge.target]) }
@@ -48,21 +48,23 @@ pub fn trace_versions(object_count: Size, take links: List<Link>, all_versions: 
 }
 
 // The links of every version together. An object's edges run from its start to the next object's.
-type Graph { edge_starts: List<Size>, edges: List<Edge> }
+pub type Graph { edge_starts: List<Size>, edges: List<Edge> }
 type Edge { target: u32, versions: Span }
 
 // This is a counting sort of the links by their source.
-fn Graph.new(object_count: Size, take links: List<Link>) -> Graph {
-  var edge_starts = List<Size>.filled(object_count + 1, 0)
-  for link in links { edge_starts[link.source] += 1 }
-  for object in 0..object_count { edge_starts[object + 1] += edge_starts[object] }
+pub fn Graph.new(object_count: Size, each_link: fn(fn(Link))) -> Graph {
+  var edge_starts = List<Size>.filled(object_count + 2, 0)
+  each_link(link => { edge_starts[Int(link.source) + 2] += 1 })
+  for at in 2..edge_starts.size { edge_starts[at] += edge_starts[at - 1] }
 
-  // Each number is now where an object's edges end, and placing them moves it back to their start.
-  var edges = List.filled(links.size, Edge { target: 0, versions: Span { start: 0, end: 0 } })
-  for link in reverse links {
-    edge_starts[link.source] -= 1
-    edges[edge_starts[link.source]] = Edge { target: link.target, versions: link.versions }
-  }
+  // Each object's start is now one place late. Placing its edges makes it the next object's start.
+  edge_count = edge_starts.remove(object_count + 1)
+  var edges = List.filled(edge_count, Edge { target: 0, versions: Span { start: 0, end: 0 } })
+  each_link(link => {
+    edit at = edge_starts[Int(link.source) + 1]
+    edges[at] = Edge { target: link.target, versions: link.versions }
+    at += 1
+  })
 
   // Ranks follow an object's first edges, so those should be the ones that most versions can take.
   // On a tile map with doors, this saves nine visits in ten.
@@ -78,6 +80,24 @@ fn Graph.new(object_count: Size, take links: List<Link>) -> Graph {
 
 fn Graph.edges_from(self, object: u32) -> [Edge] {
   @edges[@edge_starts[object]..@edge_starts[Int(object) + 1]]
+}
+
+// The objects that the root leads to in one version, nearest first.
+pub fn Graph.breadth_first(self, version: Version) -> List<u32> {
+  var is_found = List.filled(@edge_starts.size - 1, false), order: List<u32> = [0], next = 0
+  is_found[0] = true
+  while next < order.size {
+    for edge in @edges_from(order[next]) {
+      if edge.versions.has(version) and not is_found[edge.target] {
+        is_found[edge.target] = true
+        order.push(edge.target)
+      }
+    }
+
+    next += 1
+  }
+
+  order
 }
 
 type Frame { object: u32, next_edge: Size }

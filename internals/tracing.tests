@@ -6,6 +6,10 @@ fn link(source: Int, target: Int, start: Int, end: Int) -> Link {
   Link { source: u32(source), target: u32(target), versions: span(start, end) }
 }
 
+fn trace_versions(object_count: Size, links: [Link], all_versions: Span) -> Trace {
+  Graph.new(object_count, visit => for each_link in links { visit(each_link) }).trace(all_versions)
+}
+
 test "links that never existed together don't make a path" {
   traced = trace_versions(3, [link(0, 1, 0, 1), link(1, 2, 1, 2)], span(0, 2))
   expect traced.reachable_in == [VersionSet.of(span(0, 2)), VersionSet.of(span(0, 1)), :empty]

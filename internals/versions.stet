@@ -13,6 +13,7 @@ pub const forever: Version = 0xffff_ffff
 pub data Span { start: Version, end: Version }
 
 pub fn Span.is_empty(self) -> Bool { @start >= @end }
+pub fn Span.has(self, version: Version) -> Bool { @start <= version < @end }
 
 // Bit b of word w stands for version w * 64 + b. This many words cover every Version.
 const word_count: u32 = 1 << 26
@@ -117,7 +118,7 @@ fn VersionSet.weight(self) -> Size {
 }
 
 pub fn VersionSet.has(self, version: Version) -> Bool {
-  if self is :run(span) { return span.start <= version < span.end }
+  if self is :run(span) { return span.has(version) }
   var cursor: Size = 0
   ((@stretch_at(version / 64, edit cursor).bits >> (version % 64)) & 1) == 1
 }

@@ -1,0 +1,138 @@
+// Narrows a trace down to the objects whose reachability is in doubt.
+//
+// The base is the last version that the previous collection kept. Each object that it reaches has a
+// rank, and is supported by at least one link from an object of lower rank. So supports can't form
+// a cycle, and always lead back to the root.
+//
+// A collection takes back each link that doesn't last through its whole window. An object that's
+// left with no support is a suspect, and its own links are taken back too. Every other ranked
+// object still has a path from the root in all the window's versions, and is never looked at. The
+// suspects, and the unranked objects that are linked to, are traced and then ranked again.
+
+import ./tracing { Graph, Link }
+import ./versions { Span, Version, VersionSet, forever }
+import ./window { Window }
+
+const unranked: u32 = 0
+
+// In the graph that's traced, this one node stands for all the objects that aren't suspects.
+const steady: u32 = 0
+
+// The counts are of links to the object, at the base and from ranked objects.
+type Standing { rank: u32 = unranked, supports: u32 = 0, other_links: u32 = 0, node: u32 = steady }
+
+pub type Support {
+  standings: List<Standing> = [],
+  base: Version = 0,
+  // This goes up for each link that's counted too, so that no count can overflow before it does.
+  last_rank: Int = 0,
+  // During a collection, the suspects in the order of their nodes, and the links that may reach
+  // them.
+  suspects: List<u32> = [],
+  links: List<Link> = [],
+}
+
+pub fn Support.new() -> Support { Support {} }
+
+pub fn Support.has_base(self) -> Bool { @last_rank > 0 }
+pub fn Support.is_ranked(self, object: u32) -> Bool { @standings[object].rank != unranked }
+pub fn Support.suspect(self, number: Size) -> u32? { @suspects.get(number) }
+
+pub fn lasts_throughout(versions: Span) -> Bool { versions.start == 0 and versions.end == forever }
+
+// After this, give `add_link` each link of a ranked object that doesn't last throughout, and all
+// the other links of each suspect.
+pub fn Support.begin_trace(edit self, object_count: Size) {
+  @standings.grow_to(object_count, Standing {})
+  if not @has_base() {
+    @standings[0].other_links = 1  // The root is held from outside.
+    @add_suspect(0)
+  }
+}
+
+fn Support.add_suspect(edit self, object: u32) {
+  @suspects.push(object)
+  @standings[object].node = u32(@suspects.size)
+}
+
+// The link's versions have their old numbers.
+pub fn Support.add_link(edit self, link: Link, window: Window) {
+  source_rank = @standings[link.source].rank
+  edit target = @standings[link.target]
+  if source_rank != unranked and link.versions.has(@base) {
+    if source_rank < target.rank { target.supports -= 1 } else { target.other_links -= 1 }
+  }
+
+  versions = window.kept_part(link.versions)
+  if not versions.is_empty() { @links.push(Link { ..link, versions }) }
+  if target.supports == 0 and target.node == steady { @add_suspect(link.target) }
+}
+
+// Objects, each listed once, and the versions of the window in which each is reachable.
+pub data Findings { objects: List<u32>, reachable_in: List<VersionSet> }
+
+// Reports on the suspects and on the other objects that are asked about. The last kept version
+// becomes the base.
+pub fn Support.finish_trace(edit self, window: Window, asked: [u32]) -> Findings {
+  graph = @graph_of_suspects(window.span())
+  var reachable_in = graph.trace(window.span()).reachable_in
+  reachable_in.remove(steady)
+
+  var objects = @suspects.take()
+  suspect_count = objects.size
+  for object in asked {
+    if @standings[object].node != steady { continue }
+    objects.push(object)
+    @standings[object].node = u32(objects.size)
+    reachable_in.push(if @is_ranked(object) { VersionSet.of(window.span()) } else { :empty })
+  }
+
+  for object in objects { @standings[object].node = steady }
+
+  // With no kept version, or no ranks left, the next collection traces everything.
+  if window.new_present() == 0 or u32.of(@last_rank + suspect_count + @links.size) is none {
+    self = Support.new()
+  } else {
+    @move_base(window.new_present() - 1, graph, objects[..suspect_count])
+  }
+
+  Findings { objects, reachable_in }
+}
+
+fn Support.graph_of_suspects(self, all_versions: Span) -> Graph {
+  Graph.new(@suspects.size + 1, visit => {
+    // A link that's still counted is from a steady object, and lasts throughout.
+    for suspect in @suspects {
+      standing = @standings[suspect]
+      if standing.other_links > 0 {
+        visit(Link { source: steady, target: standing.node, versions: all_versions })
+      }
+    }
+
+    for link in @links {
+      target = @standings[link.target].node
+      if target != steady {
+        visit(Link { ..link, source: @standings[link.source].node, target })
+      }
+    }
+  })
+}
+
+// Ranking breadth first gives most objects several supports, so that losing one changes nothing.
+fn Support.move_base(edit self, base: Version, graph: Graph, suspects: [u32]) {
+  @base = base
+  for suspect in suspects { @standings[suspect].rank = unranked }
+  for node in graph.breadth_first(base)[1..] {
+    @last_rank += 1
+    edit standing = @standings[suspects[node - 1]]
+    standing = Standing { rank: u32(@last_rank), supports: standing.other_links }
+  }
+
+  @last_rank += @links.size
+  for link in @links.take() {
+    source_rank = @standings[link.source].rank
+    if source_rank == unranked or not link.versions.has(base) { continue }
+    edit target = @standings[link.target]
+    if source_rank < target.rank { target.supports += 1 } else { target.other_links += 1 }
+  }
+}

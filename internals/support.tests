@@ -1,0 +1,54 @@
+fn link(source: Int, target: Int, end: Version = forever) -> Link {
+  Link { source: u32(source), target: u32(target), versions: Span { start: 0, end } }
+}
+
+// Keeps every version before the present.
+fn Support.trace(edit self, links: [Link], present: Version) -> Findings {
+  window = Window.new(0, List.filled_by(present, version => Version(version)), present)
+  @begin_trace(5)
+  for each_link in links {
+    if @is_ranked(each_link.source) and not lasts_throughout(each_link.versions) {
+      @add_link(each_link, window)
+    }
+  }
+
+  var number = 0
+  while @suspect(number) is some(source) {
+    for own in links.filter(other => other.source == source) {
+      if not @is_ranked(source) or lasts_throughout(own.versions) { @add_link(own, window) }
+    }
+
+    number += 1
+  }
+
+  @finish_trace(window, [])
+}
+
+// Objects 3 and 4 link to each other, and the root leads to 3 through both 1 and 2.
+fn diamond(first_end: Version, second_end: Version) -> List<Link> {
+  [link(0, 1), link(0, 2), link(1, 3, first_end), link(2, 3, second_end), link(3, 4), link(4, 3)]
+}
+
+test "an object that keeps one of its supports isn't traced again" {
+  var support = Support.new()
+  expect support.trace(diamond(forever, forever), 1).objects.size == 5
+  expect support.trace(diamond(1, forever), 3).objects.is_empty()
+}
+
+test "a cycle doesn't support itself" {
+  var support = Support.new()
+  _ = support.trace(diamond(forever, forever), 1)
+  findings = support.trace(diamond(1, 2), 3)
+  expect findings.objects == [3, 4]
+  expect findings.reachable_in.all(versions => versions == VersionSet.of(Span { start: 0, end: 2 }))
+}
+
+// No generated test would get this far, so it starts just short of the limit.
+test "when the ranks run out, the next trace starts over" {
+  var support = Support.new()
+  _ = support.trace(diamond(forever, forever), 1)
+  support.last_rank = 0xffff_ffff
+  _ = support.trace(diamond(1, forever), 2)
+  expect support.trace(diamond(1, forever), 3).objects.size == 5
+  expect support.trace(diamond(1, forever), 4).objects.is_empty()
+}
