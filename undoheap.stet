@@ -6,12 +6,12 @@
 
 pub module
 
-import ./internals/journal { CellRange, Journal, Merge }
+import ./internals/journal { CellRange, Journal, Merge, lookahead }
 import ./internals/links { LinkJoiner }
 import ./internals/slots { Slots }
 import ./internals/support { Findings, Support, lasts_throughout }
 import ./internals/tracing { Link }
-import ./internals/versions { Span, Version }
+import ./internals/versions { Version }
 import ./internals/window { Window }
 
 // Objects, fields and versions are all numbered in 32 bits, which keeps the log small.
@@ -199,69 +199,86 @@ fn History.keep_versions(edit self, kept: [Version]) {
   start = @slots.begin_collection(kept, @support.has_base())
   var merge = @fields.begin_merge(Window.new(start, kept, @fields.present()))
   findings = @trace(merge)
-  var freed = @slots.finish_collection(
-    findings.objects,
-    findings.reachable_in,
-    Version(kept.size),
-    (cells, lifetime) => {
-      for cell in cells.start..cells.end { @fields.merge_cell(edit merge, cell, lifetime) }
-    },
-  )
+  lost = @slots.finish_collection(findings.objects, findings.reachable_in, Version(kept.size))
+  for at, slot in findings.objects {
+    if findings.objects.get(at + lookahead) is some(coming) {
+      @fields.prefetch_range(@slots.cells_of(coming))
+    }
+
+    (cells, lifetime) = (@slots.cells_of(slot), @slots.versions_of(slot))
+    for cell in cells.start..cells.end { @fields.merge_cell(edit merge, cell, lifetime) }
+  }
 
   @fields.finish_merge(merge)
-  @object_count -= freed.size
+  @object_count -= lost.size
+  var freed = lost.map(slot => @slots.free(slot))
   freed.retain(cells => cells.start < cells.end)
   freed.sort_by_int(cells => cells.start)
   @fields.remove_cells(freed, (slot, first_cell) => @slots.move_cells(slot, first_cell))
 }
 
+// A trace takes this many cells or objects at a time, which is few enough to stay in the cache.
+const batch_size = 256
+
 // Finds the versions that reach each object that may have come or gone in the window.
 fn History.trace(edit self, merge: Merge) -> Findings {
-  var joiner = LinkJoiner.new(), asked = copy @slots.recent
+  var joiner = LinkJoiner.new(), links = List<Link>()
   @support.begin_trace(@slots.count())
-  for cell in merge.changed_cells {
-    source = @fields.owner_of(cell)
-    if not @support.is_ranked(source) {
-      // Even an object that's been gone for a long time can be written to, by going back to it.
-      asked.push(source)
-      continue
-    }
-
-    each_link_of(@fields, merge, cell, edit joiner, (target, versions) => {
-      if not lasts_throughout(versions) {
-        @support.add_link(Link { source, target, versions }, merge.window)
-      }
-    })
+  for batch in merge.changed_cells.chunks(batch_size) {
+    @read_links(merge, batch, edit joiner, link => not lasts_throughout(link.versions), edit links)
+    @support.add_changed_links(links, merge.window)
   }
 
-  var suspect_count = 0
-  while @support.suspect(suspect_count) is some(source) {
-    suspect_count += 1
-    (cells, is_ranked) = (@slots.cells_of(source), @support.is_ranked(source))
-    for cell in cells.start..cells.end {
-      each_link_of(@fields, merge, cell, edit joiner, (target, versions) => {
-        if lasts_throughout(versions) or not is_ranked {
-          @support.add_link(Link { source, target, versions }, merge.window)
-        }
-      })
+  var done_count = 0, cells = List<u32>()
+  while done_count < @support.suspects.size {
+    batch = @support.suspects[done_count..].first_items(batch_size)
+    done_count += batch.size
+    cells.clear()
+    for slot in batch { @slots.prefetch(slot) }
+    for slot in batch {
+      range = @slots.cells_of(slot)
+      for cell in range.start..range.end { cells.push(cell) }
+    }
+
+    @read_links(merge, cells, edit joiner, _ => true, edit links)
+    @support.add_suspects_links(links, merge.window)
+  }
+
+  // Even an object that's been gone for a long time can be written to, by going back to it.
+  var asked = copy @slots.recent
+  if @fields.has_rewritten_before(merge.window.start) {
+    for cell in merge.changed_cells {
+      owner = @fields.owner_of(cell)
+      if not @support.is_ranked(owner) { asked.push(owner) }
     }
   }
 
   @support.finish_trace(merge.window, asked)
 }
 
-// Visits the target of each link that a cell has in the window, with its span by the old numbers.
-fn each_link_of<V: Linked>(
-  fields: Journal<V>,
+// Replaces the list with the wanted links that these cells have in the window.
+fn History.read_links(
+  self,
   merge: Merge,
-  cell: u32,
+  cells: [u32],
   edit joiner: LinkJoiner,
-  visit: fn(u32, Span),
+  is_wanted: fn(Link) -> Bool,
+  edit links: List<Link>,
 ) {
-  fields.each_value(merge, cell, (value, since) => {
-    value.each_link(target => joiner.add_link(target.slot))
-    joiner.end_value(since, visit)
-  })
+  for cell in cells.first_items(lookahead) { @fields.prefetch(cell) }
+  for at, cell in cells {
+    if cells.get(at + lookahead) is some(coming) { @fields.prefetch(coming) }
+    if cells.get(at + lookahead / 2) is some(coming) { @fields.prefetch_entry(merge, coming) }
+    source = @fields.owner_of(cell)
+    @fields.each_value(merge, cell, (value, since) => {
+      value.each_link(target => joiner.add_link(target.slot))
+      joiner.end_value(source, since)
+    })
+  }
 
-  joiner.finish(visit)
+  links.clear()
+  joiner.drain(link => if is_wanted(link) {
+    @support.prefetch(link)
+    links.push(link)
+  })
 }

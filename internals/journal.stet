@@ -31,6 +31,10 @@ pub type Journal<T: Owned + Copy + Key> {
   postponed: List<Version> = [],
   // Restores since the last seal that never will be, because a later one undid all their writes.
   canceled: List<Version> = [],
+  earliest_restored: Version = forever,
+  // The largest sizes that the two lists have had since they last gave memory back.
+  cells_peak: Size = 0,
+  log_peak: Size = 0,
 }
 
 pub fn Journal.new() -> Journal<T> { Journal {} }
@@ -38,6 +42,12 @@ pub fn Journal.new() -> Journal<T> { Journal {} }
 pub fn Journal.present(self) -> Version { Version(@segment_starts.size) }
 pub fn Journal.cell_count(self) -> Size { @cells.size }
 pub fn Journal.owner_of(self, cell: u32) -> u32 { @cells[cell].owner }
+pub fn Journal.prefetch(self, cell: u32) { @cells.prefetch(cell) }
+
+// Only the start of a long range is fetched.
+pub fn Journal.prefetch_range(self, cells: CellRange) {
+  for cell in cells.start..min(cells.end, Int(cells.start) + 8) { @cells.prefetch(cell) }
+}
 
 // The cell has to have a value in the version that was restored.
 pub fn Journal.get(self, cell: u32) -> read T {
@@ -156,6 +166,7 @@ fn add_version(edit versions: List<Version>, version: Version, version_count: Si
 fn Journal.catch_up(edit self) {
   for turn in 0..@postponed.size {
     version = @postponed[turn]
+    @earliest_restored = min(@earliest_restored, version)
     for at in @segment_starts[version]..@log.size {
       entry = @log[at]
       if entry.since <= version and entry.value != @cells[entry.cell].value {

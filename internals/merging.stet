@@ -12,9 +12,19 @@ pub type Merge {
   first_entry: Size,
   // For each of them, the new number of the version at which it ends, or `dropped`.
   ends: List<Version>,
+  first_fresh: Version,
+  old_present: Version,
 }
 
+// Whether a value that began at this old version may equal the one before it. Comparing them can be
+// slow, and for any other version a seal or a collection has done that already.
+fn Merge.may_repeat(self, since: Version) -> Bool { since == @first_fresh or since == @old_present }
+
 const dropped: Version = 0
+
+// A collection jumps about in memory, so its loops ask for what they'll need this many passes
+// early.
+pub const lookahead = 32
 
 pub fn Journal.begin_merge(edit self, take window: Window) -> Merge {
   @catch_up()
@@ -32,12 +42,22 @@ pub fn Journal.begin_merge(edit self, take window: Window) -> Merge {
 
   ends.grow_to(@log.size - first_entry, window.new_present())
 
-  var changed_cells = List<u32>()
+  // An `if` here would be hard to predict.
+  var changed_cells = List.filled(ends.size, u32(0)), count = 0
   for entry in @log[first_entry..] {
-    if entry.previous < first_entry { changed_cells.push(entry.cell) }
+    changed_cells[count] = entry.cell
+    count += Int(entry.previous < first_entry)
   }
 
-  Merge { window, changed_cells, first_entry, ends }
+  changed_cells.truncate(count)
+  Merge {
+    window,
+    changed_cells,
+    first_entry,
+    ends,
+    first_fresh: @first_fresh,
+    old_present: @present(),
+  }
 }
 
 // The present has no entries, so its segment is an empty one at the end of the log.
@@ -45,21 +65,38 @@ fn Journal.segment_start(self, version: Version) -> Size {
   if version == @present() { @log.size } else { @segment_starts[version] }
 }
 
+pub fn Journal.prefetch_entry(self, merge: Merge, cell: u32) {
+  @log.prefetch(max(@cells[cell].previous, merge.first_entry))
+}
+
+// Whether a restore of a version before this one has been carried out since the last collection.
+pub fn Journal.has_rewritten_before(self, version: Version) -> Bool { @earliest_restored < version }
+
 // Visits the values that a cell has in the window's kept versions, or in the last version that the
 // previous collection kept. They come newest first, each with the old number of its first version.
-// The cell mustn't have been merged yet.
+// The oldest is given as if it had always been there. The cell mustn't have been merged yet.
 pub fn Journal.each_value(self, merge: Merge, cell: u32, visit: fn(T, Version)) {
-  visit(@cells[cell].value, @cells[cell].since)
-  var at = @cells[cell].previous
-  while at >= merge.first_entry {
+  newest = @cells[cell]
+  var at = @traced_entry_from(merge, newest.previous)
+  visit(newest.value, if at == no_entry { 0 } else { newest.since })
+  while at != no_entry {
     entry = @log[at]
-    is_kept = merge.window.renumber(entry.since) < merge.ends[at - merge.first_entry]
-    if is_kept or (entry.since < @first_fresh and at >= @segment_starts[@first_fresh - 1]) {
-      visit(entry.value, entry.since)
-    }
-
-    at = entry.previous
+    at = @traced_entry_from(merge, entry.previous)
+    visit(entry.value, if at == no_entry { 0 } else { entry.since })
   }
+}
+
+// Follows a cell's entries back from this one, to the first that `each_value` visits.
+inline fn Journal.traced_entry_from(self, merge: Merge, newest: Int) -> Int {
+  var at = newest
+  while at >= merge.first_entry {
+    since = @log[at].since
+    if since < @first_fresh and at >= @segment_starts[@first_fresh - 1] { return at }
+    if merge.window.renumber(since) < merge.ends[at - merge.first_entry] { return at }
+    at = @log[at].previous
+  }
+
+  no_entry
 }
 
 // Drops each of the cell's values that no wanted version held, and joins equal values that then
@@ -90,6 +127,7 @@ fn Journal.merge_values(
   is_wanted: fn(Span) -> Bool,
 ) {
   edit newest = @cells[cell]
+  var may_repeat = merge.may_repeat(newest.since)
   newest.since = start
 
   // The successor is the wanted value after the entry at hand. It's in the cell if it has no entry.
@@ -97,48 +135,57 @@ fn Journal.merge_values(
   while newest.previous >= merge.first_entry {
     at = newest.previous
     newest.previous = @log[at].previous
-    since = merge.window.renumber(@log[at].since)
+    old_since = @log[at].since
+    since = merge.window.renumber(old_since)
     edit end = merge.ends[at - merge.first_entry]
     if not is_wanted(Span { start: since, end }) {
-      end = dropped
-    } else if not has_successor {
+      (end, may_repeat) = (dropped, true)
+      continue
+    }
+
+    if not has_successor {
       // The present value isn't wanted, so the last one that is can live in the cell.
       swap(edit newest.value, edit @log[at].value)
       (newest.since, end, has_successor) = (since, dropped, true)
-    } else if successor == no_entry and newest.value == @log[at].value {
+    } else if may_repeat and successor == no_entry and newest.value == @log[at].value {
       (newest.since, end) = (since, dropped)
-    } else if successor != no_entry and @log[successor].value == @log[at].value {
+    } else if may_repeat and successor != no_entry and @log[successor].value == @log[at].value {
       (@log[successor].since, end) = (since, dropped)
     } else {
       (@log[at].since, successor) = (since, at)
     }
+
+    may_repeat = merge.may_repeat(old_since)
   }
 }
 
 // Merges the cells that haven't been, as wanted in every version, and closes the gaps in the log.
 // Afterward the kept versions have their new numbers.
 pub fn Journal.finish_merge(edit self, take merge: Merge) {
-  for cell in merge.changed_cells.take() {
-    if @cells[cell].previous < merge.first_entry { continue }
-    start = merge.window.renumber(@cells[cell].since)
-    @merge_values(edit merge, cell, start, versions => not versions.is_empty())
-  }
-
   var size = merge.first_entry
   @segment_starts.truncate(merge.window.start)
-  for offset, end in merge.ends {
+  for at in merge.first_entry..@log.size {
+    if @log.get(at + lookahead) is some(coming) { @cells.prefetch(coming.cell) }
+
+    // A cell is merged when its oldest entry comes up, since that needs all of them in place.
+    cell = @log[at].cell
+    if @cells[cell].previous >= at {
+      start = merge.window.renumber(@cells[cell].since)
+      @merge_values(edit merge, cell, start, versions => not versions.is_empty())
+    }
+
+    end = merge.ends[at - merge.first_entry]
     if end == dropped { continue }
     if end > @segment_starts.size { @segment_starts.grow_to(end, size) }
-    at = merge.first_entry + offset
-    @log[at].previous = replace(edit @cells[@log[at].cell].previous, size)
+    @log[at].previous = replace(edit @cells[cell].previous, size)
     @log.swap(size, at)
     size += 1
   }
 
-  @log.truncate(size)
-  @log.shrink_to_fit()
+  cut_down(edit @log, size, edit @log_peak)
   @segment_starts.grow_to(merge.window.new_present(), size)
   @first_fresh = @present()
+  @earliest_restored = forever
   @canceled.clear()
 }
 
@@ -159,8 +206,17 @@ pub fn Journal.remove_cells(edit self, ranges: [CellRange], moved: fn(u32, u32))
     }
   }
 
-  @cells.truncate(size)
-  @cells.shrink_to_fit()
+  cut_down(edit @cells, size, edit @cells_peak)
+}
+
+// Giving memory back means copying the whole list, so a little is left for the next items to use.
+fn cut_down<T: Owned>(edit items: List<T>, size: Size, edit peak: Size) {
+  peak = max(peak, items.size)
+  items.truncate(size)
+  if peak - size > size / 4 {
+    items.shrink_to_fit()
+    peak = size
+  }
 }
 
 fn Journal.move_cell(edit self, from: u32, to: u32) {

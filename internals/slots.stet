@@ -1,6 +1,6 @@
 // The table of objects: where each one's fields are, and at which moments it exists.
 
-import ./journal { CellRange, Journal }
+import ./journal { CellRange, Journal, lookahead }
 import ./versions { Span, Version, VersionSet }
 
 // A slot that reaches this generation is never used again, since starting over would revive its
@@ -43,6 +43,7 @@ fn no_creations() -> Journal<Bool> {
 
 pub fn Slots.count(self) -> Size { @slots.size }
 pub fn Slots.cells_of(self, index: u32) -> CellRange { @slots[index].cells }
+pub fn Slots.prefetch(self, index: u32) { @slots.prefetch(index) }
 pub fn Slots.generation_of(self, index: u32) -> u32 { @slots[index].generation }
 
 // Whether the slot holds an object of this generation, and that exists at present.
@@ -130,33 +131,27 @@ fn Slots.list_recent(edit self, start: Version) {
   }
 }
 
-// Gives these objects the versions of the window in which they're reachable, and tells `merge` the
-// cells and the whole lifetime of each. They have to include the recent ones. Returns the cells of
-// the objects that this frees.
+// Gives these objects the versions of the window in which they're reachable. They have to include
+// the recent ones. Returns those that no version reaches, which the caller has to free.
 pub fn Slots.finish_collection(
   edit self,
   objects: [u32],
   reachable_in: [VersionSet],
   present: Version,
-  merge: fn(CellRange, VersionSet),
-) -> List<CellRange> {
+) -> List<u32> {
   var freed = List<u32>(), recent = List<u32>()
 
   // The objects behind one link get equal lifetimes in a row, and should share a single set.
   var last_before = VersionSet.empty, lifetime = VersionSet.empty
   for at, index in objects {
+    if objects.get(at + lookahead) is some(coming) { @prefetch(coming) }
     edit slot = @slots[index]
-    before = match slot.lifetime {
-      :young(_) => VersionSet.empty
-      :traced(versions) => versions.within(Span { start: 0, end: @last_start })
-    }
-
+    before = slot.lifetime.versions().within(Span { start: 0, end: @last_start })
     if at == 0 or before != last_before or reachable_in[at] != reachable_in[at - 1] {
       lifetime = before.union(reachable_in[at])
       last_before = before
     }
 
-    merge(slot.cells, lifetime)
     slot.lifetime = :traced(lifetime)
     if lifetime is :empty { freed.push(index) }
     if lifetime.changes_after(@last_start) { recent.push(index) }
@@ -166,11 +161,21 @@ pub fn Slots.finish_collection(
   @is_created = no_creations()
   @fresh_origins = []
   (@present_origin, @first_fresh) = (present, present)
-  freed.sort()
-  freed.map(index => @free(index))
+  freed.sorted()
 }
 
-fn Slots.free(edit self, index: u32) -> CellRange {
+fn Lifetime.versions(self) -> VersionSet {
+  match self {
+    :young(_) => :empty
+    :traced(versions) => versions
+  }
+}
+
+// The versions in which the last collection found the object reachable.
+pub fn Slots.versions_of(self, index: u32) -> VersionSet { @slots[index].lifetime.versions() }
+
+// Returns the cells that the object had.
+pub fn Slots.free(edit self, index: u32) -> CellRange {
   edit slot = @slots[index]
   slot.generation += 1
   if slot.generation < last_generation { @vacant.push(index) }

@@ -6,7 +6,8 @@ test "a slot is retired before its generation can wrap around" {
   for freed_count in [1, 0] {
     _ = slots.begin_collection([], has_base: false)
     objects = copy slots.recent
-    freed = slots.finish_collection(objects, objects.map(_ => VersionSet.empty), 0, (_, _) => {})
+    freed = slots.finish_collection(objects, objects.map(_ => VersionSet.empty), 0)
+    for index in freed { _ = slots.free(index) }
     expect freed.size == freed_count and slots.is_created.log_size() == 0
   }
 

@@ -9,6 +9,7 @@
 // object still has a path from the root in all the window's versions, and is never looked at. The
 // suspects, and the unranked objects that are linked to, are traced and then ranked again.
 
+import ./journal { lookahead }
 import ./tracing { Graph, Link }
 import ./versions { Span, Version, VersionSet, forever }
 import ./window { Window }
@@ -28,7 +29,7 @@ pub type Support {
   last_rank: Int = 0,
   // During a collection, the suspects in the order of their nodes, and the links that may reach
   // them.
-  suspects: List<u32> = [],
+  pub readonly suspects: List<u32> = [],
   links: List<Link> = [],
 }
 
@@ -36,12 +37,11 @@ pub fn Support.new() -> Support { Support {} }
 
 pub fn Support.has_base(self) -> Bool { @last_rank > 0 }
 pub fn Support.is_ranked(self, object: u32) -> Bool { @standings[object].rank != unranked }
-pub fn Support.suspect(self, number: Size) -> u32? { @suspects.get(number) }
 
 pub fn lasts_throughout(versions: Span) -> Bool { versions.start == 0 and versions.end == forever }
 
-// After this, give `add_link` each link of a ranked object that doesn't last throughout, and all
-// the other links of each suspect.
+// After this, call `add_changed_links` for the fields that changed, and then `add_suspects_links`
+// until it has had every suspect.
 pub fn Support.begin_trace(edit self, object_count: Size) {
   @standings.grow_to(object_count, Standing {})
   if not @has_base() {
@@ -55,8 +55,26 @@ fn Support.add_suspect(edit self, object: u32) {
   @standings[object].node = u32(@suspects.size)
 }
 
-// The link's versions have their old numbers.
-pub fn Support.add_link(edit self, link: Link, window: Window) {
+// Takes links that don't last throughout. Their versions have the old numbers.
+pub fn Support.add_changed_links(edit self, links: [Link], window: Window) {
+  for link in links {
+    if @is_ranked(link.source) { @add_link(link, window) }
+  }
+}
+
+// Takes all the links of some suspects, and passes over those that it has had already.
+pub fn Support.add_suspects_links(edit self, links: [Link], window: Window) {
+  for link in links {
+    if lasts_throughout(link.versions) or not @is_ranked(link.source) { @add_link(link, window) }
+  }
+}
+
+pub fn Support.prefetch(self, link: Link) {
+  @standings.prefetch(link.source)
+  @standings.prefetch(link.target)
+}
+
+fn Support.add_link(edit self, link: Link, window: Window) {
   source_rank = @standings[link.source].rank
   edit target = @standings[link.target]
   if source_rank != unranked and link.versions.has(@base) {
@@ -80,7 +98,8 @@ pub fn Support.finish_trace(edit self, window: Window, asked: [u32]) -> Findings
 
   var objects = @suspects.take()
   suspect_count = objects.size
-  for object in asked {
+  for at, object in asked {
+    if asked.get(at + lookahead) is some(coming) { @standings.prefetch(coming) }
     if @standings[object].node != steady { continue }
     objects.push(object)
     @standings[object].node = u32(objects.size)

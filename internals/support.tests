@@ -6,18 +6,10 @@ fn link(source: Int, target: Int, end: Version = forever) -> Link {
 fn Support.trace(edit self, links: [Link], present: Version) -> Findings {
   window = Window.new(0, List.filled_by(present, version => Version(version)), present)
   @begin_trace(5)
-  for each_link in links {
-    if @is_ranked(each_link.source) and not lasts_throughout(each_link.versions) {
-      @add_link(each_link, window)
-    }
-  }
-
+  @add_changed_links(links.filter(changed => not lasts_throughout(changed.versions)), window)
   var number = 0
-  while @suspect(number) is some(source) {
-    for own in links.filter(other => other.source == source) {
-      if not @is_ranked(source) or lasts_throughout(own.versions) { @add_link(own, window) }
-    }
-
+  while @suspects.get(number) is some(source) {
+    @add_suspects_links(links.filter(own => own.source == source), window)
     number += 1
   }
 

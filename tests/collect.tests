@@ -1,4 +1,4 @@
-import ../undoheap { History }
+import ../undoheap { Bookmark, History }
 import ./values { Value }
 
 test "changes between kept moments merge into one entry" {
@@ -102,4 +102,22 @@ test "a change to a long-lost object, made on a visit to the past, leaves no ent
   history.set(history.root(), 0, :number(0))
   history.collect([with_torch, without_torch])
   expect history.log_size() == 1
+}
+
+test "an object that comes back and is given its old value again needs no entry" {
+  var history = History<Value>.new([:number(0)])
+  torch = history.create([:text("lit")])
+  history.set(history.root(), 0, :link(torch))
+  var marks: List<Bookmark> = [history.mark()]
+  history.set(history.root(), 0, :number(0))
+  history.set(torch, 0, :text("dropped"))
+  marks.push(history.mark())
+  history.set(history.root(), 0, :link(torch))
+  history.set(torch, 0, :text("out"))
+  history.collect(marks)
+
+  history.set(torch, 0, :text("lit"))
+  marks.push(history.mark())
+  history.collect(marks)
+  expect history.log_size() == 2
 }
