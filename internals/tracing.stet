@@ -8,8 +8,10 @@
 // cycle, and are visited in sweeps. Without cycles, each object is then visited once. With them, a
 // sweep back down lets the versions that came through such links travel together too.
 //
-// Each visit gives an object at least one new version, so at worst it's visited once for each. It
-// takes a long cycle whose order keeps changing to come near that.
+// When an entry of a linked list is moved, some versions take a detour through it, far from its
+// rank. A sweep would leave them behind for the rest of the list, so detours are followed at once.
+//
+// Each visit gives an object at least one new version, so at worst it's visited once for each.
 
 import ./sweeps { SweepQueue }
 import ./versions { Accumulator, Span, Version, VersionSet }
@@ -30,8 +32,9 @@ pub fn Graph.trace(self, all_versions: Span) -> Trace {
   var arrivals = List.filled(object_count, Accumulator.new()), queue = SweepQueue.new(order.size)
   arrivals[0].add(VersionSet.of(all_versions))
   queue.add(ranks[0])
-  while queue.pop() is some(rank) {
-    object = order[rank]
+  var detours = Deque<u32>()
+  is_on_detour = @detour_ends(order, ranks, all_versions)
+  while (detours.pop_front() else queue.pop().map(rank => order[rank])) is some(object) {
     fresh = arrivals[object].drain().without(reachable_in[object])
     reachable_in[object] = reachable_in[object].union(fresh)
     visit_count += 1
@@ -39,12 +42,33 @@ pub fn Graph.trace(self, all_versions: Span) -> Trace {
     for edge in @edges_from(object) {
       passed = fresh.within(edge.versions)
       if passed is :empty or reachable_in[edge.target].has_all(passed) { continue }
-      if arrivals[edge.target].is_empty() { queue.add(ranks[edge.target]) }
+      if arrivals[edge.target].is_empty() {
+        if is_on_detour[edge.target] and edge.versions != all_versions {
+          detours.push_back(edge.target)
+        } else {
+          queue.add(ranks[edge.target])
+        }
+      }
+
       arrivals[edge.target].add(passed)
     }
   }
 
   Trace { reachable_in, visit_count }
+}
+
+// Marks both ends of each link that closes a cycle, and that only some versions have.
+fn Graph.detour_ends(self, order: [u32], ranks: [u32], all_versions: Span) -> List<Bool> {
+  var is_end = List.filled(ranks.size, false)
+  for rank, object in order {
+    for edge in @edges_from(object) {
+      if edge.versions != all_versions and ranks[edge.target] < rank {
+        (is_end[object], is_end[edge.target]) = (true, true)
+      }
+    }
+  }
+
+  is_end
 }
 
 // The links of every version together. An object's edges run from its start to the next object's.

@@ -103,3 +103,30 @@ test "a tile map with doors takes a few visits for each tile" {
   traced = trace_versions(tile_count + 1, doors + links, span(0, version_count))
   expect traced.visit_count <= 4 * tile_count
 }
+
+test "the versions of a reordered list are traced together" {
+  var rng = random.new(1), order = List.filled_by(chain_size, entry => entry + 1)
+  var links = List<Link>(), since = Map<(Int, Int), Int>()
+  for version in 0..=50 {
+    var pairs = Set<(Int, Int)>()
+    if version < 50 {
+      moved = order.remove(rng.below(chain_size))
+      order.insert(rng.below(chain_size), moved)
+      pairs.add((0, order[0]))
+      for at in 1..chain_size {
+        pairs.extend([(order[at - 1], order[at]), (order[at], order[at - 1])])
+      }
+    }
+
+    for pair, start in since {
+      if not pairs.has(pair) { links.push(link(pair.0, pair.1, start, version)) }
+    }
+
+    since.retain((pair, _) => pairs.has(pair))
+    for pair in pairs { _ = since.get_or_insert(pair, version) }
+  }
+
+  traced = trace_versions(chain_size + 1, links, span(0, 50))
+  expect traced.visit_count <= 2 * chain_size
+  expect traced.reachable_in.all(versions => versions == VersionSet.of(span(0, 50)))
+}

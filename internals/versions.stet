@@ -170,7 +170,18 @@ fn is_inside(stretches: [Stretch], window: Span) -> Bool {
 
 // The versions that aren't in the other set.
 pub fn VersionSet.without(self, other: VersionSet) -> VersionSet {
-  if other is :empty { self } else { combine(self, other, 0, (a, b) => a & ~b) }
+  if other is :empty { return self }
+  if self is :run(a) and other is :run(b) {
+    if b.start <= a.start {
+      return VersionSet.of(Span { start: max(a.start, b.end), end: a.end })
+    }
+
+    if b.end >= a.end {
+      return VersionSet.of(Span { start: a.start, end: min(a.end, b.start) })
+    }
+  }
+
+  combine(self, other, 0, (a, b) => a & ~b)
 }
 
 pub fn VersionSet.union(self, other: VersionSet) -> VersionSet {

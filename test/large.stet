@@ -175,10 +175,45 @@ fn tile_map() {
   collect_and_check("tile map", edit history, keep)
 }
 
+// A long doubly linked ring, in which every link changes sooner or later.
+fn reshuffled_ring() {
+  var history = History<Value>.new([:number(0)]), rng = random.new(4)
+  entries = List.filled_by(20_000, _ => history.create([:number(0), :number(0)]))
+  for index, entry in entries {
+    join(edit history, entry, entries[(index + 1) % entries.size])
+  }
+
+  history.set(history.root(), 0, :link(entries[0]))
+  keep = List.filled_by(1000, _ => {
+    for _ in 0..20 {
+      (moved, anchor) = (entries[rng.below(entries.size)], entries[rng.below(entries.size)])
+      if moved == anchor { continue }
+      join(edit history, neighbor(history, moved, 0), neighbor(history, moved, 1))
+      join(edit history, moved, neighbor(history, anchor, 1))
+      join(edit history, anchor, moved)
+    }
+
+    history.mark()
+  })
+
+  collect_and_check("reshuffled ring", edit history, keep)
+}
+
+fn join(edit history: History<Value>, first: ObjectId, second: ObjectId) {
+  history.set(first, 1, :link(second))
+  history.set(second, 0, :link(first))
+}
+
+fn neighbor(history: History<Value>, entry: ObjectId, side: Int) -> ObjectId {
+  :link(target) = history.get(entry, side) else panic("an entry has two neighbors")
+  target
+}
+
 fn main() {
   campaign()
   diary()
   flickering_map()
   hot_potato()
   tile_map()
+  reshuffled_ring()
 }
