@@ -83,7 +83,7 @@ pub fn History.new(take root_fields: List<V>) -> History<V> fails Problem {
 pub fn History.root(self) -> ObjectId { ObjectId { slot: 0, generation: 0 } }
 
 // Whether the object exists at present.
-pub fn History.has(self, id: ObjectId) -> Bool { @slots.has(id.slot, id.generation) }
+pub fn History.has(self, id: ObjectId) -> Bool { @slots.find(id.slot, id.generation) is not none }
 
 // Makes an object with one field for each value. Link to it before the next collection, or that
 // will free it.
@@ -107,8 +107,7 @@ pub fn History.create(edit self, take values: List<V>) -> ObjectId fails Problem
 }
 
 pub fn History.field_count(self, id: ObjectId) -> Size fails Problem {
-  if not @has(id) { fail :no_such_object }
-  cells = @slots.cells_of(id.slot)
+  cells = @slots.find(id.slot, id.generation) else fail :no_such_object
   cells.end - cells.start
 }
 
@@ -125,13 +124,14 @@ pub fn History.set(edit self, id: ObjectId, field: Int, take value: V) fails Pro
   @fields.set(cell, value)
 }
 
-fn History.cell_of(self, id: ObjectId, field: Int) -> u32 fails Problem {
-  if not 0 <= field < @field_count(id) { fail :no_such_field }
-  @slots.cells_of(id.slot).start + u32(field)
+inline fn History.cell_of(self, id: ObjectId, field: Int) -> u32 fails Problem {
+  cells = @slots.find(id.slot, id.generation) else fail :no_such_object
+  if not 0 <= field < cells.end - cells.start { fail :no_such_field }
+  cells.start + u32(field)
 }
 
 // Because every stored value passes this check, an object that exists links only to ones that do.
-fn History.check_links(self, value: V) fails Problem {
+inline fn History.check_links(self, value: V) fails Problem {
   var is_dangling = false
   value.each_link(target => if not @has(target) { is_dangling = true })
   if is_dangling { fail :dangling_link }

@@ -8,7 +8,7 @@
 part merging
 
 import ./landmarks { Landmarks }
-import ./versions { Span, Version, VersionSet, forever }
+import ./versions { Span, Version, VersionSet, open_end }
 import ./window { Window }
 
 const no_entry = -1
@@ -31,7 +31,7 @@ pub type Journal<T: Owned + Copy + Key> {
   postponed: List<Version> = [],
   // Restores since the last seal that never will be, because a later one undid all their writes.
   canceled: List<Version> = [],
-  earliest_restored: Version = forever,
+  earliest_restored: Version = open_end,
   // The largest sizes that the two lists have had since they last gave memory back.
   cells_peak: Size = 0,
   log_peak: Size = 0,

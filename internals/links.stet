@@ -4,7 +4,7 @@
 // their starts and at their ends are reported once, with one longer span.
 
 import ./tracing { Link }
-import ./versions { Span, Version, forever }
+import ./versions { Span, Version, open_end }
 
 // A link of one value. It lasts until `end`, and may turn out to be in the older values too.
 type OpenLink { target: u32, end: Version }
@@ -20,7 +20,7 @@ pub type LinkJoiner {
   links: List<OpenLink> = [],
   values: List<Value> = [],
   // Where the value that's being added ends, and where its links start.
-  end: Version = forever,
+  end: Version = open_end,
   first_link: Size = 0,
   is_adjacent: Bool = false,
 }
@@ -39,7 +39,7 @@ pub fn LinkJoiner.end_value(edit self, source: u32, since: Version) {
   }
 
   @is_adjacent = has_links and since > 0
-  @end = if since == 0 { forever } else { since }
+  @end = if since == 0 { open_end } else { since }
 }
 
 // Visits the links, and leaves the joiner empty.

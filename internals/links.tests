@@ -30,7 +30,7 @@ test "each version gets exactly the links that its values have" (fields: [Values
 test "items that stay in a list keep one link each" {
   links = links_of([[[0, 1, 2], [0, 2], [0, 2, 3]]])
   expect links.size == 4
-  expect links.has(Link { source: 0, target: 2, versions: Span { start: 0, end: forever } })
+  expect links.has(Link { source: 0, target: 2, versions: Span { start: 0, end: open_end } })
 }
 
 test "a link that moves to another field is two links" {

@@ -131,7 +131,7 @@ fn Journal.merge_values(
   newest.since = start
 
   // The successor is the wanted value after the entry at hand. It's in the cell if it has no entry.
-  var has_successor = is_wanted(Span { start, end: forever }), successor = no_entry
+  var has_successor = is_wanted(Span { start, end: open_end }), successor = no_entry
   while newest.previous >= merge.first_entry {
     at = newest.previous
     newest.previous = @log[at].previous
@@ -185,7 +185,7 @@ pub fn Journal.finish_merge(edit self, take merge: Merge) {
   cut_down(edit @log, size, edit @log_peak)
   @segment_starts.grow_to(merge.window.new_present(), size)
   @first_fresh = @present()
-  @earliest_restored = forever
+  @earliest_restored = open_end
   @canceled.clear()
 }
 

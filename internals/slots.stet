@@ -1,7 +1,8 @@
 // The table of objects: where each one's fields are, and at which moments it exists.
 
+import ./directory { Directory }
 import ./journal { CellRange, Journal, lookahead }
-import ./versions { Span, Version, VersionSet }
+import ./versions { Span, Version, VersionSet, open_end }
 
 // A slot that reaches this generation is never used again, since starting over would revive its
 // old ids.
@@ -19,6 +20,8 @@ type Slot { cells: CellRange, generation: u32, lifetime: Lifetime }
 pub type Slots {
   slots: List<Slot> = [],
   vacant: List<u32> = [],
+  // This lists only objects of generation 0 that exist in every version from `last_start` on.
+  directory: Directory = Directory.new(),
   // Going back undoes a creation like any change. Version 0 here stands for all the versions that
   // the last collection kept, and the fresh ones follow it.
   is_created: Journal<Bool>,
@@ -46,13 +49,23 @@ pub fn Slots.cells_of(self, index: u32) -> CellRange { @slots[index].cells }
 pub fn Slots.prefetch(self, index: u32) { @slots.prefetch(index) }
 pub fn Slots.generation_of(self, index: u32) -> u32 { @slots[index].generation }
 
-// Whether the slot holds an object of this generation, and that exists at present.
-pub fn Slots.has(self, index: u32, generation: u32) -> Bool {
-  slot = @slots.get(index) else return false
-  slot.generation == generation and match slot.lifetime {
+// Returns the cells of the slot's object, if that's of this generation and exists at present.
+pub inline fn Slots.find(self, index: u32, generation: u32) -> CellRange? {
+  if generation == 0 and @directory.find(index, @present_origin < @last_start) is some(cells) {
+    return cells
+  }
+
+  @find_in_slot(index, generation)
+}
+
+fn Slots.find_in_slot(self, index: u32, generation: u32) -> CellRange? {
+  slot = try @slots.get(index)
+  exists = slot.generation == generation and match slot.lifetime {
     :young(cell) => @is_created.get(cell)
     :traced(versions) => versions.has(@present_origin)
   }
+
+  if exists { slot.cells } else { none }
 }
 
 // The slot that `add` will use.
@@ -74,6 +87,19 @@ pub fn Slots.add(edit self, cells: CellRange) {
 pub fn Slots.move_cells(edit self, index: u32, start: u32) {
   edit cells = @slots[index].cells
   cells = CellRange { start, end: start + (cells.end - cells.start) }
+  @update_directory(index)
+}
+
+fn Slots.update_directory(edit self, index: u32) {
+  slot = @slots[index]
+  if slot.generation == 0
+      and slot.lifetime is :traced(:run(span))
+      and span.start <= @last_start
+      and span.end == open_end {
+    @directory.put(index, slot.cells, is_ageless: span.start == 0)
+  } else {
+    @directory.remove(index)
+  }
 }
 
 pub fn Slots.seal(edit self) {
@@ -153,6 +179,7 @@ pub fn Slots.finish_collection(
     }
 
     slot.lifetime = :traced(lifetime)
+    @update_directory(index)
     if lifetime is :empty { freed.push(index) }
     if lifetime.changes_after(@last_start) { recent.push(index) }
   }

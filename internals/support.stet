@@ -11,7 +11,7 @@
 
 import ./journal { lookahead }
 import ./tracing { Graph, Link }
-import ./versions { Span, Version, VersionSet, forever }
+import ./versions { Span, Version, VersionSet, open_end }
 import ./window { Window }
 
 const unranked: u32 = 0
@@ -38,7 +38,7 @@ pub fn Support.new() -> Support { Support {} }
 pub fn Support.has_base(self) -> Bool { @last_rank > 0 }
 pub fn Support.is_ranked(self, object: u32) -> Bool { @standings[object].rank != unranked }
 
-pub fn lasts_throughout(versions: Span) -> Bool { versions.start == 0 and versions.end == forever }
+pub fn lasts_throughout(versions: Span) -> Bool { versions.start == 0 and versions.end == open_end }
 
 // After this, call `add_changed_links` for the fields that changed, and then `add_suspects_links`
 // until it has had every suspect.

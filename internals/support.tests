@@ -1,4 +1,4 @@
-fn link(source: Int, target: Int, end: Version = forever) -> Link {
+fn link(source: Int, target: Int, end: Version = open_end) -> Link {
   Link { source: u32(source), target: u32(target), versions: Span { start: 0, end } }
 }
 
@@ -23,13 +23,13 @@ fn diamond(first_end: Version, second_end: Version) -> List<Link> {
 
 test "an object that keeps one of its supports isn't traced again" {
   var support = Support.new()
-  expect support.trace(diamond(forever, forever), 1).objects.size == 5
-  expect support.trace(diamond(1, forever), 3).objects.is_empty()
+  expect support.trace(diamond(open_end, open_end), 1).objects.size == 5
+  expect support.trace(diamond(1, open_end), 3).objects.is_empty()
 }
 
 test "a cycle doesn't support itself" {
   var support = Support.new()
-  _ = support.trace(diamond(forever, forever), 1)
+  _ = support.trace(diamond(open_end, open_end), 1)
   findings = support.trace(diamond(1, 2), 3)
   expect findings.objects == [3, 4]
   expect findings.reachable_in.all(versions => versions == VersionSet.of(Span { start: 0, end: 2 }))
@@ -38,9 +38,9 @@ test "a cycle doesn't support itself" {
 // No generated test would get this far, so it starts just short of the limit.
 test "when the ranks run out, the next trace starts over" {
   var support = Support.new()
-  _ = support.trace(diamond(forever, forever), 1)
+  _ = support.trace(diamond(open_end, open_end), 1)
   support.last_rank = 0xffff_ffff
-  _ = support.trace(diamond(1, forever), 2)
-  expect support.trace(diamond(1, forever), 3).objects.size == 5
-  expect support.trace(diamond(1, forever), 4).objects.is_empty()
+  _ = support.trace(diamond(1, open_end), 2)
+  expect support.trace(diamond(1, open_end), 3).objects.size == 5
+  expect support.trace(diamond(1, open_end), 4).objects.is_empty()
 }

@@ -7,7 +7,7 @@
 pub type Version = u32
 
 // The end of a span that includes the present, and so whatever versions come next.
-pub const forever: Version = 0xffff_ffff
+pub const open_end: Version = 0xffff_ffff
 
 // The versions from start up to, but not including, end.
 pub data Span { start: Version, end: Version }
@@ -140,7 +140,7 @@ pub fn VersionSet.meets(self, window: Span) -> Bool {
 
 // Whether the set has any later version but not this one, or this one but not every later one.
 pub fn VersionSet.changes_after(self, version: Version) -> Bool {
-  rest = Span { start: version, end: forever }
+  rest = Span { start: version, end: open_end }
   @meets(rest) and not @has_all(VersionSet.of(rest))
 }
 

@@ -3,7 +3,7 @@
 // A collection usually keeps all that the last one kept, up to some recent version. Nothing about
 // the versions before that can change, so they're left alone.
 
-import ./versions { Span, Version, forever }
+import ./versions { Span, Version, open_end }
 
 pub type Window {
   // This is 0 or a kept version. It and the versions before it keep their numbers.
@@ -31,7 +31,7 @@ pub fn Window.new(start: Version, kept: [Version], present: Version) -> Window {
 pub fn Window.new_present(self) -> Version { Version(@kept.size + @start) }
 
 // All its versions, by their new numbers.
-pub fn Window.span(self) -> Span { Span { start: @start, end: forever } }
+pub fn Window.span(self) -> Span { Span { start: @start, end: open_end } }
 
 // An old number maps to the first kept version at or after it, or else to the present.
 pub fn Window.renumber(self, version: Version) -> Version {
@@ -40,6 +40,6 @@ pub fn Window.renumber(self, version: Version) -> Version {
 
 // The kept versions of an old span that are in the window, by their new numbers.
 pub fn Window.kept_part(self, span: Span) -> Span {
-  end = if span.end == forever { forever } else { @renumber(span.end) }
+  end = if span.end == open_end { open_end } else { @renumber(span.end) }
   Span { start: max(@renumber(span.start), @start), end }
 }
