@@ -112,7 +112,9 @@ pub fn History.field_count(self, id: ObjectId) -> Size fails Problem {
 }
 
 pub fn History.get(self, id: ObjectId, field: Int) -> read V fails Problem {
-  @fields.get(@cell_of(id, field))
+  cell = @cell_of(id, field)
+  @fields.prefetch(cell)  // A `set` often follows, and needs all of the cell.
+  @fields.get(cell)
 }
 
 pub fn History.set(edit self, id: ObjectId, field: Int, take value: V) fails Problem {
@@ -218,30 +220,37 @@ fn History.keep_versions(edit self, kept: [Version]) {
 }
 
 // A trace takes this many cells or objects at a time, which is few enough to stay in the cache.
-const batch_size = 256
+const batch_size = 1024
+
+// The lists are for one batch, and are kept to save allocating them.
+type Scanner {
+  scanned_count: Size = 0,
+  cells: List<u32> = [],
+  joiner: LinkJoiner = LinkJoiner.new(),
+  links: List<Link> = [],
+}
 
 // Finds the versions that reach each object that may have come or gone in the window.
 fn History.trace(edit self, merge: Merge) -> Findings {
-  var joiner = LinkJoiner.new(), links = List<Link>()
+  var scanner = Scanner {}
   @support.begin_trace(@slots.count())
-  for batch in merge.changed_cells.chunks(batch_size) {
-    @read_links(merge, batch, edit joiner, link => not lasts_throughout(link.versions), edit links)
-    @support.add_changed_links(links, merge.window)
-  }
-
-  var done_count = 0, cells = List<u32>()
-  while done_count < @support.suspects.size {
-    batch = @support.suspects[done_count..].first_items(batch_size)
-    done_count += batch.size
-    cells.clear()
-    for slot in batch { @slots.prefetch(slot) }
-    for slot in batch {
-      range = @slots.cells_of(slot)
-      for cell in range.start..range.end { cells.push(cell) }
+  if @support.has_base() {
+    for batch in merge.changed_cells.chunks(batch_size) {
+      @read_values(merge, batch, edit scanner.joiner)
+      @list_links(edit scanner, link => not lasts_throughout(link.versions))
+      @support.add_changed_links(scanner.links, merge.window)
+    }
+  } else {
+    var changed = List<Link>()
+    while @scan_objects(merge, edit scanner) {
+      @support.rank_by_lasting_links(scanner.links, edit changed)
     }
 
-    @read_links(merge, cells, edit joiner, _ => true, edit links)
-    @support.add_suspects_links(links, merge.window)
+    @support.add_changed_links(changed, merge.window)
+  }
+
+  while @scan_objects(merge, edit scanner) {
+    @support.add_suspects_links(scanner.links, merge.window)
   }
 
   // Even an object that's been gone for a long time can be written to, by going back to it.
@@ -251,20 +260,31 @@ fn History.trace(edit self, merge: Merge) -> Findings {
       owner = @fields.owner_of(cell)
       if not @support.is_ranked(owner) { asked.push(owner) }
     }
+
+    asked.sort_by_int(slot => slot)
+    asked.dedup()
   }
 
   @support.finish_trace(merge.window, asked)
 }
 
-// Replaces the list with the wanted links that these cells have in the window.
-fn History.read_links(
-  self,
-  merge: Merge,
-  cells: [u32],
-  edit joiner: LinkJoiner,
-  is_wanted: fn(Link) -> Bool,
-  edit links: List<Link>,
-) {
+// Lists the links of the next objects that are to be scanned. Returns false if there are none.
+fn History.scan_objects(self, merge: Merge, edit scanner: Scanner) -> Bool {
+  batch = @support.to_scan[scanner.scanned_count..].first_items(batch_size)
+  scanner.scanned_count += batch.size
+  scanner.cells.clear()
+  for slot in batch { @slots.prefetch(slot) }
+  for slot in batch {
+    cells = @slots.cells_of(slot)
+    for cell in cells.start..cells.end { scanner.cells.push(cell) }
+  }
+
+  @read_values(merge, scanner.cells, edit scanner.joiner)
+  @list_links(edit scanner, _ => true)
+  not batch.is_empty()
+}
+
+fn History.read_values(self, merge: Merge, cells: [u32], edit joiner: LinkJoiner) {
   for cell in cells.first_items(lookahead) { @fields.prefetch(cell) }
   for at, cell in cells {
     if cells.get(at + lookahead) is some(coming) { @fields.prefetch(coming) }
@@ -275,10 +295,12 @@ fn History.read_links(
       joiner.end_value(source, since)
     })
   }
+}
 
-  links.clear()
-  joiner.drain(link => if is_wanted(link) {
+fn History.list_links(self, edit scanner: Scanner, is_wanted: fn(Link) -> Bool) {
+  scanner.links.clear()
+  scanner.joiner.drain(link => if is_wanted(link) {
     @support.prefetch(link)
-    links.push(link)
+    scanner.links.push(link)
   })
 }

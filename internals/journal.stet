@@ -50,7 +50,7 @@ pub fn Journal.prefetch_range(self, cells: CellRange) {
 }
 
 // The cell has to have a value in the version that was restored.
-pub fn Journal.get(self, cell: u32) -> read T {
+pub inline fn Journal.get(self, cell: u32) -> read T {
   if @postponed.last() is some(version) and version < @cells[cell].since {
     return @log[@entry_for(cell, version)].value
   }
@@ -81,7 +81,7 @@ pub fn Journal.add_cell(edit self, take value: T, since: Version, owner: u32) {
   @cells.push(Cell { value, since, previous: no_entry, owner })
 }
 
-pub fn Journal.set(edit self, cell: u32, take value: T) {
+pub inline fn Journal.set(edit self, cell: u32, take value: T) {
   if not @postponed.is_empty() { @catch_up() }
   @write(cell, value)
 }

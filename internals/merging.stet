@@ -24,7 +24,7 @@ const dropped: Version = 0
 
 // A collection jumps about in memory, so its loops ask for what they'll need this many passes
 // early.
-pub const lookahead = 32
+pub const lookahead = 64
 
 pub fn Journal.begin_merge(edit self, take window: Window) -> Merge {
   @catch_up()
@@ -75,7 +75,7 @@ pub fn Journal.has_rewritten_before(self, version: Version) -> Bool { @earliest_
 // Visits the values that a cell has in the window's kept versions, or in the last version that the
 // previous collection kept. They come newest first, each with the old number of its first version.
 // The oldest is given as if it had always been there. The cell mustn't have been merged yet.
-pub fn Journal.each_value(self, merge: Merge, cell: u32, visit: fn(T, Version)) {
+pub inline fn Journal.each_value(self, merge: Merge, cell: u32, visit: fn(T, Version)) {
   newest = @cells[cell]
   var at = @traced_entry_from(merge, newest.previous)
   visit(newest.value, if at == no_entry { 0 } else { newest.since })

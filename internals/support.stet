@@ -8,6 +8,8 @@
 // left with no support is a suspect, and its own links are taken back too. Every other ranked
 // object still has a path from the root in all the window's versions, and is never looked at. The
 // suspects, and the unranked objects that are linked to, are traced and then ranked again.
+//
+// With no base, whatever the root reaches by links that last throughout is ranked as it's found.
 
 import ./journal { lookahead }
 import ./tracing { Graph, Link }
@@ -15,6 +17,7 @@ import ./versions { Span, Version, VersionSet, open_end }
 import ./window { Window }
 
 const unranked: u32 = 0
+const max_rank = 0xffff_ffff
 
 // In the graph that's traced, this one node stands for all the objects that aren't suspects.
 const steady: u32 = 0
@@ -24,33 +27,59 @@ type Standing { rank: u32 = unranked, supports: u32 = 0, other_links: u32 = 0, n
 
 pub type Support {
   standings: List<Standing> = [],
-  base: Version = 0,
+  base: Version? = none,
   // This goes up for each link that's counted too, so that no count can overflow before it does.
   last_rank: Int = 0,
-  // During a collection, the suspects in the order of their nodes, and the links that may reach
-  // them.
-  pub readonly suspects: List<u32> = [],
+  // During a collection, the objects whose links are needed, in the order that they were found.
+  pub readonly to_scan: List<u32> = [],
+  // The suspects among those, in the order of their nodes, and the links that may reach them.
+  suspects: List<u32> = [],
   links: List<Link> = [],
 }
 
 pub fn Support.new() -> Support { Support {} }
 
-pub fn Support.has_base(self) -> Bool { @last_rank > 0 }
+pub fn Support.has_base(self) -> Bool { @base is not none }
 pub fn Support.is_ranked(self, object: u32) -> Bool { @standings[object].rank != unranked }
 
 pub fn lasts_throughout(versions: Span) -> Bool { versions.start == 0 and versions.end == open_end }
 
-// After this, call `add_changed_links` for the fields that changed, and then `add_suspects_links`
-// until it has had every suspect.
+// If there's no base, next call `rank_by_lasting_links` until it has had every object in `to_scan`.
+// Then call `add_changed_links`, and then `add_suspects_links` for the rest of `to_scan`.
 pub fn Support.begin_trace(edit self, object_count: Size) {
   @standings.grow_to(object_count, Standing {})
-  if not @has_base() {
-    @standings[0].other_links = 1  // The root is held from outside.
-    @add_suspect(0)
+  if not @has_base() { @count_lasting_link(unranked, 0) }  // The root is held from outside.
+}
+
+// Takes all the links of some objects, and sets aside those that are for `add_changed_links`.
+pub fn Support.rank_by_lasting_links(edit self, links: [Link], edit others: List<Link>) {
+  for link in links {
+    if lasts_throughout(link.versions) and @last_rank < max_rank {
+      @count_lasting_link(@standings[link.source].rank, link.target)
+    } else {
+      others.push(link)
+    }
   }
 }
 
+fn Support.count_lasting_link(edit self, source_rank: u32, object: u32) {
+  @last_rank += 1
+  edit target = @standings[object]
+  if target.rank == unranked {
+    target.rank = u32(@last_rank)
+    @to_scan.push(object)
+  }
+
+  target.count_link(source_rank)
+}
+
+fn Standing.count_link(edit self, source_rank: u32) {
+  @supports += u32(source_rank < @rank)
+  @other_links += u32(source_rank >= @rank)
+}
+
 fn Support.add_suspect(edit self, object: u32) {
+  @to_scan.push(object)
   @suspects.push(object)
   @standings[object].node = u32(@suspects.size)
 }
@@ -74,10 +103,10 @@ pub fn Support.prefetch(self, link: Link) {
   @standings.prefetch(link.target)
 }
 
-fn Support.add_link(edit self, link: Link, window: Window) {
+inline fn Support.add_link(edit self, link: Link, window: Window) {
   source_rank = @standings[link.source].rank
   edit target = @standings[link.target]
-  if source_rank != unranked and link.versions.has(@base) {
+  if source_rank != unranked and @base is some(base) and link.versions.has(base) {
     if source_rank < target.rank { target.supports -= 1 } else { target.other_links -= 1 }
   }
 
@@ -89,30 +118,34 @@ fn Support.add_link(edit self, link: Link, window: Window) {
 // Objects, each listed once, and the versions of the window in which each is reachable.
 pub data Findings { objects: List<u32>, reachable_in: List<VersionSet> }
 
-// Reports on the suspects and on the other objects that are asked about. The last kept version
-// becomes the base.
+// Reports on the objects that are asked about, which mustn't repeat, and on any suspect that isn't
+// reachable throughout. The last kept version becomes the base.
 pub fn Support.finish_trace(edit self, window: Window, asked: [u32]) -> Findings {
   graph = @graph_of_suspects(window.span())
-  var reachable_in = graph.trace(window.span()).reachable_in
-  reachable_in.remove(steady)
-
-  var objects = @suspects.take()
-  suspect_count = objects.size
-  for at, object in asked {
+  traced = graph.trace(window.span()).reachable_in
+  throughout = VersionSet.of(window.span())
+  var objects = copy asked
+  var reachable_in = List.filled_by(asked.size, at => {
     if asked.get(at + lookahead) is some(coming) { @standings.prefetch(coming) }
-    if @standings[object].node != steady { continue }
-    objects.push(object)
-    @standings[object].node = u32(objects.size)
-    reachable_in.push(if @is_ranked(object) { VersionSet.of(window.span()) } else { :empty })
+    node = replace(edit @standings[asked[at]].node, steady)
+    if node != steady or @is_ranked(asked[at]) { copy traced[node] } else { :empty }
+  })
+
+  @to_scan = []
+  suspects = @suspects.take()
+  for suspect in suspects {
+    node = replace(edit @standings[suspect].node, steady)
+    if traced[node] != throughout {
+      objects.push(suspect)
+      reachable_in.push(traced[node])
+    }
   }
 
-  for object in objects { @standings[object].node = steady }
-
   // With no kept version, or no ranks left, the next collection traces everything.
-  if window.new_present() == 0 or u32.of(@last_rank + suspect_count + @links.size) is none {
+  if window.new_present() == 0 or @last_rank + suspects.size + @links.size > max_rank {
     self = Support.new()
   } else {
-    @move_base(window.new_present() - 1, graph, objects[..suspect_count])
+    @move_base(window.new_present() - 1, graph, suspects)
   }
 
   Findings { objects, reachable_in }
@@ -151,7 +184,6 @@ fn Support.move_base(edit self, base: Version, graph: Graph, suspects: [u32]) {
   for link in @links.take() {
     source_rank = @standings[link.source].rank
     if source_rank == unranked or not link.versions.has(base) { continue }
-    edit target = @standings[link.target]
-    if source_rank < target.rank { target.supports += 1 } else { target.other_links += 1 }
+    @standings[link.target].count_link(source_rank)
   }
 }
