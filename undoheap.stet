@@ -6,7 +6,7 @@
 
 pub module
 
-import ./internals/journal { CellRange, Journal, Merge, lookahead }
+import ./internals/journal { CellRange, Journal, Merge, batch_size, lookahead }
 import ./internals/links { LinkJoiner }
 import ./internals/slots { Slots }
 import ./internals/support { Findings, Support, lasts_throughout }
@@ -202,13 +202,15 @@ fn History.keep_versions(edit self, kept: [Version]) {
   var merge = @fields.begin_merge(Window.new(start, kept, @fields.present()))
   findings = @trace(merge)
   lost = @slots.finish_collection(findings.objects, findings.reachable_in, Version(kept.size))
-  for at, slot in findings.objects {
-    if findings.objects.get(at + lookahead) is some(coming) {
-      @fields.prefetch_range(@slots.cells_of(coming))
+  var batch_cells = List<u32>()
+  for batch in findings.objects.chunks(batch_size) {
+    @list_cells(batch, edit batch_cells)
+    for cell in batch_cells { @fields.prefetch(cell) }
+    @fields.prefetch_chains(merge, batch_cells)
+    for slot in batch {
+      (cells, lifetime) = (@slots.cells_of(slot), @slots.versions_of(slot))
+      for cell in cells.start..cells.end { @fields.merge_cell(edit merge, cell, lifetime) }
     }
-
-    (cells, lifetime) = (@slots.cells_of(slot), @slots.versions_of(slot))
-    for cell in cells.start..cells.end { @fields.merge_cell(edit merge, cell, lifetime) }
   }
 
   @fields.finish_merge(merge)
@@ -218,9 +220,6 @@ fn History.keep_versions(edit self, kept: [Version]) {
   freed.sort_by_int(cells => cells.start)
   @fields.remove_cells(freed, (slot, first_cell) => @slots.move_cells(slot, first_cell))
 }
-
-// A trace takes this many cells or objects at a time, which is few enough to stay in the cache.
-const batch_size = 1024
 
 // The lists are for one batch, and are kept to save allocating them.
 type Scanner {
@@ -272,19 +271,23 @@ fn History.trace(edit self, merge: Merge) -> Findings {
 fn History.scan_objects(self, merge: Merge, edit scanner: Scanner) -> Bool {
   batch = @support.to_scan[scanner.scanned_count..].first_items(batch_size)
   scanner.scanned_count += batch.size
-  scanner.cells.clear()
-  for slot in batch { @slots.prefetch(slot) }
-  for slot in batch {
-    cells = @slots.cells_of(slot)
-    for cell in cells.start..cells.end { scanner.cells.push(cell) }
-  }
-
+  @list_cells(batch, edit scanner.cells)
   @read_values(merge, scanner.cells, edit scanner.joiner)
   @list_links(edit scanner, _ => true)
   not batch.is_empty()
 }
 
+fn History.list_cells(self, objects: [u32], edit cells: List<u32>) {
+  cells.clear()
+  for slot in objects { @slots.prefetch(slot) }
+  for slot in objects {
+    own = @slots.cells_of(slot)
+    for cell in own.start..own.end { cells.push(cell) }
+  }
+}
+
 fn History.read_values(self, merge: Merge, cells: [u32], edit joiner: LinkJoiner) {
+  @fields.prefetch_chains(merge, cells)
   for cell in cells.first_items(lookahead) { @fields.prefetch(cell) }
   for at, cell in cells {
     if cells.get(at + lookahead) is some(coming) { @fields.prefetch(coming) }

@@ -44,11 +44,6 @@ pub fn Journal.cell_count(self) -> Size { @cells.size }
 pub fn Journal.owner_of(self, cell: u32) -> u32 { @cells[cell].owner }
 pub fn Journal.prefetch(self, cell: u32) { @cells.prefetch(cell) }
 
-// Only the start of a long range is fetched.
-pub fn Journal.prefetch_range(self, cells: CellRange) {
-  for cell in cells.start..min(cells.end, Int(cells.start) + 8) { @cells.prefetch(cell) }
-}
-
 // The cell has to have a value in the version that was restored.
 pub inline fn Journal.get(self, cell: u32) -> read T {
   if @postponed.last() is some(version) and version < @cells[cell].since {

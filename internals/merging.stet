@@ -12,13 +12,17 @@ pub type Merge {
   first_entry: Size,
   // For each of them, the new number of the version at which it ends, or `dropped`.
   ends: List<Version>,
+  // Whether the cells average more than two entries, in which case the log has been thinned.
+  has_long_chains: Bool,
   first_fresh: Version,
   old_present: Version,
 }
 
 // Whether a value that began at this old version may equal the one before it. Comparing them can be
-// slow, and for any other version a seal or a collection has done that already.
-fn Merge.may_repeat(self, since: Version) -> Bool { since == @first_fresh or since == @old_present }
+// slow, and a seal or a collection has usually done that already.
+fn Merge.may_repeat(self, since: Version) -> Bool {
+  @has_long_chains or since == @first_fresh or since == @old_present
+}
 
 const dropped: Version = 0
 
@@ -26,11 +30,17 @@ const dropped: Version = 0
 // early.
 pub const lookahead = 64
 
+// It takes this many cells or objects at a time, which is few enough to stay in the cache.
+pub const batch_size = 512
+
 pub fn Journal.begin_merge(edit self, take window: Window) -> Merge {
   @catch_up()
   @canceled.sort()
   first_entry = @segment_start(window.start)
   @landmarks.truncate(first_entry, at => @log[at].cell)
+  changed_cells = @cells_changed_from(first_entry)
+  has_long_chains = @log.size - first_entry > 2 * changed_cells.size
+  if has_long_chains { @thin(window) }
 
   // The segments from one kept version up to the next become one. An entry there either covers
   // that version, as at most one for each cell can, or covers no kept version at all.
@@ -42,22 +52,59 @@ pub fn Journal.begin_merge(edit self, take window: Window) -> Merge {
 
   ends.grow_to(@log.size - first_entry, window.new_present())
 
-  // An `if` here would be hard to predict.
-  var changed_cells = List.filled(ends.size, u32(0)), count = 0
-  for entry in @log[first_entry..] {
-    changed_cells[count] = entry.cell
-    count += Int(entry.previous < first_entry)
-  }
-
-  changed_cells.truncate(count)
   Merge {
     window,
     changed_cells,
     first_entry,
     ends,
+    has_long_chains,
     first_fresh: @first_fresh,
     old_present: @present(),
   }
+}
+
+// Lists the cells in the order of their oldest entries from this position on.
+fn Journal.cells_changed_from(self, first_entry: Size) -> List<u32> {
+  var cells = List.filled(min(@log.size - first_entry, @cells.size + 1), u32(0)), count = 0
+  for entry in @log[first_entry..] {
+    // An `if` here would be hard to predict.
+    cells[count] = entry.cell
+    count += Int(entry.previous < first_entry)
+  }
+
+  cells.truncate(count)
+  cells
+}
+
+// Drops the entries that the merge has no use for, in one pass along the log, which is much faster
+// than following each cell's. A cell's oldest entry stays, since `finish_merge` goes by those.
+fn Journal.thin(edit self, window: Window) {
+  var needed = window.kept + @canceled
+  if @first_fresh > 0 { needed.push(@first_fresh - 1) }
+  needed.sort()
+
+  // An entry covers a needed version if it began before `needed_end`.
+  first_entry = @segment_start(window.start)
+  var size = first_entry, passed_count = 0, needed_end: Version = 0
+  for version in window.start..@present() {
+    while needed.get(passed_count) is some(passed) and passed <= version {
+      (passed_count, needed_end) = (passed_count + 1, passed + 1)
+    }
+
+    for at in replace(edit @segment_starts[version], size)..@segment_start(version + 1) {
+      if @log.get(at + lookahead) is some(coming) { @cells.prefetch(coming.cell) }
+      edit entry = @log[at]
+      is_oldest = entry.previous < first_entry
+      if entry.since >= needed_end and not is_oldest { continue }
+      previous = replace(edit @cells[entry.cell].previous, size)
+      if not is_oldest { entry.previous = previous }
+      @log.swap(size, at)
+      size += 1
+    }
+  }
+
+  @log_peak = max(@log_peak, @log.size)
+  @log.truncate(size)
 }
 
 // The present has no entries, so its segment is an empty one at the end of the log.
@@ -68,6 +115,23 @@ fn Journal.segment_start(self, version: Version) -> Size {
 pub fn Journal.prefetch_entry(self, merge: Merge, cell: u32) {
   @log.prefetch(max(@cells[cell].previous, merge.first_entry))
 }
+
+// Following one cell's entries means waiting for each in turn, so this follows many side by side.
+pub fn Journal.prefetch_chains(self, merge: Merge, cells: [u32]) {
+  if not merge.has_long_chains { return }
+  var cursors = cells.map(cell => @cells[cell].previous)
+  for _ in 0..max_prefetch_depth {
+    cursors.retain(at => at >= merge.first_entry)
+    for edit at in cursors {
+      merge.ends.prefetch(at - merge.first_entry)
+      @log.prefetch(at)
+      at = @log[at].previous
+    }
+  }
+}
+
+// Much more than this for each cell of a batch would push the first entries out of the cache again.
+const max_prefetch_depth = 64
 
 // Whether a restore of a version before this one has been carried out since the last collection.
 pub fn Journal.has_rewritten_before(self, version: Version) -> Bool { @earliest_restored < version }
@@ -162,10 +226,18 @@ fn Journal.merge_values(
 // Merges the cells that haven't been, as wanted in every version, and closes the gaps in the log.
 // Afterward the kept versions have their new numbers.
 pub fn Journal.finish_merge(edit self, take merge: Merge) {
-  var size = merge.first_entry
+  var size = merge.first_entry, cell_count = 0
   @segment_starts.truncate(merge.window.start)
   for at in merge.first_entry..@log.size {
     if @log.get(at + lookahead) is some(coming) { @cells.prefetch(coming.cell) }
+
+    if merge.has_long_chains and @log[at].previous < merge.first_entry {
+      if cell_count % batch_size == 0 {
+        @prefetch_chains(merge, merge.changed_cells[cell_count..].first_items(batch_size))
+      }
+
+      cell_count += 1
+    }
 
     // A cell is merged when its oldest entry comes up, since that needs all of them in place.
     cell = @log[at].cell

@@ -209,6 +209,24 @@ fn neighbor(history: History<Value>, entry: ObjectId, side: Int) -> ObjectId {
   target
 }
 
+// A few fields change all the time, and nearly all of their values are dropped.
+fn busy_fields() {
+  var history = History<Value>.new(List.filled(200, :number(0))), rng = random.new(5)
+  keep = List.filled_by(500, session => {
+    for move in 0..2000 {
+      for _ in 0..3 {
+        history.set(history.root(), rng.below(200), :number(session * 2000 + move))
+      }
+
+      _ = history.mark()
+    }
+
+    history.mark()
+  })
+
+  collect_and_check("busy fields", edit history, keep)
+}
+
 fn main() {
   campaign()
   diary()
@@ -216,4 +234,5 @@ fn main() {
   hot_potato()
   tile_map()
   reshuffled_ring()
+  busy_fields()
 }
