@@ -121,6 +121,7 @@ pub data Findings { objects: List<u32>, reachable_in: List<VersionSet> }
 // Reports on the objects that are asked about, which mustn't repeat, and on any suspect that isn't
 // reachable throughout. The last kept version becomes the base.
 pub fn Support.finish_trace(edit self, window: Window, asked: [u32]) -> Findings {
+  if @suspects.size > cached_node_count { @sort_suspects() }
   graph = @graph_of_suspects(window.span())
   traced = graph.trace(window.span()).reachable_in
   throughout = VersionSet.of(window.span())
@@ -149,6 +150,15 @@ pub fn Support.finish_trace(edit self, window: Window, asked: [u32]) -> Findings
   }
 
   Findings { objects, reachable_in }
+}
+
+// A graph of about this size fits in the processor's cache, whatever its order.
+const cached_node_count = 30_000
+
+// Objects that were created together tend to be traced together, so their nodes should be close.
+fn Support.sort_suspects(edit self) {
+  @suspects.sort_by_int(suspect => suspect)
+  for at, suspect in @suspects { @standings[suspect].node = u32(at + 1) }
 }
 
 fn Support.graph_of_suspects(self, all_versions: Span) -> Graph {

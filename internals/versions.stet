@@ -94,24 +94,6 @@ fn combine(a: VersionSet, b: VersionSet, decisive: u64, mix: fn(u64, u64) -> u64
   VersionSet.of_stretches(stretches)
 }
 
-// Whether the test passes for any word of a that isn't 0, together with b's word in that place.
-fn any_word(a: VersionSet, b: VersionSet, passes: fn(u64, u64) -> Bool) -> Bool {
-  var word: u32 = 0, a_cursor: Size = 0, b_cursor: Size = 0
-  while word < word_count {
-    left = a.stretch_at(word, edit a_cursor)
-    if left.bits == 0 {
-      word = left.end
-      continue
-    }
-
-    right = b.stretch_at(word, edit b_cursor)
-    if passes(left.bits, right.bits) { return true }
-    word = min(left.end, right.end)
-  }
-
-  false
-}
-
 // Roughly what it costs to read the whole set.
 fn VersionSet.weight(self) -> Size {
   if self is :scattered(stretches) { stretches.size } else { 1 }
@@ -124,9 +106,53 @@ pub fn VersionSet.has(self, version: Version) -> Bool {
 }
 
 pub fn VersionSet.has_all(self, other: VersionSet) -> Bool {
-  if self is :empty { return other is :empty }
-  if self is :run(a) and other is :run(b) { return a.start <= b.start and b.end <= a.end }
-  not any_word(other, self, (wanted, held) => (wanted & ~held) != 0)
+  match other {
+    :empty => true
+    :run(wanted) => match self {
+      :empty => false
+      :run(held) => held.start <= wanted.start and wanted.end <= held.end
+      :scattered(held) => not any_bit_in(held.value, wanted, flip: all_bits)
+    }
+    :scattered(wanted) => match self {
+      :empty => false
+      :run(held) => is_inside(wanted.value, held)
+      :scattered(held) => is_subset(wanted.value, held.value)
+    }
+  }
+}
+
+fn is_subset(wanted: [Stretch], held: [Stretch]) -> Bool {
+  var wanted_at = 0, held_at = 0
+  while wanted_at < wanted.size {
+    (left, right) = (wanted[wanted_at], held[held_at])
+    if (left.bits & ~right.bits) != 0 { return false }
+
+    // A small set mustn't pay for reading all of a large one.
+    if held.size > 8 * wanted.size and left.bits == 0 {
+      held_at = held.partition_point(stretch => stretch.end <= left.end)
+      wanted_at += 1
+    } else {
+      wanted_at += Int(left.end <= right.end)
+      held_at += Int(right.end <= left.end)
+    }
+  }
+
+  true
+}
+
+// Whether any bit in the window is set, once those in `flip` have been flipped in every word.
+fn any_bit_in(stretches: [Stretch], window: Span, flip: u64) -> Bool {
+  if window.is_empty() { return false }
+  var word = window.start / 64
+  var at = stretches.partition_point(stretch => stretch.end <= word)
+  while word <= (window.end - 1) / 64 {
+    part = window.stretch_at(word)
+    if (part.bits & (stretches[at].bits ^ flip)) != 0 { return true }
+    word = min(part.end, stretches[at].end)
+    at += Int(word == stretches[at].end)
+  }
+
+  false
 }
 
 // Whether any version is in both the set and the window.
@@ -134,7 +160,7 @@ pub fn VersionSet.meets(self, window: Span) -> Bool {
   match self {
     :empty => false
     :run(span) => max(span.start, window.start) < min(span.end, window.end)
-    :scattered(_) => any_word(VersionSet.of(window), self, (a, b) => (a & b) != 0)
+    :scattered(stretches) => any_bit_in(stretches.value, window, flip: 0)
   }
 }
 

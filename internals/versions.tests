@@ -67,6 +67,15 @@ test "meets and within agree with bits, for every set and span of six pieces" {
   }
 }
 
+test "has_all finds a small set in a much larger one" {
+  var even = VersionSet.empty
+  for step in 0..u32(100) { even = even.union(only(step * 200)) }
+  expect even.has_all(only(400).union(only(19_800)))
+  expect not even.has_all(only(400).union(only(each(u32(399), 19_801, 30_000))))
+}
+
+fn only(version: Version) -> VersionSet { VersionSet.of(Span { start: version, end: version + 1 }) }
+
 test "an accumulator gives the union of what was added" (seed: u32) {
   var rng = random.new(seed), accumulator = Accumulator.new(), model = List.filled(10_000, false)
   for _ in 0..rng.below(60) {
