@@ -99,9 +99,7 @@ pub fn History.create(edit self, take values: List<V>) -> ObjectId fails Problem
   start = u32(@fields.cell_count())
   @slots.add(CellRange { start, end: start + u32(values.size) })
   @object_count += 1
-  for value in take values {
-    @fields.add_cell(value, since: @fields.present(), owner: slot)
-  }
+  for value in take values { @fields.add_cell(value, owner: slot) }
 
   ObjectId { slot, generation: @slots.generation_of(slot) }
 }

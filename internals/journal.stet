@@ -70,10 +70,9 @@ fn Journal.entry_for(self, cell: u32, version: Version) -> Size {
   at
 }
 
-// Adds a cell at the end, as if it had held the value from the given version on.
-pub fn Journal.add_cell(edit self, take value: T, since: Version, owner: u32) {
+pub fn Journal.add_cell(edit self, take value: T, owner: u32) {
   if not @postponed.is_empty() { @catch_up() }
-  @cells.push(Cell { value, since, previous: no_entry, owner })
+  @cells.push(Cell { value, since: @present(), previous: no_entry, owner })
 }
 
 pub inline fn Journal.set(edit self, cell: u32, take value: T) {

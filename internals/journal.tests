@@ -1,6 +1,6 @@
 fn journal_of(values: [Int]) -> Journal<Int> {
   var journal = Journal<Int>.new()
-  for owner, value in values { journal.add_cell(value, 0, u32(owner)) }
+  for owner, value in values { journal.add_cell(value, u32(owner)) }
   journal
 }
 

@@ -1,48 +1,43 @@
 // The table of objects: where each one's fields are, and at which moments it exists.
 
 import ./directory { Directory }
-import ./journal { CellRange, Journal, lookahead }
+import ./journal { CellRange, lookahead }
+import ./lineage { Lineage }
 import ./versions { Span, Version, VersionSet, open_end }
 
 // A slot that reaches this generation is never used again, since starting over would revive its
 // old ids.
 const last_generation: u32 = 0xffff_ffff
 
-// An object that was created since the last collection is young, and has a cell in
-// `Slots.is_created`. Any other has the versions in which it was found reachable, which for a
-// vacant slot is none.
+// An object that was created since the last collection is young, and has a number in the lineage.
+// Any other has the versions in which it was found reachable, which for a vacant slot is none.
 type Lifetime = young(u32) | traced(VersionSet)
 
 // An object's fields are consecutive cells. `generation` is the number of objects that have been
 // freed from this slot.
 type Slot { cells: CellRange, generation: u32, lifetime: Lifetime }
 
+// What decides which objects a version has, if it was sealed since the last collection.
+type FreshVersion { origin: Version, tip: u32 }
+
 pub type Slots {
   slots: List<Slot> = [],
   vacant: List<u32> = [],
   // This lists only objects of generation 0 that exist in every version from `last_start` on.
   directory: Directory = Directory.new(),
-  // Going back undoes a creation like any change. Version 0 here stands for all the versions that
-  // the last collection kept, and the fresh ones follow it.
-  is_created: Journal<Bool>,
+  lineage: Lineage = Lineage.new(),
   // A collection drops an object's values from the versions that can't reach it, so the object has
   // to be absent from those, and from every later moment that's built on one of them. A moment's
   // origin is the version of the last collection that it's built on.
   present_origin: Version = 0,
-  fresh_origins: List<Version> = [],
+  fresh_versions: List<FreshVersion> = [],
   first_fresh: Version = 0,
   // The objects that are young, or that came or went after the last window's start.
   pub readonly recent: List<u32> = [],
   last_start: Version = 0,
 }
 
-pub fn Slots.new() -> Slots { Slots { is_created: no_creations() } }
-
-fn no_creations() -> Journal<Bool> {
-  var is_created = Journal<Bool>.new()
-  _ = is_created.seal()
-  is_created
-}
+pub fn Slots.new() -> Slots { Slots {} }
 
 pub fn Slots.count(self) -> Size { @slots.size }
 pub fn Slots.cells_of(self, index: u32) -> CellRange { @slots[index].cells }
@@ -61,7 +56,7 @@ pub inline fn Slots.find(self, index: u32, generation: u32) -> CellRange? {
 fn Slots.find_in_slot(self, index: u32, generation: u32) -> CellRange? {
   slot = try @slots.get(index)
   exists = slot.generation == generation and match slot.lifetime {
-    :young(cell) => @is_created.get(cell)
+    :young(number) => @lineage.has(number)
     :traced(versions) => versions.has(@present_origin)
   }
 
@@ -73,9 +68,7 @@ pub fn Slots.next_index(self) -> u32 { @vacant.last() else u32(@slots.size) }
 
 pub fn Slots.add(edit self, cells: CellRange) {
   index = @next_index()
-  young = u32(@is_created.cell_count())
-  @is_created.add_cell(false, since: 0, owner: index)
-  @is_created.set(young, true)
+  young = @lineage.add()
   @recent.push(index)
   if @vacant.pop() is none {
     @slots.push(Slot { cells, generation: 0, lifetime: :young(young) })
@@ -103,17 +96,17 @@ fn Slots.update_directory(edit self, index: u32) {
 }
 
 pub fn Slots.seal(edit self) {
-  @fresh_origins.push(@present_origin)
-  _ = @is_created.seal()
+  @fresh_versions.push(FreshVersion { origin: @present_origin, tip: @lineage.tip })
 }
 
 pub fn Slots.restore(edit self, version: Version) {
   if version < @first_fresh {
     @present_origin = version
-    @is_created.restore(0)
+    @lineage.return_to(0)
   } else {
-    @present_origin = @fresh_origins[version - @first_fresh]
-    @is_created.restore(version - @first_fresh + 1)
+    fresh = @fresh_versions[version - @first_fresh]
+    @present_origin = fresh.origin
+    @lineage.return_to(fresh.tip)
   }
 }
 
@@ -185,8 +178,8 @@ pub fn Slots.finish_collection(
   }
 
   @recent = recent
-  @is_created = no_creations()
-  @fresh_origins = []
+  @lineage = Lineage.new()
+  @fresh_versions = []
   (@present_origin, @first_fresh) = (present, present)
   freed.sorted()
 }

@@ -8,7 +8,7 @@ test "a slot is retired before its generation can wrap around" {
     objects = copy slots.recent
     freed = slots.finish_collection(objects, objects.map(_ => VersionSet.empty), 0)
     for index in freed { _ = slots.free(index) }
-    expect freed.size == freed_count and slots.is_created.log_size() == 0
+    expect freed.size == freed_count and slots.lineage.tip == 0
   }
 
   expect slots.next_index() == 1
