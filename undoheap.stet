@@ -6,6 +6,8 @@
 
 pub module
 
+part collecting
+
 import ./internals/journal { CellRange, Journal, Merge, batch_size, lookahead }
 import ./internals/links { LinkJoiner }
 import ./internals/slots { Slots }
@@ -193,115 +195,4 @@ pub fn History.collect(edit self, keep: [Bookmark]) fails Problem {
 
   @kept_marks = kept.map(version => @bookmark_of(version))
   @keep_versions(kept)
-}
-
-fn History.keep_versions(edit self, kept: [Version]) {
-  start = @slots.begin_collection(kept, @support.has_base())
-  var merge = @fields.begin_merge(Window.new(start, kept, @fields.present()))
-  findings = @trace(merge)
-  lost = @slots.finish_collection(findings.objects, findings.reachable_in, Version(kept.size))
-  var batch_cells = List<u32>()
-  for batch in findings.objects.chunks(batch_size) {
-    @list_cells(batch, edit batch_cells)
-    for cell in batch_cells { @fields.prefetch(cell) }
-    @fields.prefetch_chains(merge, batch_cells)
-    for slot in batch {
-      (cells, lifetime) = (@slots.cells_of(slot), @slots.versions_of(slot))
-      for cell in cells.start..cells.end { @fields.merge_cell(edit merge, cell, lifetime) }
-    }
-  }
-
-  @fields.finish_merge(merge)
-  @object_count -= lost.size
-  var freed = lost.map(slot => @slots.free(slot))
-  freed.retain(cells => cells.start < cells.end)
-  freed.sort_by_int(cells => cells.start)
-  @fields.remove_cells(freed, (slot, first_cell) => @slots.move_cells(slot, first_cell))
-}
-
-// The lists are for one batch, and are kept to save allocating them.
-type Scanner {
-  scanned_count: Size = 0,
-  cells: List<u32> = [],
-  joiner: LinkJoiner = LinkJoiner.new(),
-  links: List<Link> = [],
-}
-
-// Finds the versions that reach each object that may have come or gone in the window.
-fn History.trace(edit self, merge: Merge) -> Findings {
-  var scanner = Scanner {}
-  @support.begin_trace(@slots.count())
-  if @support.has_base() {
-    for batch in merge.changed_cells.chunks(batch_size) {
-      @read_values(merge, batch, edit scanner.joiner)
-      @list_links(edit scanner, link => not lasts_throughout(link.versions))
-      @support.add_changed_links(scanner.links, merge.window)
-    }
-  } else {
-    var changed = List<Link>()
-    while @scan_objects(merge, edit scanner) {
-      @support.rank_by_lasting_links(scanner.links, edit changed)
-    }
-
-    @support.add_changed_links(changed, merge.window)
-  }
-
-  while @scan_objects(merge, edit scanner) {
-    @support.add_suspects_links(scanner.links, merge.window)
-  }
-
-  // Even an object that's been gone for a long time can be written to, by going back to it.
-  var asked = copy @slots.recent
-  if @fields.has_rewritten_before(merge.window.start) {
-    for cell in merge.changed_cells {
-      owner = @fields.owner_of(cell)
-      if not @support.is_ranked(owner) { asked.push(owner) }
-    }
-
-    asked.sort_by_int(slot => slot)
-    asked.dedup()
-  }
-
-  @support.finish_trace(merge.window, asked)
-}
-
-// Lists the links of the next objects that are to be scanned. Returns false if there are none.
-fn History.scan_objects(self, merge: Merge, edit scanner: Scanner) -> Bool {
-  batch = @support.to_scan[scanner.scanned_count..].first_items(batch_size)
-  scanner.scanned_count += batch.size
-  @list_cells(batch, edit scanner.cells)
-  @read_values(merge, scanner.cells, edit scanner.joiner)
-  @list_links(edit scanner, _ => true)
-  not batch.is_empty()
-}
-
-fn History.list_cells(self, objects: [u32], edit cells: List<u32>) {
-  cells.clear()
-  for slot in objects { @slots.prefetch(slot) }
-  for slot in objects {
-    own = @slots.cells_of(slot)
-    for cell in own.start..own.end { cells.push(cell) }
-  }
-}
-
-fn History.read_values(self, merge: Merge, cells: [u32], edit joiner: LinkJoiner) {
-  @fields.prefetch_chains(merge, cells)
-  for cell in cells.first_items(lookahead) { @fields.prefetch(cell) }
-  for at, cell in cells {
-    if cells.get(at + lookahead) is some(coming) { @fields.prefetch(coming) }
-    if cells.get(at + lookahead / 2) is some(coming) { @fields.prefetch_entry(merge, coming) }
-    source = @fields.owner_of(cell)
-    @fields.each_value(merge, cell, (value, since) => {
-      value.each_link(target => joiner.add_link(target.slot))
-      joiner.end_value(source, since)
-    })
-  }
-}
-
-fn History.list_links(self, edit scanner: Scanner, is_wanted: fn(Link) -> Bool) {
-  scanner.links.clear()
-  scanner.joiner.drain(link => if is_wanted(link) {
-    @support.prefetch(link)
-    scanner.links.push(link)
-  })
 }
