@@ -192,6 +192,7 @@ fn Tracker.take_item(edit self, holder: ObjectId) -> ObjectId? {
 fn Tracker.toggle_door(edit self) {
   tile = @rng.below(@plan.map_height - 1) * @plan.map_width + @rng.below(@plan.map_width - 1)
   side = if @rng.below(2) == 0 { east } else { south }
+  if not @history.has(@tiles[tile]) { return }
   @set_door(tile, side, is_open: @history.get(@tiles[tile], side) is :nothing)
 }
 

@@ -121,3 +121,24 @@ test "an object that comes back and is given its old value again needs no entry"
   history.collect(marks)
   expect history.log_size() == 2
 }
+
+test "a field with a long past is still read correctly after an older object is freed" {
+  var history = History<Value>.new([:number(0), :number(0)])
+  root = history.root()
+  (older, busy) = (history.create([:number(0)]), history.create([:number(0), :number(0)]))
+  history.set(root, 0, :link(busy))
+  marks = List.filled_by(500, move => {
+    for field in 0..2 { history.set(busy, field, :number(2 * move + field)) }
+    history.mark()
+  })
+
+  history.set(root, 1, :link(older))
+  history.collect(marks)
+  history.return_to(marks[499])
+  history.collect(marks)
+  expect history.object_count == 2
+  for move, bookmark in marks {
+    history.return_to(bookmark)
+    for field in 0..2 { expect history.get(busy, field) == :number(2 * move + field) }
+  }
+}
