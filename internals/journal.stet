@@ -26,6 +26,8 @@ pub type Journal<T: Owned + Copy + Key> {
   segment_starts: List<Size> = [],
   landmarks: Landmarks = Landmarks.new(),
   // A collection can leave a cell with no value in some versions, but only ones before this.
+  gaps_end: Version = 0,
+  // The version that was the present at the last collection.
   first_fresh: Version = 0,
   // The restores that are still to be carried out, in order. The present shows the last of them.
   postponed: List<Version> = [],
@@ -133,8 +135,8 @@ fn Journal.drop_reverted_entries(edit self) {
 // Gives the present a sealed version's values. They're logged like any other writes, so the
 // versions in between can still be restored.
 pub fn Journal.restore(edit self, version: Version) {
-  // A fresh version has a value for every cell that an earlier one has.
-  if version >= @first_fresh {
+  // A version that's in no gap has a value for every cell that an earlier one has.
+  if version >= @gaps_end {
     while @postponed.last() is some(earlier) and earlier <= version {
       add_version(edit @canceled, earlier, @present())
       @postponed.pop()

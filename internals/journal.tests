@@ -120,6 +120,15 @@ test "keeping some versions leaves each with the values it had, and no entry tha
   }
 }
 
+test "coming back to a version that a collection kept writes nothing either" {
+  var journal = journal_with_rows([[1], [2], [2]])
+  journal.finish_merge(journal.begin_merge(Window.new(0, [0, 1], journal.present())))
+  journal.restore(0)
+  journal.restore(1)
+  journal.catch_up()
+  expect journal.log.size == 1 and journal.get(0) == 2
+}
+
 // Each row is a version, and says of each cell what it holds and whether that's wanted.
 type Rows = List<[(Few, Bool); 3]> where not it.is_empty()
 

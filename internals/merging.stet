@@ -36,6 +36,7 @@ pub const batch_size = 512
 pub fn Journal.begin_merge(edit self, take window: Window) -> Merge {
   @catch_up()
   @canceled.sort()
+  @gaps_end = min(@gaps_end, window.start)  // The merge finds the later ones again.
   first_entry = @segment_start(window.start)
   @landmarks.truncate(first_entry, at => @log[at].cell)
   changed_cells = @cells_changed_from(first_entry)
@@ -216,6 +217,8 @@ fn Journal.merge_values(
     } else if may_repeat and successor != no_entry and @log[successor].value == @log[at].value {
       (@log[successor].since, end) = (since, dropped)
     } else {
+      next_start = if successor == no_entry { newest.since } else { @log[successor].since }
+      if end < next_start { @gaps_end = max(@gaps_end, next_start) }
       (@log[at].since, successor) = (since, at)
     }
 
