@@ -164,6 +164,7 @@ fn Journal.catch_up(edit self) {
     version = @postponed[turn]
     @earliest_restored = min(@earliest_restored, version)
     for at in @segment_starts[version]..@log.size {
+      @prefetch_restored(at + lookahead, version)
       entry = @log[at]
       if entry.since <= version and entry.value != @cells[entry.cell].value {
         cell = entry.cell
@@ -179,30 +180,25 @@ fn Journal.catch_up(edit self) {
 // The number of entries that there would be if each restore had been carried out at once.
 pub fn Journal.log_size(self) -> Size {
   versions = (@postponed + @canceled).sorted()
-  earliest = versions.first() else return @log.size
-  var size = @log.size
-  for at in @segment_starts[earliest]..@log.size {
-    cell = @log[at].cell
-    if @cells[cell].previous == at and @would_log(cell, versions) { size += 1 }
+  if versions.is_empty() { return @log.size }
+
+  // An entry that covers any of the versions covers the last one that isn't after its segment.
+  var unwritten = List<u32>()
+  for turn, version in versions {
+    next = versions.get(turn + 1) else @present()
+    for at in @segment_starts[version]..@segment_start(next) {
+      @prefetch_restored(at + lookahead, version)
+      entry = @log[at]
+      if entry.since > version or @cells[entry.cell].since == @present() { continue }
+      if entry.value != @cells[entry.cell].value { unwritten.push(entry.cell) }
+    }
   }
 
-  size
+  unwritten.sort_by_int(cell => cell)
+  unwritten.dedup()
+  @log.size + unwritten.size
 }
 
-// Whether restoring these versions, which have to be sorted, would add an entry for the cell.
-fn Journal.would_log(self, cell: u32, versions: [Version]) -> Bool {
-  if @cells[cell].since == @present() { return false }
-  var at = @cells[cell].previous
-  while at >= @segment_starts[versions[0]] {
-    entry = @log[at]
-    if versions.get(versions.partition_point(version => version < entry.since)) is some(version)
-        and @segment_starts[version] <= at
-        and entry.value != @cells[cell].value {
-      return true
-    }
-
-    at = entry.previous
-  }
-
-  false
+fn Journal.prefetch_restored(self, at: Int, version: Version) {
+  if @log.get(at) is some(entry) and entry.since <= version { @cells.prefetch(entry.cell) }
 }

@@ -182,6 +182,24 @@ pub fn Journal.merge_cell(edit self, edit merge: Merge, cell: u32, wanted: Versi
   @merge_values(edit merge, cell, start, versions => wanted.meets(versions))
 }
 
+// Whether restoring these versions, which have to be sorted, would add an entry for the cell.
+fn Journal.would_log(self, cell: u32, versions: [Version]) -> Bool {
+  if @cells[cell].since == @present() { return false }
+  var at = @cells[cell].previous
+  while at >= @segment_starts[versions[0]] {
+    entry = @log[at]
+    if versions.get(versions.partition_point(version => version < entry.since)) is some(version)
+        and @segment_starts[version] <= at
+        and entry.value != @cells[cell].value {
+      return true
+    }
+
+    at = entry.previous
+  }
+
+  false
+}
+
 // This leaves the cell linked to its last entry before the window, and `finish_merge` links the
 // rest.
 fn Journal.merge_values(
