@@ -90,7 +90,7 @@ pub fn History.has(self, id: ObjectId) -> Bool { @slots.find(id.slot, id.generat
 // Makes an object with one field for each value. Link to it before the next collection, or that
 // will free it.
 pub fn History.create(edit self, take values: List<V>) -> ObjectId fails Problem {
-  tested claim if fails { identical(self, old self) }
+  claim if fails { identical(self, old self) }
 
   for value in values { @check_links(value) }
   if values.size > max_count - @fields.cell_count() { fail :full }
@@ -118,8 +118,8 @@ pub fn History.get(self, id: ObjectId, field: Int) -> read V fails Problem {
 }
 
 pub fn History.set(edit self, id: ObjectId, field: Int, take value: V) fails Problem {
-  tested claim if fails { identical(self, old self) }
-  tested claim if succeeds { identical(@get(id, field), old value) }
+  claim if fails { identical(self, old self) }
+  claim if succeeds { identical(@get(id, field), old value) }
 
   cell = @cell_of(id, field)
   @check_links(value)
@@ -141,7 +141,7 @@ inline fn History.check_links(self, value: V) fails Problem {
 
 // Gives the present moment a bookmark.
 pub fn History.mark(edit self) -> Bookmark fails Problem {
-  tested claim if fails { identical(self, old self) }
+  claim if fails { identical(self, old self) }
 
   if @fields.present() >= max_count - 1 { fail :full }  // The present needs a number too.
 
@@ -155,7 +155,7 @@ pub fn History.mark(edit self) -> Bookmark fails Problem {
 // Makes the present what it was at the bookmark. Later bookmarks stay valid, so this is both undo
 // and redo, but changes that were made since the last call of `mark` are lost.
 pub fn History.return_to(edit self, bookmark: Bookmark) fails Problem {
-  tested claim if fails { identical(self, old self) }
+  claim if fails { identical(self, old self) }
 
   version = @version_of(bookmark)
   @fields.restore(version)
@@ -187,7 +187,7 @@ pub fn History.log_size(self) -> Size { @fields.log_size() }
 // any order, and may have repeats. Each kept moment is left with just the objects that its root
 // reaches.
 pub fn History.collect(edit self, keep: [Bookmark]) fails Problem {
-  tested claim if fails { identical(self, old self) }
+  claim if fails { identical(self, old self) }
 
   var kept = keep.map(bookmark => @version_of(bookmark))
   kept.sort()
