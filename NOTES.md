@@ -16,5 +16,6 @@
 ## Other rules
 - An id prints as its slot and generation, as in `#3.0`.
 - The list that `collect` takes may be in any order and have repeats. If any bookmark in it was already forgotten, the whole call is refused.
+- If a call is wrong in several ways, a missing object is reported first, then a missing field, then a dangling link.
 - An object's number of fields is fixed when it's created.
 - A collection gives back the memory of fields and log entries, though it may keep room for up to a quarter more than are left, for the next ones to use. A freed object's slot, of a few dozen bytes, is kept for the next object that's created.

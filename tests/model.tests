@@ -103,7 +103,7 @@ fn Pair.set(edit self, id: ObjectId, field: Int, value: Value) {
     return
   }
 
-  if field >= fields.size {
+  if not 0 <= field < fields.size {
     expect @history.set(id, field, value) fails :no_such_field
   } else if is_dangling {
     expect @history.set(id, field, value) fails :dangling_link
@@ -207,6 +207,27 @@ fn Pair.pick_value(self, edit rng: random.Rng) -> Value {
   }
 }
 
+// Some objects are too wide for the directory.
+fn pick_width(edit rng: random.Rng) -> Int {
+  if rng.chance(0.04) { rng.between(30, 40) } else { rng.below(4) }
+}
+
+// Mostly picks a field that the object has, and otherwise one just outside it.
+fn Pair.pick_field(self, edit rng: random.Rng, id: ObjectId) -> Int {
+  width = @present.get(id)?.size else 0
+  if width > 0 and rng.chance(0.8) { rng.below(width) } else { rng.between(-1, width + 1) }
+}
+
+// A wide object has few links, or one of them would nearly always dangle.
+fn Pair.pick_values(self, edit rng: random.Rng) -> List<Value> {
+  width = pick_width(edit rng)
+  List.filled_by(width, field => if field < width - 3 {
+    :number(field)
+  } else {
+    @pick_value(edit rng)
+  })
+}
+
 fn Pair.take_step(edit self, edit rng: random.Rng, collect_chance: F64) {
   if rng.chance(collect_chance) {
     share = rng.float()
@@ -218,10 +239,13 @@ fn Pair.take_step(edit self, edit rng: random.Rng, collect_chance: F64) {
   }
 
   match rng.below(16) {
-    0..=2 => @create(List.filled_by(rng.below(4), _ => @pick_value(edit rng)))
+    0..=2 => @create(@pick_values(edit rng))
     3..=6 => @mark()
     7 => if pick(edit rng, @moments.keys(), @marks) is some(bookmark) { @return_to(bookmark) }
-    else => @set(@pick_id(edit rng), rng.below(3), @pick_value(edit rng))
+    else => {
+      id = @pick_id(edit rng)
+      @set(id, @pick_field(edit rng, id), @pick_value(edit rng))
+    }
   }
 }
 

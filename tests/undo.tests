@@ -1,4 +1,4 @@
-import ../undoheap { History }
+import ../undoheap { History, ObjectId }
 import ./values { Value }
 
 test "going back restores the values, and later bookmarks still work" {
@@ -57,4 +57,49 @@ test "an object may have no fields" {
 test "a value can be printed, even if it has a link" {
   history = History<Value>.new([])
   expect "{Value.link(history.root())}" == "link(#0.0)"
+}
+
+test "a missing object is reported first, then a missing field, then a dangling link" {
+  var history = History<Value>.new([:number(0)])
+  before = history.mark()
+  absent = history.create([:number(0)])
+  history.return_to(before)
+  if each(false, true) { history.collect([]) }
+
+  bad_field = each(-1, 1, Int.min_value(), Int.max_value())
+  expect history.get(absent, bad_field) fails :no_such_object
+  expect history.set(absent, bad_field, :link(absent)) fails :no_such_object
+  expect history.set(absent, 0, :link(absent)) fails :no_such_object
+  expect history.set(history.root(), bad_field, :link(absent)) fails :no_such_field
+  expect history.set(history.root(), 0, :link(absent)) fails :dangling_link
+}
+
+fn fields_of(history: History<Value>, id: ObjectId) -> List<Value> {
+  List.filled_by(history.field_count(id), field => copy history.get(id, field))
+}
+
+// The widths are on both sides of what the directory can hold, and of 8 and 16 bits.
+test "each field of a wide object has its own value, before and after its cells move" {
+  width = each(31, 32, 33, 257, 1025, 65_537)
+  first = List.filled_by(width, field => Value.number(field))
+  second = List.filled_by(width, field => Value.number(-1 - field))
+  var history = History<Value>.new([:number(0)])
+  (older, wide, newer) = (history.create(first), history.create(first), history.create([first[7]]))
+  history.set(history.root(), 0, :links([older, wide, newer]))
+  history.collect([])
+
+  history.set(history.root(), 0, :links([wide, newer]))
+  before = history.mark()
+  for field, value in second { history.set(wide, field, value) }
+  after = history.mark()
+  for _ in 0..2 {
+    for (bookmark, expected) in [(before, first), (after, second)] {
+      history.return_to(bookmark)
+      expect fields_of(history, wide) == expected and fields_of(history, newer) == [first[7]]
+      expect history.get(wide, width) fails :no_such_field
+    }
+
+    history.collect([before, after])
+    expect history.object_count == 3 and history.log_size() == width
+  }
 }
