@@ -1,3 +1,4 @@
+import random
 import ../undoheap { Bookmark, History }
 import ./values { Value }
 
@@ -140,5 +141,35 @@ test "a field with a long past is still read correctly after an older object is 
   for move, bookmark in marks {
     history.return_to(bookmark)
     for field in 0..2 { expect history.get(busy, field) == :number(2 * move + field) }
+  }
+}
+
+// The torch has no value at the second moment, so going there can't cancel an earlier return, and
+// the returns pile up until their list is cut down.
+test "long browsing with no writes shows each moment, though an object is absent from one" (
+  seed: u32,
+) {
+  var history = History<Value>.new([:number(0)]), rng = random.new(seed)
+  root = history.root()
+  torch = history.create([:text("lit")])
+  history.set(root, 0, :link(torch))
+  lit = history.mark()
+  history.set(torch, 0, :text("dropped"))
+  history.set(root, 0, :number(0))
+  dropped = history.mark()
+  history.return_to(lit)
+  history.set(torch, 0, :text("out"))
+  out = history.mark()
+  history.collect([lit, dropped, out])
+
+  for _ in 0..40 {
+    bookmark = [lit, dropped, out][rng.below(3)]
+    history.return_to(bookmark)
+    if bookmark == dropped {
+      expect history.get(root, 0) == :number(0) and not history.has(torch)
+    } else {
+      expect history.get(root, 0) == :link(torch)
+      expect history.get(torch, 0) == :text(if bookmark == lit { "lit" } else { "out" })
+    }
   }
 }

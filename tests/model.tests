@@ -308,3 +308,27 @@ test "it also agrees when each collection keeps most of what the last one kept" 
     pair.expect_present()
   }
 }
+
+// Goes among the moments often enough that the list of postponed returns has to be cut down.
+fn Pair.browse(edit self, edit rng: random.Rng) {
+  moments = @moments.keys()
+  for _ in 0..6 * moments.size {
+    @return_to(moments[rng.below(moments.size)])
+    @expect_present()
+  }
+}
+
+test "it also agrees during long browsing, and in whatever follows" (seed: u64) {
+  var rng = random.new(seed), pair = Pair.new()
+  for _ in 0..5 {
+    for _ in 0..rng.below(25) { pair.play(edit rng) }
+    if rng.chance(0.8) {
+      pair.collect(pair.moments.keys().filter(_ => rng.chance(0.7)))
+    }
+
+    for _ in 0..rng.below(3) { pair.play(edit rng) }
+    pair.browse(edit rng)
+  }
+
+  pair.collect(pair.moments.keys())
+}
