@@ -129,6 +129,7 @@ fn Journal.drop_reverted_entries(edit self) {
     }
   }
 
+  @log_peak = max(@log_peak, @log.size)
   @log.truncate(end)
 }
 

@@ -34,7 +34,7 @@ pub type Slots {
   first_fresh: Version = 0,
   // The objects that are young, or that came or went after the last window's start.
   pub readonly recent: List<u32> = [],
-  last_start: Version = 0,
+  pub readonly last_start: Version = 0,
 }
 
 pub fn Slots.new() -> Slots { Slots {} }
