@@ -3,6 +3,7 @@
 - **Does going back lose the later moments?** SPEC.md says that *any* kept moment can be returned to, so here it doesn't. Going back counts as one more change, and only a collection drops a bookmark. Changes made since the last bookmark are lost by going back, so mark first if you may want them again.
 - **Is the present always kept?** Here it is, whether or not it has a bookmark.
 - **Does a kept moment still show objects that it couldn't reach?** SPEC.md says both that it shows exactly the objects it had, and that unreachable ones are freed. Here a moment "had" what its root could reach. Before a collection the others can still be used, and after it they're absent from that moment, even if another moment keeps them alive.
+- **May the trace take the moments a period at a time?** Rule 6 asks for a single trace. But on a list that's been reordered many times over, a single order of visits sent the moments through it nearly one by one, which is what SPEC.md rules out. So here the trace then goes a period at a time, and all of a period's moments share the work.
 - **Should a history be saved to disk?** SPEC.md doesn't ask for it, so it lives in memory only.
 
 ## Rules that must always hold

@@ -81,9 +81,11 @@ These times for a first `collect` are from test/large.stet:
 | Ten years of weekly sessions, a million moves | 1,090,001 → 442,273 | 3,914,645 → 539,993 | 1,519 | 0.35 s |
 | A list that grows at every moment | 1,000,001 | 999,999 | 1,000,000 | 0.18 s |
 | A tile map with doors, entered at a new tile each time | 250,001 | 26,110 | 1,000 | 0.75 s |
-| A doubly linked ring, with 20 entries moved at each moment | 20,001 | 119,692 | 1,000 | 0.13 s |
+| A doubly linked ring, with 20 entries moved at each moment | 20,001 | 119,692 | 1,000 | 0.11 s |
+| A smaller one, reordered many times over | 5,001 | 178,736 | 1,500 | 0.12 s |
+| The same, with one entry moved at each moment | 2,001 | 119,880 | 20,000 | 0.07 s |
 
-The trace visits each object once if the links have no cycles, and usually a few times if they do. At worst it's one visit for each kept moment in the window.
+The trace visits each object once if the links have no cycles, and usually a few times if they do. If it takes more, and the links have changed more often than there are objects and lasting links, it starts over and takes the moments a period at a time. A doubly linked list then costs a visit or two for each link that it ever had, however often it's been reordered. A long singly linked one costs more: about 150 visits for each of 50,000 entries, after 30,000 moves. At worst it's one visit for each kept moment in the window, and four more for the first try.
 
 ## What's proved and what's tested
 **Proved,** for the field types that the programs here use: a `create`, `set`, `mark`, `return_to` or `collect` that's refused changes nothing, and after a `set` succeeds, a `get` of that field can only return the new value. That it leaves other fields alone is only tested.

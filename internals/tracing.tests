@@ -1,4 +1,5 @@
 import random
+import sim
 
 fn span(start: Int, end: Int) -> Span { Span { start: u32(start), end: u32(end) } }
 
@@ -129,4 +130,67 @@ test "the versions of a reordered list are traced together" {
   traced = trace_versions(chain_size + 1, links, span(0, 50))
   expect traced.visit_count <= 2 * chain_size
   expect traced.reachable_in.all(versions => versions == VersionSet.of(span(0, 50)))
+}
+
+// The links of a list that has some entries moved before each version. Its ends stay in place.
+fn reordered_list(
+  size: Size,
+  moves_per_version: Int,
+  version_count: Int,
+  is_doubly_linked: Bool,
+) -> List<Link> {
+  var rng = random.new(1), links = List<Link>()
+  var after = List.filled_by(size + 1, entry => entry + 1), since = List.filled(size + 1, 0)
+  var before = List.filled_by(size + 1, entry => entry - 1)
+  for version in 0..version_count {
+    for _ in 0..moves_per_version {
+      (moved, anchor) = (rng.between(1, size - 1), rng.below(size))
+      if anchor == moved or anchor == before[moved] { continue }
+      joins = [(before[moved], after[moved]), (moved, after[anchor]), (anchor, moved)]
+      for (first, second) in joins {
+        if since[first] < version { links.push(link(first, after[first], since[first], version)) }
+        (after[first], before[second], since[first]) = (second, first, version)
+      }
+    }
+  }
+
+  for entry in 0..size {
+    links.push(link(entry, after[entry], since[entry], version_count))
+  }
+
+  if not is_doubly_linked { return links }
+  links + links.map(forward => Link { ..forward, source: forward.target, target: forward.source })
+}
+
+// Rebuilding each version of the doubly linked lists would take 17 and 65 visits for each link.
+test "a list that's reordered over and over takes a few visits for each link that it ever had" {
+  (size, moves_per_version, version_count) = each((400, 4, 600), (400, 1, 4000))
+  is_doubly_linked = each(false, true)
+  links = reordered_list(size, moves_per_version, version_count, is_doubly_linked)
+  traced = trace_versions(size + 1, links, span(0, version_count))
+  expect traced.visit_count <= (if is_doubly_linked { 2 } else { 6 }) * links.size
+  expect traced.reachable_in.all(versions => versions == VersionSet.of(span(0, version_count)))
+}
+
+test "a tangled list that's cut here and there agrees with a search of each version" (seed: u32) {
+  var rng = random.new(seed)
+  (size, version_count) = (rng.between(5, 25), rng.between(30, 100))
+  links = reordered_list(size, 1, version_count, rng.chance(0.5)).filter(_ => rng.chance(0.95))
+  graph = Graph.new(size + 1, visit => for each_link in links { visit(each_link) })
+  by_periods = graph.trace_by_periods(span(0, version_count)).reachable_in
+  expect graph.trace(span(0, version_count)).reachable_in == by_periods
+  for version in 0..u32(version_count) {
+    expected = reachable_at(links, version)
+    for object, versions in by_periods { expect versions.has(version) == expected.has(u32(object)) }
+  }
+}
+
+test "objects that have equal sets in each period share a single set for both" {
+  var flickering = VersionSet.empty
+  for step in 0..100 {
+    flickering = flickering.union(VersionSet.of(span(step * 99, step * 99 + 1)))
+  }
+
+  (a, b) = (List.filled(1000, flickering), List.filled(1000, VersionSet.of(span(20_000, 20_001))))
+  expect sim.bytes_allocated(() => _ = unions(a, b)) < 100 * a.size
 }

@@ -15,6 +15,10 @@ pub data Span { start: Version, end: Version }
 pub fn Span.is_empty(self) -> Bool { @start >= @end }
 pub fn Span.has(self, version: Version) -> Bool { @start <= version < @end }
 
+pub fn Span.within(self, window: Span) -> Span {
+  Span { start: max(@start, window.start), end: min(@end, window.end) }
+}
+
 // Bit b of word w stands for version w * 64 + b. This many words cover every Version.
 const word_count: u32 = 1 << 26
 const all_bits: u64 = 0xffff_ffff_ffff_ffff
@@ -174,9 +178,7 @@ pub fn VersionSet.changes_after(self, version: Version) -> Bool {
 pub fn VersionSet.within(self, window: Span) -> VersionSet {
   match self {
     :empty => :empty
-    :run(span) => {
-      VersionSet.of(Span { start: max(span.start, window.start), end: min(span.end, window.end) })
-    }
+    :run(span) => VersionSet.of(span.within(window))
     :scattered(stretches) => {
       if is_inside(stretches.value, window) { return self }
       if not @meets(window) { return :empty }

@@ -175,17 +175,17 @@ fn tile_map() {
   collect_and_check("tile map", edit history, keep)
 }
 
-// A long doubly linked ring, in which every link changes sooner or later.
-fn reshuffled_ring() {
+// A doubly linked ring, in which every link changes sooner or later.
+fn reshuffled_ring(size: Size, moves_per_moment: Int, moment_count: Size) {
   var history = History<Value>.new([:number(0)]), rng = random.new(4)
-  entries = List.filled_by(20_000, _ => history.create([:number(0), :number(0)]))
+  entries = List.filled_by(size, _ => history.create([:number(0), :number(0)]))
   for index, entry in entries {
     join(edit history, entry, entries[(index + 1) % entries.size])
   }
 
   history.set(history.root(), 0, :link(entries[0]))
-  keep = List.filled_by(1000, _ => {
-    for _ in 0..20 {
+  keep = List.filled_by(moment_count, _ => {
+    for _ in 0..moves_per_moment {
       (moved, anchor) = (entries[rng.below(entries.size)], entries[rng.below(entries.size)])
       if moved == anchor { continue }
       join(edit history, neighbor(history, moved, 0), neighbor(history, moved, 1))
@@ -196,7 +196,8 @@ fn reshuffled_ring() {
     history.mark()
   })
 
-  collect_and_check("reshuffled ring", edit history, keep)
+  collect_and_check("reshuffled ring of {size}", edit history, keep)
+  if history.object_count != size + 1 { panic("an entry was lost") }
 }
 
 fn join(edit history: History<Value>, first: ObjectId, second: ObjectId) {
@@ -233,6 +234,8 @@ fn main() {
   flickering_map()
   hot_potato()
   tile_map()
-  reshuffled_ring()
+  reshuffled_ring(20_000, moves_per_moment: 20, moment_count: 1000)
+  reshuffled_ring(5000, moves_per_moment: 20, moment_count: 1500)
+  reshuffled_ring(2000, moves_per_moment: 1, moment_count: 20_000)
   busy_fields()
 }
