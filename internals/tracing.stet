@@ -39,6 +39,7 @@ pub fn Graph.trace(self, all_versions: Span) -> Trace {
   Trace { ..trace, visit_count: max_visits + trace.visit_count }
 }
 
+// allow(may-not-terminate): each cut halves the range of the changes, so it's at most 33 deep.
 fn Graph.trace_by_periods(self, period: Span) -> Trace {
   middle = @busy_middle(period) else return @sweep_fully(period)
   (first, second) = (Span { ..period, end: middle }, Span { ..period, start: middle })
