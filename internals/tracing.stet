@@ -18,8 +18,10 @@
 //
 // Each visit gives an object at least one new version, so at worst it's visited once for each.
 
+part proofs/tracing
+
 import ./sweeps { SweepQueue }
-import ./versions { Accumulator, Span, Version, VersionSet }
+import ./versions { Accumulator, Span, Version, VersionSet, open_end }
 
 // Objects are numbered from 0, which is the root.
 pub data Link { source: u32, target: u32, versions: Span }
@@ -27,10 +29,47 @@ pub data Link { source: u32, target: u32, versions: Span }
 // `visit_count` measures the work that was done.
 pub data Trace { reachable_in: List<VersionSet>, visit_count: Int }
 
+// Each object has just the versions in which a path of that version's links leads to it.
+pub spec fn Graph.is_traced_as(self, all_versions: Span, reachable_in: [VersionSet]) -> Bool {
+  reachable_in.size == @edge_starts.size - 1 and every object, versions in reachable_in {
+    every version: Version {
+      versions.holds(version) == (all_versions.has(version) and @reaches(version, object))
+    }
+  }
+}
+
+spec data Route { length: Int }
+
+spec fn Graph.reaches(self, version: Version, object: Int) -> Bool {
+  opaque
+  any path: Route { @reaches_within(version, object, path.length) }
+}
+
+spec fn Graph.reaches_within(self, version: Version, object: Int, length: Int) -> Bool {
+  decreases length
+
+  object == 0
+    or (length > 0 and any source in 0..@edge_starts.size - 1 {
+      @has_link(version, source, object) and @reaches_within(version, source, length - 1)
+    })
+}
+
+spec fn Graph.has_link(self, version: Version, source: Int, target: Int) -> Bool {
+  0 <= source < @edge_starts.size - 1
+    and @edge_starts[source] <= @edge_starts[source + 1] <= @edges.size
+    and leads_to(@edges[@edge_starts[source]..@edge_starts[source + 1]], version, target)
+}
+
+spec fn leads_to(edges: [Edge], version: Version, target: Int) -> Bool {
+  any edge in edges { edge.target == target and edge.versions.has(version) }
+}
+
 // Sweeps that are going well take no more than this for each object, on average.
 const fair_visit_count = 4
 
 pub fn Graph.trace(self, all_versions: Span) -> Trace {
+  claim @is_traced_as(all_versions, result.reachable_in)
+
   if @busy_middle(all_versions) is none { return @sweep_fully(all_versions) }
 
   max_visits = fair_visit_count * @object_count()
@@ -41,10 +80,14 @@ pub fn Graph.trace(self, all_versions: Span) -> Trace {
 
 // allow(may-not-terminate): each cut halves the range of the changes, so it's at most 33 deep.
 fn Graph.trace_by_periods(self, period: Span) -> Trace {
+  claim @is_traced_as(period, result.reachable_in)
+
   middle = @busy_middle(period) else return @sweep_fully(period)
   (first, second) = (Span { ..period, end: middle }, Span { ..period, start: middle })
   earlier = @within(first).trace_by_periods(first)
   later = @within(second).trace_by_periods(second)
+  proof same_links_same_trace(@within(first), self, first, earlier.reachable_in)
+  proof same_links_same_trace(@within(second), self, second, later.reachable_in)
   Trace {
     reachable_in: unions(earlier.reachable_in, later.reachable_in),
     visit_count: earlier.visit_count + later.visit_count,
@@ -53,10 +96,18 @@ fn Graph.trace_by_periods(self, period: Span) -> Trace {
 
 // Where to cut the period, if its links change more often than it has objects and lasting links.
 fn Graph.busy_middle(self, period: Span) -> Version? {
-  var lasting_count = 0, change_count = 0, first = period.end, last = period.start
+  claim if result is some(middle) { period.start < middle < period.end }
+
+  var lasting_count = 0, change_count = 0, first = open_end, last: Version = 0
   for edge in @edges {
+    invariant (first, last, change_count) == (open_end, 0, 0)
+      or period.start < first <= last < period.end
+
     lasting_count += Int(edge.versions == period)
     for change in [edge.versions.start, edge.versions.end] {
+      invariant (first, last, change_count) == (open_end, 0, 0)
+        or period.start < first <= last < period.end
+
       if period.start < change < period.end {
         (change_count, first, last) = (change_count + 1, min(first, change), max(last, change))
       }
@@ -68,13 +119,26 @@ fn Graph.busy_middle(self, period: Span) -> Version? {
 
 // The objects behind one link have equal sets in a row, and should go on sharing a single one.
 fn unions(a: [VersionSet], b: [VersionSet]) -> List<VersionSet> {
+  require a.size == b.size
+  claim result.size == a.size and are_unions(result, a, b)
+
   var sets = List<VersionSet>()
   for at in 0..a.size {
+    invariant sets.size == at and are_unions(sets, a, b)
+
     is_repeat = at > 0 and a[at] == a[at - 1] and b[at] == b[at - 1]
     sets.push(if is_repeat { copy sets[at - 1] } else { a[at].union(b[at]) })
   }
 
   sets
+}
+
+spec fn are_unions(sets: [VersionSet], a: [VersionSet], b: [VersionSet]) -> Bool {
+  sets.size <= min(a.size, b.size) and every at, versions in sets {
+    every version: Version {
+      versions.holds(version) == (a[at].holds(version) or b[at].holds(version))
+    }
+  }
 }
 
 fn Graph.sweep_fully(self, all_versions: Span) -> Trace {
@@ -83,6 +147,8 @@ fn Graph.sweep_fully(self, all_versions: Span) -> Trace {
 
 // Returns none if there are versions left to pass on after this many visits.
 fn Graph.sweep(self, all_versions: Span, max_visits: Int) -> Trace? {
+  claim if result is some(trace) { @is_traced_as(all_versions, trace.reachable_in) }
+
   object_count = @object_count()
   order = @reverse_postorder()
   var ranks = List.filled(object_count, u32(0))
@@ -94,13 +160,37 @@ fn Graph.sweep(self, all_versions: Span, max_visits: Int) -> Trace? {
   queue.add(ranks[0])
   var detours = Deque<u32>()
   is_on_detour = @detour_ends(order, ranks, all_versions)
+  proof root_is_reached(self)
   while visit_count < max_visits {
+    invariant @has_only_reached(all_versions, reachable_in, arrivals)
+    invariant has_come(all_versions, 0, reachable_in, arrivals)
+    invariant @has_passed_on(reachable_in, reachable_in, arrivals)
+
+    spec passed_on = reachable_in
     object = detours.pop_front() else order[queue.pop() else break]
     fresh = arrivals[object].drain().without(reachable_in[object])
     reachable_in[object] = reachable_in[object].union(fresh)
     visit_count += 1
 
-    for edge in @edges_from(object) {
+    edges = @edges_from(object)
+    for at, edge in edges {
+      invariant @has_only_reached(all_versions, reachable_in, arrivals)
+      invariant has_come(all_versions, 0, reachable_in, arrivals)
+      invariant @has_passed_on(passed_on, reachable_in, arrivals)
+      invariant every done in edges[..at] {
+        every version: Version {
+          if fresh.holds(version) and done.versions.has(version) {
+            is_marked(done.target, version, reachable_in, arrivals)
+          }
+        }
+      }
+
+      prove every version: Version {
+        if fresh.holds(version) and edge.versions.has(version) { @reaches(version, edge.target) }
+      } by {
+        link_extends_path(self, version, object, edge.target)
+      }
+
       passed = fresh.within(edge.versions)
       if passed is :empty or reachable_in[edge.target].has_all(passed) { continue }
       if arrivals[edge.target].is_empty() {
@@ -115,11 +205,9 @@ fn Graph.sweep(self, all_versions: Span, max_visits: Int) -> Trace? {
     }
   }
 
-  if arrivals.all(waiting => waiting.is_empty()) {
-    Trace { reachable_in, visit_count }
-  } else {
-    none
-  }
+  if not arrivals.all(waiting => waiting.is_empty()) { return none }
+  proof settled_sets_are_whole(self, all_versions, reachable_in)
+  Trace { reachable_in, visit_count }
 }
 
 // Marks both ends of each link that closes a cycle, and that only some versions have.
@@ -165,6 +253,13 @@ pub fn Graph.new(object_count: Size, each_link: fn(fn(Link))) -> Graph {
 // Ranks follow an object's first edges, so those should be the ones that most versions can take.
 // On a tile map with doors, this saves nine visits in ten.
 fn put_longest_first(edit edges: [Edge]) {
+  claim edges.size == old edges.size
+  claim every version: Version {
+    every target: u32 {
+      leads_to(edges, version, target) == leads_to(old edges, version, target)
+    }
+  }
+
   if edges.size > 1 {
     edges.sort_by(edge => Int(edge.versions.start) - edge.versions.end)
   }
@@ -172,19 +267,45 @@ fn put_longest_first(edit edges: [Edge]) {
 
 // The same objects, with only the part of each link that's in the period.
 fn Graph.within(self, period: Span) -> Graph {
-  var edge_starts: List<Size> = [0], edges = List<Edge>()
-  for object in 0..u32(@object_count()) {
-    start = edges.size
-    for edge in @edges_from(object) {
-      versions = edge.versions.within(period)
-      if not versions.is_empty() { edges.push(Edge { ..edge, versions }) }
-    }
+  claim result.edge_starts.size == @edge_starts.size and result.agrees_with(self, period)
 
-    put_longest_first(edit edges[start..])
-    edge_starts.push(edges.size)
+  var graph = Graph { edge_starts: [0], edges: [] }
+  for object in 0..u32(@object_count()) {
+    invariant graph.edge_starts.size == object + 1 and graph.edge_starts[object] == graph.edges.size
+    invariant every start in graph.edge_starts { start <= graph.edges.size }
+    invariant graph.agrees_with(self, period)
+
+    spec before = graph
+    add_edges_within(edit graph.edges, @edges_from(object), period)
+    graph.edge_starts.push(graph.edges.size)
+    proof object_is_added(before, graph)
   }
 
-  Graph { edge_starts, edges }
+  graph
+}
+
+fn add_edges_within(edit edges: List<Edge>, added: [Edge], period: Span) {
+  claim edges.size >= old edges.size and edges[..old edges.size] == old edges
+  claim every version in period.start..period.end {
+    every target: u32 {
+      leads_to(edges[old edges.size..], version, target) == leads_to(added, version, target)
+    }
+  }
+
+  start = edges.size
+  for at, edge in added {
+    invariant edges.size >= start and edges[..start] == old edges
+    invariant every version in period.start..period.end {
+      every target: u32 {
+        leads_to(edges[start..], version, target) == leads_to(added[..at], version, target)
+      }
+    }
+
+    versions = edge.versions.within(period)
+    if not versions.is_empty() { edges.push(Edge { ..edge, versions }) }
+  }
+
+  put_longest_first(edit edges[start..])
 }
 
 fn Graph.object_count(self) -> Size { @edge_starts.size - 1 }
