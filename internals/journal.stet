@@ -5,7 +5,7 @@
 // Restoring a version counts as writing its values, but that work waits for the next write or seal.
 // Until then, reads look in the log. So a visit to the past costs only what's read there.
 
-part merging
+part merging, proofs/journal
 
 import ./landmarks { Landmarks }
 import ./versions { Span, Version, VersionSet, open_end }
@@ -39,7 +39,38 @@ pub type Journal<T: Owned + Copy + Key> {
   log_peak: Size = 0,
 }
 
-pub fn Journal.new() -> Journal<T> { Journal {} }
+// What a cell holds in a sealed version. That's none before it was added, and in a gap.
+pub spec fn Journal.value_at(self, cell: Int, version: Int) -> T? {
+  if not 0 <= cell < @cells.size { return none }
+  if @cells[cell].since <= version { return @cells[cell].value }
+  at = @entry_of(cell, version)
+  if at == no_entry { none } else { @log[at].value }
+}
+
+// What it holds at present.
+pub spec fn Journal.shown(self, cell: Int) -> T? {
+  @value_at(cell, @postponed.last() else @segment_starts.size)
+}
+
+// The earlier journal's sealed versions are all as they were.
+pub spec fn Journal.has_past_of(self, earlier: Journal<T>) -> Bool {
+  every cell in 0..earlier.cells.size {
+    every version in 0..earlier.segment_starts.size {
+      identical(@value_at(cell, version), earlier.value_at(cell, version))
+    }
+  }
+}
+
+// Whether a cell that had a value in the earlier journal's present still has that one.
+pub spec fn Journal.still_shows(self, earlier: Journal<T>, cell: Int) -> Bool {
+  earlier.shown(cell) is none or identical(@shown(cell), earlier.shown(cell))
+}
+
+pub fn Journal.new() -> Journal<T> {
+  claim result.is_sound() and result.cell_count() == 0 and result.present() == 0
+
+  Journal {}
+}
 
 pub fn Journal.present(self) -> Version { Version(@segment_starts.size) }
 pub fn Journal.cell_count(self) -> Size { @cells.size }
@@ -48,6 +79,8 @@ pub fn Journal.prefetch(self, cell: u32) { @cells.prefetch(cell) }
 
 // The cell has to have a value in the version that was restored.
 pub inline fn Journal.get(self, cell: u32) -> read T {
+  claim if @is_sound() and @shown(cell) is some(value) { identical(result, value) }
+
   if @postponed.last() is some(version) and version < @cells[cell].since {
     return @log[@entry_for(cell, version)].value
   }
@@ -59,8 +92,16 @@ pub inline fn Journal.get(self, cell: u32) -> read T {
 const short_walk = 12
 
 fn Journal.entry_for(self, cell: u32, version: Version) -> Size {
+  spec wanted = @entry_of(cell, version)
+
+  claim if @is_sound() and wanted != no_entry { result == wanted }
+
   var at = @cells[cell].previous, step_count = 0
   while @log[at].since > version {
+    invariant if @is_sound() and wanted != no_entry {
+      wanted <= at < @log.size and @log[at].cell == cell
+    }
+
     at = @log[at].previous
     step_count += 1
     if step_count == short_walk
@@ -73,17 +114,35 @@ fn Journal.entry_for(self, cell: u32, version: Version) -> Size {
 }
 
 pub fn Journal.add_cell(edit self, take value: T, owner: u32) {
+  claim @cells.size == old @cells.size + 1 and @segment_starts.size == old @segment_starts.size
+  claim if (old self).is_sound() {
+    @is_sound()
+      and @has_past_of(old self)
+      and identical(@shown(old @cells.size), some(old value))
+      and every cell in 0..old @cells.size { @still_shows(old self, cell) }
+  }
+
   if not @postponed.is_empty() { @catch_up() }
   @cells.push(Cell { value, since: @present(), previous: no_entry, owner })
 }
 
 pub inline fn Journal.set(edit self, cell: u32, take value: T) {
+  claim @cells.size == old @cells.size and @segment_starts.size == old @segment_starts.size
+  claim if (old self).is_sound() {
+    @is_sound()
+      and @has_past_of(old self)
+      and identical(@shown(cell), some(old value))
+      and every other in 0..@cells.size { other == cell or @still_shows(old self, other) }
+  }
+
   if not @postponed.is_empty() { @catch_up() }
   @write(cell, value)
 }
 
 // Only a value that a sealed version held is logged, so a segment has each cell at most once.
 fn Journal.write(edit self, cell: u32, take value: T) {
+  claim if (old self).is_sound() { @is_sound() and @has_past_of(old self) }
+
   present = @present()
   edit written = @cells[cell]
   if written.since == present {
@@ -103,6 +162,15 @@ fn Journal.write(edit self, cell: u32, take value: T) {
 
 // Fixes the present values as a version that can be restored, and returns its number.
 pub fn Journal.seal(edit self) -> Version {
+  claim result == old @segment_starts.size
+    and @segment_starts.size == result + 1
+    and @cells.size == old @cells.size
+  claim if (old self).is_sound() {
+    @is_sound() and @has_past_of(old self) and every cell in 0..@cells.size {
+      @still_shows(old self, cell) and identical(@value_at(cell, result), @shown(cell))
+    }
+  }
+
   if not @postponed.is_empty() { @catch_up() }
   @canceled.clear()
   @drop_reverted_entries()
@@ -114,8 +182,16 @@ pub fn Journal.seal(edit self) -> Version {
 // A cell that's back at its last sealed value needs no entry. Without this, looking at an old
 // version and coming back would log everything that differs between the two.
 fn Journal.drop_reverted_entries(edit self) {
+  claim @cells.size == old @cells.size
+    and every cell in 0..@cells.size { identical(@cells[cell].value, old @cells[cell].value) }
+  claim if (old self).is_sound() { @is_sound() and @has_past_of(old self) }
+
   var end = @segment_starts.last() else return
   for at in end..@log.size {
+    invariant @cells.size == old @cells.size
+      and every cell in 0..@cells.size { identical(@cells[cell].value, old @cells[cell].value) }
+    invariant if (old self).is_sound() { @is_closing_up(old self, end, at) }
+
     edit cell = @cells[@log[at].cell]
     if cell.value == @log[at].value {
       (cell.since, cell.previous) = (@log[at].since, @log[at].previous)
@@ -136,9 +212,15 @@ fn Journal.drop_reverted_entries(edit self) {
 // Gives the present a sealed version's values. They're logged like any other writes, so the
 // versions in between can still be restored.
 pub fn Journal.restore(edit self, version: Version) {
+  claim @has_past_of(old self)
+    and every cell in 0..@cells.size { identical(@shown(cell), @value_at(cell, version)) }
+  claim if (old self).is_sound() and version < @segment_starts.size { @is_sound() }
+
   // A version that's in no gap has a value for every cell that an earlier one has.
   if version >= @gaps_end {
     while @postponed.last() is some(earlier) and earlier <= version {
+      invariant @postponed.is_prefix_of(old @postponed)
+
       add_version(edit @canceled, earlier, @present())
       @postponed.pop()
     }
@@ -152,6 +234,9 @@ pub fn Journal.restore(edit self, version: Version) {
 
 // Only a version's last place in the list matters, so endless browsing needn't fill the memory.
 fn add_version(edit versions: List<Version>, version: Version, version_count: Size) {
+  claim versions.last() == version
+  claim every kept in versions { kept == version or (old versions).has(kept) }
+
   versions.push(version)
   if versions.size > 2 * version_count {
     versions = Set.of(versions.reversed()).keys()
@@ -161,10 +246,33 @@ fn add_version(edit versions: List<Version>, version: Version, version_count: Si
 
 // Carries out the postponed restores.
 fn Journal.catch_up(edit self) {
+  claim @postponed.is_empty() and @cells.size == old @cells.size
+  claim if (old self).is_sound() {
+    @is_sound()
+      and @has_past_of(old self)
+      and every cell in 0..@cells.size { @still_shows(old self, cell) }
+  }
+
   for turn in 0..@postponed.size {
+    invariant @cells.size == old @cells.size
+    invariant if (old self).is_sound() { @is_sound() and @has_past_of(old self) }
+    invariant if turn == 0 { identical(@cells, old @cells) }
+    invariant if (old self).is_sound() and turn > 0 {
+      @has_written(@postponed[turn - 1], @log.size)
+    }
+
     version = @postponed[turn]
     @earliest_restored = min(@earliest_restored, version)
+    spec end = @log.size
     for at in @segment_starts[version]..@log.size {
+      invariant @cells.size == old @cells.size and end <= @log.size
+      invariant if (old self).is_sound() {
+        @is_sound()
+          and @has_past_of(old self)
+          and @has_written(version, at)
+          and every later in end..@log.size { @log[later].since > version }
+      }
+
       @prefetch_restored(at + lookahead, version)
       entry = @log[at]
       if entry.since <= version and entry.value != @cells[entry.cell].value {

@@ -4,7 +4,7 @@
 // Each block of this many entries has one landmark.
 const block_size = 64
 
-pub type Landmarks { by_cell: Map<u32, List<Size>>, block_count: Size }
+pub type Landmarks { pub readonly by_cell: Map<u32, List<Size>>, block_count: Size }
 
 pub fn Landmarks.new() -> Landmarks { Landmarks { by_cell: Map(), block_count: 0 } }
 
@@ -16,10 +16,31 @@ fn position_in(block: Size) -> Size {
 
 // Samples the log's first entries, whose cells mustn't change until `truncate` forgets them.
 pub fn Landmarks.extend_to(edit self, entry_count: Size, cell_at: fn(Size) -> u32) {
+  claim @adds_only_to(old self, entry_count, cell_at)
+
   while @block_count < entry_count / block_size {
+    invariant @adds_only_to(old self, entry_count, cell_at)
+
     position = position_in(@block_count)
     @by_cell.get_or_insert(cell_at(position), []).push(position)
     @block_count += 1
+  }
+}
+
+pub spec fn Landmarks.has(self, cell: u32, position: Int) -> Bool {
+  @by_cell.get(cell) is some(positions) and any own in positions { own == position }
+}
+
+spec fn Landmarks.adds_only_to(
+  self,
+  before: Landmarks,
+  entry_count: Size,
+  cell_at: fn(Size) -> u32,
+) -> Bool {
+  every cell, positions in @by_cell {
+    every position in positions {
+      before.has(cell, position) or (position < entry_count and cell_at(position) == cell)
+    }
   }
 }
 
