@@ -14,10 +14,31 @@ const max_cell_count = 31
 const unlisted: u16 = 0
 
 pub type Directory { bases: List<u32> = [], places: List<u16> = [] }
+  claim @places.size == @bases.size * group_size
 
-pub fn Directory.new() -> Directory { Directory {} }
+pub spec fn Directory.lists(self, slot: Int) -> Bool {
+  0 <= slot < @places.size and @places[slot] != unlisted
+}
+
+// Whether this is what it says about a slot that it lists.
+pub spec fn Directory.says(self, slot: Int, cells: CellRange, is_ageless: Bool) -> Bool {
+  @lists(slot)
+    and cells.start == @bases[slot / group_size] + @places[slot] / 64
+    and cells.end == cells.start + @places[slot] / 2 % 32
+    and is_ageless == (@places[slot] % 2 == 1)
+}
+
+pub fn Directory.new() -> Directory {
+  claim every slot: u32 { not result.lists(slot) }
+
+  Directory {}
+}
 
 pub inline fn Directory.find(self, slot: u32, must_be_ageless: Bool) -> CellRange? {
+  claim if result is some(cells) {
+    @says(slot, cells, true) or (@says(slot, cells, false) and not must_be_ageless)
+  }
+
   place = try @places.get(slot)
   if place == unlisted or (must_be_ageless and (place & 1) == 0) { return none }
   start = @bases[slot / group_size] + (place >> 6)
@@ -26,6 +47,9 @@ pub inline fn Directory.find(self, slot: u32, must_be_ageless: Bool) -> CellRang
 
 // This may drop the others in the slot's group, if their cells are far from these.
 pub fn Directory.put(edit self, slot: u32, cells: CellRange, is_ageless: Bool) {
+  claim not @lists(slot) or @says(slot, cells, is_ageless)
+  claim @adds_nothing_to(old self, slot)
+
   count = cells.end - cells.start
   if not 0 < count <= max_cell_count { return @remove(slot) }
 
@@ -45,5 +69,18 @@ pub fn Directory.put(edit self, slot: u32, cells: CellRange, is_ageless: Bool) {
 }
 
 pub fn Directory.remove(edit self, slot: u32) {
+  claim not @lists(slot) and @adds_nothing_to(old self, slot)
+
   if slot < @places.size { @places[slot] = unlisted }
+}
+
+// Whatever it says about the other slots, it said before.
+pub spec fn Directory.adds_nothing_to(self, before: Directory, slot: Int) -> Bool {
+  every other in 0..@places.size {
+    if other != slot and @lists(other) {
+      before.lists(other)
+        and @places[other] == before.places[other]
+        and @bases[other / group_size] == before.bases[other / group_size]
+    }
+  }
 }

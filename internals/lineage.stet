@@ -11,50 +11,135 @@ type Branch { start: u32 = 0, fork: u32 = 0, parent: u32 = 0, jump: u32 = 0, dep
 
 pub type Lineage {
   branches: List<Branch> = [Branch {}],
-  count: u32 = 0,
+  pub readonly count: u32 = 0,
   // The present's tip, and the branch that it's in.
   pub readonly tip: u32 = 0,
   tip_branch: u32 = 0,
 }
+  claim form_a_tree(@branches) and every branch in @branches { branch.start <= @count }
+  claim @tip <= @count and is_in_branch(@branches, @tip, @tip_branch)
+  claim @branches.size == 1 or @branches[@branches.size - 1].start < @count
 
-pub fn Lineage.new() -> Lineage { Lineage {} }
+// Whether the moment with this tip has the object.
+pub spec fn Lineage.had(self, tip: Int, number: Int) -> Bool {
+  opaque
+  any at in 0..@branches.size {
+    is_in_branch(@branches, tip, at)
+      and if number >= @branches[at].start { number < tip } else { inherits(@branches, at, number) }
+  }
+}
+
+spec fn is_in_branch(branches: [Branch], tip: Int, at: Int) -> Bool {
+  0 <= at < branches.size
+    and (at == 0 or branches[at].start < tip)
+    and every later in at + 1..branches.size { tip <= branches[later].start }
+}
+
+// Whether a branch's moments have an object that's older than the branch.
+spec fn inherits(branches: [Branch], at: Int, number: Int) -> Bool {
+  decreases at
+
+  if not 0 <= at < branches.size or branches[at].parent >= at { return false }
+  parent = branches[at].parent
+  if number >= branches[parent].start {
+    number < branches[at].fork
+  } else {
+    inherits(branches, parent, number)
+  }
+}
+
+spec fn form_a_tree(branches: [Branch]) -> Bool {
+  branches.size > 0 and branches[0] == Branch {} and every at, branch in branches {
+    (at == 0 or branch.parent < at)
+      and branch.jump <= at
+      and branch.fork <= branch.start
+      and (every earlier in 0..at { branches[earlier].start < branch.start })
+      and every number in 0..branches[branch.jump].start {
+        inherits(branches, at, number) == inherits(branches, branch.jump, number)
+      }
+  }
+}
+
+proof fn new_branch_changes_no_other(branches: [Branch], added: Branch, at: Int, number: Int) {
+  require at < branches.size
+  claim inherits(branches + [added], at, number) == inherits(branches, at, number)
+}
+
+pub fn Lineage.new() -> Lineage {
+  claim result.count == 0 and result.tip == 0
+
+  Lineage {}
+}
 
 // Creates an object in the present, and returns its number.
 pub fn Lineage.add(edit self) -> u32 {
-  if @tip < @count { @add_branch() }
+  claim result == old @count and @tip == @count == result + 1
+  claim every number: u32 {
+    @had(@tip, number) == (number == result or (old self).had(old @tip, number))
+  }
+
+  claim every tip in 0..=result {
+    every number: u32 { @had(tip, number) == (old self).had(tip, number) }
+  }
+
+  if @tip < @count {
+    branch = @next_branch()
+    prove every at in 0..@branches.size {
+      every number: u32 {
+        inherits(@branches + [branch], at, number) == inherits(@branches, at, number)
+      }
+    } by {
+      new_branch_changes_no_other(@branches, branch, at, number)
+    }
+
+    @branches.push(branch)
+    @tip_branch = u32(@branches.size - 1)
+  }
+
   @count += 1
   @tip = @count
   @count - 1
 }
 
-fn Lineage.add_branch(edit self) {
+fn Lineage.next_branch(self) -> Branch {
   parent = @branches[@tip_branch]
   above = @branches[parent.jump]
   are_even = parent.depth - above.depth == above.depth - @branches[above.jump].depth
   jump = if are_even { above.jump } else { @tip_branch }
-  @branches.push(Branch {
-    start: @count,
-    fork: @tip,
-    parent: @tip_branch,
-    jump,
-    depth: parent.depth + 1,
-  })
-
-  @tip_branch = u32(@branches.size - 1)
+  Branch { start: @count, fork: @tip, parent: @tip_branch, jump, depth: parent.depth + 1 }
 }
 
 pub fn Lineage.return_to(edit self, tip: u32) {
+  require tip <= @count
+  claim @tip == tip and @count == old @count
+  claim every other: u32 {
+    every number: u32 { @had(other, number) == (old self).had(other, number) }
+  }
+
   @tip = tip
   @tip_branch = u32(@branches[1..].partition_point(branch => branch.start < tip))
 }
 
 pub fn Lineage.has(self, number: u32) -> Bool {
-  var branch = @branches[@tip_branch]
-  if number >= branch.start { return number < @tip }
-  while number < @branches[branch.parent].start {
-    branch =
-      @branches[if number < @branches[branch.jump].start { branch.jump } else { branch.parent }]
+  claim result == @had(@tip, number)
+
+  var at = @tip_branch
+  if number >= @branches[at].start { return number < @tip }
+  while number < @branches[@branches[at].parent].start {
+    invariant at < @branches.size and number < @branches[at].start
+    invariant inherits(@branches, at, number) == inherits(@branches, @tip_branch, number)
+
+    branch = @branches[at]
+    at = if number < @branches[branch.jump].start { branch.jump } else { branch.parent }
   }
 
-  number < branch.fork
+  number < @branches[at].fork
+}
+
+pub proof fn only_older_objects_exist(lineage: Lineage) {
+  claim every tip: u32 {
+    every number: u32 {
+      if lineage.had(tip, number) { number < tip }
+    }
+  }
 }
