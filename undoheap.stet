@@ -6,7 +6,7 @@
 
 pub module
 
-part collecting
+part collecting, meaning
 
 import ./internals/journal { CellRange, Journal, Merge, batch_size, lookahead }
 import ./internals/links { LinkJoiner }
@@ -68,6 +68,17 @@ pub type History<V: Linked> {
 
 // Starts a history whose only object is the root, with these fields.
 pub fn History.new(take root_fields: List<V>) -> History<V> fails Problem {
+  claim if fails {
+    fails :dangling_link or (fails :full and old root_fields.size > max_count)
+  }
+
+  claim if succeeds { result.is_sound() and result.present() == 0 }
+  claim if succeeds {
+    every id: ObjectId { result.has_at(0, id) == (id == result.root()) } and every field: Int {
+      identical(result.field_at(0, result.root(), field), (old root_fields).get(field))
+    }
+  }
+
   var history = History<V> {
     slots: Slots.new(),
     object_count: 0,
@@ -85,14 +96,40 @@ pub fn History.new(take root_fields: List<V>) -> History<V> fails Problem {
 pub fn History.root(self) -> ObjectId { ObjectId { slot: 0, generation: 0 } }
 
 // Whether the object exists at present.
-pub fn History.has(self, id: ObjectId) -> Bool { @slots.find(id.slot, id.generation) is not none }
+pub fn History.has(self, id: ObjectId) -> Bool {
+  claim if @is_sound() { result == @has_at(@present(), id) }
+
+  @slots.find(id.slot, id.generation) is not none
+}
 
 // Makes an object with one field for each value. Link to it before the next collection, or that
 // will free it.
 pub fn History.create(edit self, take values: List<V>) -> ObjectId fails Problem {
-  claim if fails { identical(self, old self) }
+  spec before = old self
+  spec now = before.present()
 
-  for value in values { @check_links(value) }
+  claim if fails { identical(self, old self) }
+  claim if fails and before.is_sound() {
+    fails :dangling_link
+      or (fails :full
+        and (before.fields.cell_count() + old values.size > max_count
+          or before.slots.count() >= max_count))
+  }
+
+  // The id is new, and so is the object, which has these values. Nothing else changes.
+  claim if succeeds and before.is_sound() {
+    @carries_on(before)
+      and @present() == now
+      and @has_issued(result)
+      and not before.has_issued(result)
+      and @has_at(now, result)
+      and (every field: Int {
+        identical(@field_at(now, result, field), (old values).get(field))
+      })
+      and every other: ObjectId { other == result or @shows_alike(now, other, before, now) }
+  }
+
+  if values.any(value => @is_dangling(value)) { fail :dangling_link }
   if values.size > max_count - @fields.cell_count() { fail :full }
 
   slot = @slots.next_index()
@@ -101,28 +138,76 @@ pub fn History.create(edit self, take values: List<V>) -> ObjectId fails Problem
   start = u32(@fields.cell_count())
   @slots.add(CellRange { start, end: start + u32(values.size) })
   @object_count += 1
-  for value in take values { @fields.add_cell(value, owner: slot) }
+  @fields.add_cells(values, owner: slot)
 
   ObjectId { slot, generation: @slots.generation_of(slot) }
 }
 
 pub fn History.field_count(self, id: ObjectId) -> Size fails Problem {
+  claim if @is_sound() {
+    if @has_at(@present(), id) {
+      succeeds and every field: Int {
+        (@field_at(@present(), id, field) is not none) == (0 <= field < result)
+      }
+    } else {
+      fails :no_such_object
+    }
+  }
+
   cells = @slots.find(id.slot, id.generation) else fail :no_such_object
   cells.end - cells.start
 }
 
 pub fn History.get(self, id: ObjectId, field: Int) -> read V fails Problem {
+  claim if @is_sound() {
+    if not @has_at(@present(), id) {
+      fails :no_such_object
+    } else if @field_at(@present(), id, field) is some(value) {
+      succeeds and identical(result, value)
+    } else {
+      fails :no_such_field
+    }
+  }
+
   cell = @cell_of(id, field)
   @fields.prefetch(cell)  // A `set` often follows, and needs all of the cell.
   @fields.get(cell)
 }
 
 pub fn History.set(edit self, id: ObjectId, field: Int, take value: V) fails Problem {
+  spec before = old self
+  spec now = before.present()
+
   claim if fails { identical(self, old self) }
   claim if succeeds { identical(@get(id, field), old value) }
+  claim if before.is_sound() {
+    if not before.has_at(now, id) {
+      fails :no_such_object
+    } else if before.field_at(now, id, field) is none {
+      fails :no_such_field
+    } else {
+      succeeds or fails :dangling_link
+    }
+  }
+
+  // That field has the value, and nothing else changes.
+  claim if succeeds and before.is_sound() {
+    @carries_on(before)
+      and @present() == now
+      and identical(@field_at(now, id, field), some(old value))
+      and every other: ObjectId {
+        @has_at(now, other) == before.has_at(now, other) and every other_field: Int {
+          (other == id and other_field == field)
+            or identical(
+              @field_at(now, other, other_field),
+              before.field_at(now, other, other_field),
+            )
+        }
+      }
+  }
 
   cell = @cell_of(id, field)
-  @check_links(value)
+  if @is_dangling(value) { fail :dangling_link }
   @fields.set(cell, value)
 }
 
@@ -133,15 +218,28 @@ inline fn History.cell_of(self, id: ObjectId, field: Int) -> u32 fails Problem {
 }
 
 // Because every stored value passes this check, an object that exists links only to ones that do.
-inline fn History.check_links(self, value: V) fails Problem {
+internal inline fn History.is_dangling(self, value: V) -> Bool {
   var is_dangling = false
   value.each_link(target => if not @has(target) { is_dangling = true })
-  if is_dangling { fail :dangling_link }
+  is_dangling
 }
 
 // Gives the present moment a bookmark.
 pub fn History.mark(edit self) -> Bookmark fails Problem {
+  spec before = old self
+  spec now = before.present()
+
   claim if fails { identical(self, old self) }
+  claim if now < max_count - 1 { succeeds } else { fails :full }
+
+  // The bookmark shows what the present did, and still does.
+  claim if succeeds and before.is_sound() {
+    @carries_on(before)
+      and @present() == now + 1
+      and @is_marked(now, result)
+      and @shows_all_alike(now, before, now)
+      and @shows_all_alike(now + 1, before, now)
+  }
 
   if @fields.present() >= max_count - 1 { fail :full }  // The present needs a number too.
 
@@ -155,7 +253,20 @@ pub fn History.mark(edit self) -> Bookmark fails Problem {
 // Makes the present what it was at the bookmark. Later bookmarks stay valid, so this is both undo
 // and redo, but changes that were made since the last call of `mark` are lost.
 pub fn History.return_to(edit self, bookmark: Bookmark) fails Problem {
+  spec before = old self
+  spec now = before.present()
+
   claim if fails { identical(self, old self) }
+  claim if before.is_sound() {
+    if before.has_bookmark(bookmark) { succeeds } else { fails :no_such_bookmark }
+  }
+
+  // The present shows exactly what that moment does.
+  claim if succeeds and before.is_sound() {
+    @carries_on(before) and @present() == now and every moment in 0..now {
+      if before.is_marked(moment, bookmark) { @shows_all_alike(now, before, moment) }
+    }
+  }
 
   version = @version_of(bookmark)
   @fields.restore(version)
@@ -163,6 +274,13 @@ pub fn History.return_to(edit self, bookmark: Bookmark) fails Problem {
 }
 
 fn History.version_of(self, bookmark: Bookmark) -> Version fails Problem {
+  claim if fails { fails :no_such_bookmark } else if @is_sound() { @is_marked(result, bookmark) }
+  claim if @is_sound() {
+    every moment in 0..@present() {
+      if @is_marked(moment, bookmark) { succeeds and result == moment }
+    }
+  }
+
   fresh = bookmark.serial - @next_serial + @fields.present()
   if @kept_marks.size <= fresh < @fields.present() { return Version(fresh) }
 
@@ -177,6 +295,9 @@ fn History.bookmark_of(self, version: Int) -> Bookmark {
 
 // The bookmarks that can be returned to, oldest first.
 pub fn History.bookmarks(self) -> List<Bookmark> {
+  claim result.size == @present()
+    and every moment, bookmark in result { @is_marked(moment, bookmark) }
+
   List.filled_by(@fields.present(), version => @bookmark_of(version))
 }
 

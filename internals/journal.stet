@@ -52,10 +52,18 @@ pub spec fn Journal.shown(self, cell: Int) -> T? {
   @value_at(cell, @postponed.last() else @segment_starts.size)
 }
 
+pub spec fn Journal.sealed_count(self) -> Int { @segment_starts.size }
+pub spec fn Journal.owner(self, cell: Int) -> Int { @cells.get(cell)?.owner else -1 }
+
+// The present counts as the version after the last sealed one.
+pub spec fn Journal.seen_at(self, cell: Int, version: Int) -> T? {
+  if version < @sealed_count() { @value_at(cell, version) } else { @shown(cell) }
+}
+
 // The earlier journal's sealed versions are all as they were.
 pub spec fn Journal.has_past_of(self, earlier: Journal<T>) -> Bool {
   every cell in 0..earlier.cells.size {
-    every version in 0..earlier.segment_starts.size {
+    @owner(cell) == earlier.owner(cell) and every version in 0..earlier.segment_starts.size {
       identical(@value_at(cell, version), earlier.value_at(cell, version))
     }
   }
@@ -113,7 +121,32 @@ fn Journal.entry_for(self, cell: u32, version: Version) -> Size {
   at
 }
 
+pub fn Journal.add_cells(edit self, take values: List<T>, owner: u32) {
+  claim @has_added(old self, old values, owner)
+
+  for at, value in take values {
+    invariant @has_added(old self, (old values)[..at], owner)
+
+    @add_cell(value, owner)
+  }
+}
+
+spec fn Journal.has_added(self, earlier: Journal<T>, values: [T], owner: u32) -> Bool {
+  first = earlier.cells.size
+  @cells.size == first + values.size
+    and @sealed_count() == earlier.sealed_count()
+    and if earlier.is_sound() {
+      @is_sound()
+        and @has_past_of(earlier)
+        and (every cell in 0..first { @still_shows(earlier, cell) })
+        and every cell in first..@cells.size {
+          @owner(cell) == owner and identical(@shown(cell), some(values[cell - first]))
+        }
+    }
+}
+
 pub fn Journal.add_cell(edit self, take value: T, owner: u32) {
+  claim @owner(old @cells.size) == owner
   claim @cells.size == old @cells.size + 1 and @segment_starts.size == old @segment_starts.size
   claim if (old self).is_sound() {
     @is_sound()
@@ -182,14 +215,19 @@ pub fn Journal.seal(edit self) -> Version {
 // A cell that's back at its last sealed value needs no entry. Without this, looking at an old
 // version and coming back would log everything that differs between the two.
 fn Journal.drop_reverted_entries(edit self) {
-  claim @cells.size == old @cells.size
-    and every cell in 0..@cells.size { identical(@cells[cell].value, old @cells[cell].value) }
+  claim @cells.size == old @cells.size and every cell in 0..@cells.size {
+    identical(@cells[cell].value, old @cells[cell].value) and @owner(cell) == (old self).owner(cell)
+  }
+
   claim if (old self).is_sound() { @is_sound() and @has_past_of(old self) }
 
   var end = @segment_starts.last() else return
   for at in end..@log.size {
-    invariant @cells.size == old @cells.size
-      and every cell in 0..@cells.size { identical(@cells[cell].value, old @cells[cell].value) }
+    invariant @cells.size == old @cells.size and every cell in 0..@cells.size {
+      identical(@cells[cell].value, old @cells[cell].value)
+        and @owner(cell) == (old self).owner(cell)
+    }
+
     invariant if (old self).is_sound() { @is_closing_up(old self, end, at) }
 
     edit cell = @cells[@log[at].cell]

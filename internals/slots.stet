@@ -2,7 +2,7 @@
 
 import ./directory { Directory }
 import ./journal { CellRange, lookahead }
-import ./lineage { Lineage }
+import ./lineage { Lineage, only_older_objects_exist }
 import ./versions { Span, Version, VersionSet, open_end }
 
 // A slot that reaches this generation is never used again, since starting over would revive its
@@ -15,13 +15,13 @@ type Lifetime = young(u32) | traced(VersionSet)
 
 // An object's fields are consecutive cells. `generation` is the number of objects that have been
 // freed from this slot.
-type Slot { cells: CellRange, generation: u32, lifetime: Lifetime }
+pub type Slot { pub readonly cells: CellRange, pub readonly generation: u32, lifetime: Lifetime }
 
 // What decides which objects a version has, if it was sealed since the last collection.
 type FreshVersion { origin: Version, tip: u32 }
 
 pub type Slots {
-  slots: List<Slot> = [],
+  pub readonly slots: List<Slot> = [],
   vacant: List<u32> = [],
   // This lists only objects of generation 0 that exist in every version from `last_start` on.
   directory: Directory = Directory.new(),
@@ -31,13 +31,85 @@ pub type Slots {
   // origin is the version of the last collection that it's built on.
   present_origin: Version = 0,
   fresh_versions: List<FreshVersion> = [],
-  first_fresh: Version = 0,
+  pub readonly first_fresh: Version = 0,
   // The objects that are young, or that came or went after the last window's start.
   pub readonly recent: List<u32> = [],
   pub readonly last_start: Version = 0,
 }
 
-pub fn Slots.new() -> Slots { Slots {} }
+// The present counts as the version after the last sealed one.
+pub spec fn Slots.present(self) -> Int { @first_fresh + @fresh_versions.size }
+
+spec fn Slots.moment_of(self, version: Int) -> FreshVersion {
+  if 0 <= version < @first_fresh { return FreshVersion { origin: Version(version), tip: 0 } }
+  @fresh_versions.get(version - @first_fresh)
+    else FreshVersion { origin: @present_origin, tip: @lineage.tip }
+}
+
+// Whether the slot's object exists in a version.
+pub spec fn Slots.exists_at(self, index: Int, version: Int) -> Bool {
+  opaque
+  0 <= index < @slots.size and match @slots[index].lifetime {
+    :young(number) => @lineage.had(@moment_of(version).tip, number)
+    :traced(versions) => versions.holds(@moment_of(version).origin)
+  }
+}
+
+// Whether `add` is done with this generation of the slot.
+pub spec fn Slots.has_issued(self, index: Int, generation: Int) -> Bool {
+  0 <= index < @slots.size
+    and (generation < @slots[index].generation
+      or (generation == @slots[index].generation and not @vacant.has(u32(index))))
+}
+
+pub spec fn Slots.has_past_of(self, earlier: Slots) -> Bool {
+  every index: u32 {
+    every version in 0..earlier.present() {
+      @exists_at(index, version) == earlier.exists_at(index, version)
+    }
+  }
+}
+
+pub spec fn Slots.is_sound(self) -> Bool {
+  @present_origin <= @first_fresh < open_end
+    and @slots.size <= 1 << 32
+    and (every fresh in @fresh_versions {
+      fresh.origin <= @first_fresh and fresh.tip <= @lineage.count
+    })
+    and (every slot in @slots {
+      if slot.lifetime is :young(number) { number < @lineage.count }
+    })
+    and @has_true_vacancies()
+    and every index: u32 {
+      if @directory.lists(index) { @is_listed_rightly(index) }
+    }
+}
+
+spec fn Slots.has_true_vacancies(self) -> Bool {
+  every at, index in @vacant {
+    index < @slots.size
+      and @slots[index].lifetime is :traced(:empty)
+      and every earlier in 0..at { @vacant[earlier] != index }
+  }
+}
+
+spec fn Slots.is_listed_rightly(self, index: Int) -> Bool {
+  @slots.get(index) is some(slot)
+    and slot.generation == 0
+    and slot.lifetime is :traced(:run(span))
+    and span.start <= @last_start
+    and span.end == open_end
+    and @directory.says(index, slot.cells, span.start == 0)
+}
+
+pub fn Slots.new() -> Slots {
+  claim result.is_sound()
+    and result.slots.is_empty()
+    and result.first_fresh == 0
+    and result.present() == 0
+
+  Slots {}
+}
 
 pub fn Slots.count(self) -> Size { @slots.size }
 pub fn Slots.cells_of(self, index: u32) -> CellRange { @slots[index].cells }
@@ -46,6 +118,14 @@ pub fn Slots.generation_of(self, index: u32) -> u32 { @slots[index].generation }
 
 // Returns the cells of the slot's object, if that's of this generation and exists at present.
 pub inline fn Slots.find(self, index: u32, generation: u32) -> CellRange? {
+  claim if @is_sound() {
+    if @exists_at(index, @present()) and @slots[index].generation == generation {
+      result == @slots[index].cells
+    } else {
+      result is none
+    }
+  }
+
   if generation == 0 and @directory.find(index, @present_origin < @last_start) is some(cells) {
     return cells
   }
@@ -67,6 +147,37 @@ fn Slots.find_in_slot(self, index: u32, generation: u32) -> CellRange? {
 pub fn Slots.next_index(self) -> u32 { @vacant.last() else u32(@slots.size) }
 
 pub fn Slots.add(edit self, cells: CellRange) {
+  spec added = (old self).next_index()
+
+  claim if (old self).is_sound() {
+    @is_sound()
+      and @has_past_of(old self)
+      and @present() == (old self).present()
+      and @slots.size == max(old @slots.size, added + 1)
+      and added <= old @slots.size
+      and @slots[added].cells == cells
+      and (every index, slot in old @slots { index == added or identical(@slots[index], slot) })
+      and (every version in 0..=@present() { not (old self).exists_at(added, version) })
+      and every index: u32 {
+        @exists_at(index, @present()) == (index == added or (old self).exists_at(index, @present()))
+      }
+  }
+
+  claim if (old self).is_sound() {
+    every index: u32 {
+      every generation: u32 {
+        is_new = index == added and generation == @slots[added].generation
+        if is_new {
+          @has_issued(index, generation) and not (old self).has_issued(index, generation)
+        } else if (old self).has_issued(index, generation) {
+          @has_issued(index, generation)
+        }
+      }
+    }
+  }
+
+  proof only_older_objects_exist(@lineage)
+
   index = @next_index()
   young = @lineage.add()
   @recent.push(index)
@@ -96,10 +207,22 @@ fn Slots.update_directory(edit self, index: u32) {
 }
 
 pub fn Slots.seal(edit self) {
+  claim @present() == (old self).present() + 1 and if (old self).is_sound() { @is_sound() }
+  claim every index: u32 {
+    every version in 0..=@present() {
+      @exists_at(index, version) == (old self).exists_at(index, min(version, @present() - 1))
+    }
+  }
+
   @fresh_versions.push(FreshVersion { origin: @present_origin, tip: @lineage.tip })
 }
 
 pub fn Slots.restore(edit self, version: Version) {
+  claim @present() == (old self).present() and if (old self).is_sound() { @is_sound() }
+  claim @has_past_of(old self) and every index: u32 {
+    @exists_at(index, @present()) == (old self).exists_at(index, version)
+  }
+
   if version < @first_fresh {
     @present_origin = version
     @lineage.return_to(0)
