@@ -1,0 +1,125 @@
+// Laws about many calls in a row, for fields that hold links. It's only here for its proofs.
+import ./undoheap { Bookmark, History, Linked, ObjectId, Problem }
+
+pub type Field = text(Text) | link(ObjectId) | links(List<ObjectId>)
+
+pub Field is Linked {
+  fn each_link(self, visit: fn(ObjectId)) {
+    match self {
+      :text(_) => {}
+      :link(target) => visit(target)
+      :links(targets) => for target in targets { visit(target) }
+    }
+  }
+}
+
+// Whether the field links only to objects that exist at the moment.
+spec fn Field.has_targets_at(self, history: History<Field>, moment: Int) -> Bool {
+  match self {
+    :text(_) => true
+    :link(target) => history.has_at(moment, target)
+    :links(targets) => every target in targets { history.has_at(moment, target) }
+  }
+}
+
+spec fn links_lead_somewhere(history: History<Field>) -> Bool {
+  every moment in 0..=history.present() {
+    every id: ObjectId {
+      every field: Int {
+        if history.field_at(moment, id, field) is some(value) {
+          value.has_targets_at(history, moment)
+        }
+      }
+    }
+  }
+}
+
+pub fn start(root_fields: List<Field>) -> History<Field> fails Problem {
+  claim if succeeds { result.is_sound() and links_lead_somewhere(result) }
+
+  History<Field>.new(root_fields)
+}
+
+// A value is refused for its links only if one of them leads nowhere.
+pub fn store(edit history: History<Field>, id: ObjectId, field: Int, value: Field) fails Problem {
+  spec before = old history
+  spec now = before.present()
+
+  claim if before.is_sound() {
+    succeeds == (before.field_at(now, id, field) is not none and value.has_targets_at(before, now))
+  }
+
+  history.set(id, field, value)
+}
+
+pub fn add(edit history: History<Field>, values: List<Field>) -> ObjectId fails Problem {
+  spec before = old history
+
+  claim if before.is_sound() {
+    (fails :dangling_link)
+      == any value in values { not value.has_targets_at(before, before.present()) }
+  }
+
+  // A proof only knows the answer of a check that it has seen return.
+  for at, value in values {
+    invariant if history.is_sound() {
+      every checked in values[..at] {
+        history.is_dangling(checked) returns _
+          and history.is_dangling(checked) != checked.has_targets_at(history, history.present())
+      }
+    }
+
+    _ = is_dangling(history, value)
+  }
+
+  history.create(values)
+}
+
+fn is_dangling(history: History<Field>, value: Field) -> Bool {
+  claim history.is_dangling(value) returns _ and result == history.is_dangling(value)
+  claim if history.is_sound() { result != value.has_targets_at(history, history.present()) }
+
+  history.is_dangling(value)
+}
+
+pub type Call = create(List<Field>) | set(ObjectId, Int, Field) | mark | return_to(Bookmark)
+
+// Whatever is called, and whether or not it's refused, no bookmark's moment changes, and no link
+// comes to lead nowhere.
+pub fn play(edit history: History<Field>, calls: [Call]) {
+  claim if (old history).is_sound() { goes_on_from(history, old history) }
+
+  for call in calls {
+    invariant if (old history).is_sound() { goes_on_from(history, old history) }
+
+    make(edit history, call) catch _ {}
+  }
+}
+
+spec fn goes_on_from(history: History<Field>, earlier: History<Field>) -> Bool {
+  history.carries_on(earlier) and if links_lead_somewhere(earlier) { links_lead_somewhere(history) }
+}
+
+fn make(edit history: History<Field>, call: Call) fails Problem {
+  claim if (old history).is_sound() { goes_on_from(history, old history) }
+
+  match call {
+    :create(values) => _ = add(edit history, values)
+    :set(id, field, value) => store(edit history, id, field, value)
+    :mark => _ = history.mark()
+    :return_to(bookmark) => history.return_to(bookmark)
+  }
+}
+
+// Going back undoes any calls, including other returns.
+pub fn play_and_undo(edit history: History<Field>, calls: [Call]) fails Problem {
+  spec before = old history
+
+  claim if before.is_sound() and before.present() < 4_000_000_000 {
+    succeeds and history.shows_all_alike(history.present(), before, before.present())
+  }
+
+  bookmark = history.mark()
+  play(edit history, calls)
+  history.return_to(bookmark)
+}
