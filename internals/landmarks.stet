@@ -4,12 +4,31 @@
 // Each block of this many entries has one landmark.
 const block_size = 64
 
-pub type Landmarks { pub readonly by_cell: Map<u32, List<Size>>, block_count: Size }
+// `cells` has the cell of each block's landmark.
+pub type Landmarks { by_cell: Map<u32, List<Size>>, cells: List<u32> }
+  claim every cell, positions in @by_cell {
+    every at, position in positions {
+      @cells.get(position / block_size) == cell
+        and every earlier in 0..at { positions[earlier] / block_size < position / block_size }
+    }
+  }
 
-pub fn Landmarks.new() -> Landmarks { Landmarks { by_cell: Map(), block_count: 0 } }
+pub spec fn Landmarks.has(self, cell: u32, position: Int) -> Bool {
+  @by_cell.get(cell) is some(positions) and any own in positions { own == position }
+}
+
+pub fn Landmarks.new() -> Landmarks {
+  claim every cell: u32 {
+    every position: Size { not result.has(cell, position) }
+  }
+
+  Landmarks { by_cell: Map(), cells: [] }
+}
 
 // The place in the block is a hash, so that cells that are written in turn all get their share.
 fn position_in(block: Size) -> Size {
+  claim result / block_size == block
+
   mixed = u64(block) *% 0x9e37_79b9_7f4a_7c15
   block * block_size + Int(((mixed ^ (mixed >> 32)) *% 0xd6e8_feb8_6659_fd93) >> 32) % block_size
 }
@@ -18,17 +37,14 @@ fn position_in(block: Size) -> Size {
 pub fn Landmarks.extend_to(edit self, entry_count: Size, cell_at: fn(Size) -> u32) {
   claim @adds_only_to(old self, entry_count, cell_at)
 
-  while @block_count < entry_count / block_size {
+  while @cells.size < entry_count / block_size {
     invariant @adds_only_to(old self, entry_count, cell_at)
 
-    position = position_in(@block_count)
-    @by_cell.get_or_insert(cell_at(position), []).push(position)
-    @block_count += 1
+    position = position_in(@cells.size)
+    cell = cell_at(position)
+    @by_cell.get_or_insert(cell, []).push(position)
+    @cells.push(cell)
   }
-}
-
-pub spec fn Landmarks.has(self, cell: u32, position: Int) -> Bool {
-  @by_cell.get(cell) is some(positions) and any own in positions { own == position }
 }
 
 spec fn Landmarks.adds_only_to(
@@ -37,29 +53,64 @@ spec fn Landmarks.adds_only_to(
   entry_count: Size,
   cell_at: fn(Size) -> u32,
 ) -> Bool {
-  every cell, positions in @by_cell {
-    every position in positions {
-      before.has(cell, position) or (position < entry_count and cell_at(position) == cell)
+  every cell: u32 {
+    every position: Size {
+      if @has(cell, position) {
+        before.has(cell, position) or (position < entry_count and cell_at(position) == cell)
+      }
     }
   }
 }
 
 // Forgets the entries from this position on.
-pub fn Landmarks.truncate(edit self, entry_count: Size, cell_at: fn(Size) -> u32) {
-  while @block_count > entry_count / block_size {
-    @block_count -= 1
-    cell = cell_at(position_in(@block_count))
+pub fn Landmarks.truncate(edit self, entry_count: Size) {
+  claim every cell: u32 {
+    every position: Size {
+      if @has(cell, position) { (old self).has(cell, position) and position < entry_count }
+    }
+  }
+
+  while @cells.size > entry_count / block_size {
+    invariant every cell: u32 {
+      every position: Size {
+        if @has(cell, position) { (old self).has(cell, position) }
+      }
+    }
+
+    cell = @cells.remove(@cells.size - 1)
     @by_cell[cell].pop()
     if @by_cell[cell].is_empty() { @by_cell.swap_remove(cell) }
   }
 }
 
 pub fn Landmarks.move_cell(edit self, from: u32, to: u32) {
-  if @by_cell.swap_remove(from) is some(positions) { @by_cell[to] = positions }
+  claim every cell: u32 {
+    every position: Size {
+      if @has(cell, position) {
+        (cell != from and (old self).has(cell, position))
+          or (cell == to and (old self).has(from, position))
+      }
+    }
+  }
+
+  positions = @by_cell.swap_remove(from) else return
+  for at, position in positions {
+    invariant @cells.size == old @cells.size and every block, cell in @cells {
+      if old @cells[block] != from { cell == old @cells[block] }
+    }
+
+    invariant every done in positions[..at] { @cells[done / block_size] == to }
+
+    @cells[position / block_size] = to
+  }
+
+  @by_cell[to] = positions
 }
 
 // The cell's first landmark at or after a position.
 pub fn Landmarks.first_from(self, cell: u32, start: Size) -> Size? {
+  claim if result is some(position) { @has(cell, position) and position >= start }
+
   positions = try @by_cell.get(cell)
   positions.get(positions.partition_point(position => position < start))
 }

@@ -12,7 +12,7 @@ test "cells that are written in turn each have a landmark within a few hundred o
 test "truncating leaves what sampling the shorter log would" (kept: u16, dropped: u16) {
   var longer = Landmarks.new(), shorter = Landmarks.new()
   longer.extend_to(Int(kept) + dropped, position => u32(position % 100))
-  longer.truncate(kept, position => u32(position % 100))
+  longer.truncate(kept)
   shorter.extend_to(kept, position => u32(position % 100))
   expect longer == shorter
 }

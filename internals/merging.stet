@@ -38,7 +38,7 @@ pub fn Journal.begin_merge(edit self, take window: Window) -> Merge {
   @canceled.sort()
   @gaps_end = min(@gaps_end, window.start)  // The merge finds the later ones again.
   first_entry = @segment_start(window.start)
-  @landmarks.truncate(first_entry, at => @log[at].cell)
+  @landmarks.truncate(first_entry)
   changed_cells = @cells_changed_from(first_entry)
   has_long_chains = @log.size - first_entry > 2 * changed_cells.size
   if has_long_chains { @thin(window) }

@@ -13,19 +13,58 @@ pub type Window {
   // The new number for each old one, from the start to the present.
   new_numbers: List<Version>,
 }
+  claim @new_numbers.size > 0 and (@start == 0 or @kept.first() == @start)
+  claim every at, version in @kept {
+    @start + at <= version < @old_present() and every earlier in 0..at { @kept[earlier] < version }
+  }
+  claim every offset, number in @new_numbers { @is_new_number(@start + offset, number) }
 
-// `kept` has to be increasing, and to have every version before the start.
+pub spec fn Window.old_present(self) -> Int { @start + @new_numbers.size - 1 }
+pub spec fn Window.kept_count(self) -> Int { @start + @kept.size }
+
+// The old number of a kept version, or of the present.
+pub spec fn Window.old_number(self, number: Int) -> Int {
+  if number < @start { number } else { @kept.get(number - @start) else @old_present() }
+}
+
+// Whether this is the new number of the first kept version at or after an old one.
+pub spec fn Window.is_new_number(self, version: Int, number: Int) -> Bool {
+  min(version, @start) <= number <= min(version, @kept_count())
+    and every other in 0..=@kept_count() { (number <= other) == (version <= @old_number(other)) }
+}
+
 pub fn Window.new(start: Version, kept: [Version], present: Version) -> Window {
   require every i in 1..kept.size { kept[i - 1] < kept[i] }
+  require kept.last() is none or kept[kept.size - 1] < present
+  require start == 0 or kept.get(start) == start
+  claim result.start == start
+    and result.old_present() == present
+    and result.kept_count() == kept.size
+  claim every number, version in kept { result.old_number(number) == version }
 
+  proof increase_by_at_least_one(kept)
   var new_numbers = List<Version>()
   new_numbers.reserve_exact(Int(present - start) + 1)
   for position in Int(start)..kept.size {
+    invariant new_numbers.size == if position == start { 0 } else { kept[position - 1] - start + 1 }
+    invariant every offset, number in new_numbers {
+      start <= number < position
+        and start + offset <= kept[number]
+        and (number == start or kept[number - 1] < start + offset)
+    }
+
     new_numbers.grow_to(Int(kept[position] - start) + 1, Version(position))
   }
 
   new_numbers.grow_to(Int(present - start) + 1, Version(kept.size))
   Window { start, kept: copy kept[start..], new_numbers }
+}
+
+proof fn increase_by_at_least_one(versions: [Version]) {
+  require every i in 1..versions.size { versions[i - 1] < versions[i] }
+  claim every j in 0..versions.size {
+    j <= versions[j] and every i in 0..j { versions[j] - versions[i] >= j - i }
+  }
 }
 
 pub fn Window.new_present(self) -> Version { Version(@kept.size + @start) }
@@ -35,6 +74,8 @@ pub fn Window.span(self) -> Span { Span { start: @start, end: open_end } }
 
 // An old number maps to the first kept version at or after it, or else to the present.
 pub fn Window.renumber(self, version: Version) -> Version {
+  claim @is_new_number(version, result)
+
   min(version, @new_numbers[max(version, @start) - @start])
 }
 

@@ -5,7 +5,8 @@ part of journal
 pub spec fn Journal.is_sound(self) -> Bool {
   @has_ordered_segments()
     and @has_whole_chains()
-    and @has_true_landmarks()
+    and @has_separate_spans()
+    and @has_landmarks_before(@segment_starts.last() else 0)
     and every version in @postponed { version < @segment_starts.size }
 }
 
@@ -19,30 +20,39 @@ spec fn Journal.has_ordered_segments(self) -> Bool {
   }
 }
 
-// Each cell leads back through all of its entries, and each of those ends before the next begins.
+// Each cell leads back through all of its entries.
 spec fn Journal.has_whole_chains(self) -> Bool {
-  (every number, cell in @cells {
-    cell.since <= @segment_starts.size and @may_precede(cell.previous, number, cell.since)
-  })
-    and every at, entry in @log {
-      entry.cell < @cells.size
-        and at <= @cells[entry.cell].previous
-        and @start_of(entry.since) <= at
-        and @may_precede(entry.previous, entry.cell, entry.since)
-        and every earlier in 0..at {
-          if @log[earlier].cell == entry.cell { earlier <= entry.previous }
-        }
+  are_linked(@log, @log.size)
+    and every number, cell in @cells { is_last(@log, @log.size, number, cell.previous) }
+}
+
+spec fn are_linked<T: Owned>(log: [Entry<T>], size: Int) -> Bool {
+  size <= log.size and every at in 0..size { is_last(log, at, log[at].cell, log[at].previous) }
+}
+
+// Whether this is the cell's last entry before `end`, or else it has none.
+spec fn is_last<T: Owned>(log: [Entry<T>], end: Int, cell: Int, at: Int) -> Bool {
+  no_entry <= at < end <= log.size
+    and (at == no_entry or log[at].cell == cell)
+    and every other in 0..end {
+      if log[other].cell == cell { other <= at }
     }
 }
 
-spec fn Journal.may_precede(self, at: Int, cell: Int, since: Int) -> Bool {
-  at == no_entry or (0 <= at < min(@start_of(since), @log.size) and @log[at].cell == cell)
+// Each of a cell's values lasts for at least one version, and ends before the next begins.
+spec fn Journal.has_separate_spans(self) -> Bool {
+  (every cell in @cells {
+    cell.since <= @sealed_count() and cell.previous < @start_of(cell.since)
+  })
+    and every at, entry in @log {
+      entry.cell < @cells.size and entry.previous < @start_of(entry.since) <= at
+    }
 }
 
-spec fn Journal.has_true_landmarks(self) -> Bool {
-  every cell, positions in @landmarks.by_cell {
-    every at in positions {
-      at < min(@segment_starts.last() else 0, @log.size) and @log[at].cell == cell
+spec fn Journal.has_landmarks_before(self, end: Int) -> Bool {
+  every cell: u32 {
+    every at: Size {
+      if @landmarks.has(cell, at) { at < min(end, @log.size) and @log[at].cell == cell }
     }
   }
 }
