@@ -14,7 +14,7 @@ fn History.keep_versions(edit self, kept: [Version]) {
 }
 
 // Leaves these objects with only the values that they show in some kept version.
-fn History.merge_fields(edit self, objects: [u32], edit merge: Merge) {
+fn History.merge_fields(edit self, objects: [u32], edit merge: Merge<V>) {
   var batch_cells = List<u32>()
   for batch in objects.chunks(batch_size) {
     @list_cells(batch, edit batch_cells)
@@ -44,7 +44,7 @@ type Scanner {
 }
 
 // Finds the versions that reach each object that may have come or gone in the window.
-fn History.trace(edit self, merge: Merge) -> Findings {
+fn History.trace(edit self, merge: Merge<V>) -> Findings {
   var scanner = Scanner {}
   @support.begin_trace(@slots.count())
   if @support.has_base() {
@@ -82,7 +82,7 @@ fn History.trace(edit self, merge: Merge) -> Findings {
 }
 
 // Lists the links of the next objects that are to be scanned. Returns false if there are none.
-fn History.scan_objects(self, merge: Merge, edit scanner: Scanner) -> Bool {
+fn History.scan_objects(self, merge: Merge<V>, edit scanner: Scanner) -> Bool {
   batch = @support.to_scan[scanner.scanned_count..].first_items(batch_size)
   scanner.scanned_count += batch.size
   @list_cells(batch, edit scanner.cells)
@@ -100,7 +100,7 @@ fn History.list_cells(self, objects: [u32], edit cells: List<u32>) {
   }
 }
 
-fn History.read_values(self, merge: Merge, cells: [u32], edit joiner: LinkJoiner) {
+fn History.read_values(self, merge: Merge<V>, cells: [u32], edit joiner: LinkJoiner) {
   @fields.prefetch_chains(merge, cells)
   for cell in cells.first_items(lookahead) { @fields.prefetch(cell) }
   for at, cell in cells {

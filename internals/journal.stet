@@ -5,7 +5,7 @@
 // Restoring a version counts as writing its values, but that work waits for the next write or seal.
 // Until then, reads look in the log. So a visit to the past costs only what's read there.
 
-part merging, proofs/journal
+part merging, proofs/journal, proofs/merging
 
 import ./landmarks { Landmarks }
 import ./versions { Span, Version, VersionSet, open_end }

@@ -4,7 +4,7 @@
 part of journal
 
 // A merge that's under way. The journal can't be used for anything else until `finish_merge`.
-pub type Merge {
+pub type Merge<T: Owned + Copy + Key> {
   pub readonly window: Window,
   // The cells that have entries in the window.
   pub readonly changed_cells: List<u32>,
@@ -16,6 +16,9 @@ pub type Merge {
   has_long_chains: Bool,
   first_fresh: Version,
   old_present: Version,
+  // For proofs: the journal as it was when merging began, and the cells that have been merged
+  // since.
+  original: ProofOnly<Journal<T>>,
 }
 
 // Whether a value that began at this old version may equal the one before it. Comparing them can be
@@ -33,7 +36,14 @@ pub const lookahead = 64
 // It takes this many cells or objects at a time, which is few enough to stay in the cache.
 pub const batch_size = 512
 
-pub fn Journal.begin_merge(edit self, take window: Window) -> Merge {
+pub fn Journal.begin_merge(edit self, take window: Window) -> Merge<T> {
+  spec is_ready = (old self).is_sound() and (old window).old_present() == (old self).sealed_count()
+
+  claim identical(result.window, old window) and identical(result.original, self)
+  claim if is_ready {
+    result.is_sound() and @has_kept_values_of(old self, result.window) and result.has_true_ends()
+  }
+
   @catch_up()
   @canceled.sort()
   @gaps_end = min(@gaps_end, window.start)  // The merge finds the later ones again.
@@ -41,18 +51,13 @@ pub fn Journal.begin_merge(edit self, take window: Window) -> Merge {
   @landmarks.truncate(first_entry)
   changed_cells = @cells_changed_from(first_entry)
   has_long_chains = @log.size - first_entry > 2 * changed_cells.size
-  if has_long_chains { @thin(window) }
-
-  // The segments from one kept version up to the next become one. An entry there either covers
-  // that version, as at most one for each cell can, or covers no kept version at all.
-  var ends = List<Version>()
-  ends.reserve_exact(@log.size - first_entry)
-  for offset, version in window.kept {
-    ends.grow_to(@segment_starts[version] - first_entry, Version(offset + window.start))
+  prove if is_ready {
+    @is_ready_for(window) and @has_kept_values_of(old self, window)
   }
 
-  ends.grow_to(@log.size - first_entry, window.new_present())
+  if has_long_chains { @thin(window) }
 
+  ends = @new_ends(window)
   Merge {
     window,
     changed_cells,
@@ -61,7 +66,34 @@ pub fn Journal.begin_merge(edit self, take window: Window) -> Merge {
     has_long_chains,
     first_fresh: @first_fresh,
     old_present: @present(),
+    original: proof_only(self),
   }
+}
+
+// The segments from one kept version up to the next become one. An entry there either covers that
+// version, as at most one for each cell can, or covers no kept version at all.
+fn Journal.new_ends(self, window: Window) -> List<Version> {
+  spec is_ready = @has_ordered_segments() and window.old_present() == @sealed_count()
+
+  claim if is_ready {
+    result.size == @log.size - @start_of(window.start)
+      and every at, end in result { @is_new_end(window, @start_of(window.start) + at, end) }
+  }
+
+  first_entry = @segment_start(window.start)
+  var ends = List<Version>()
+  ends.reserve_exact(@log.size - first_entry)
+  for offset, version in window.kept {
+    invariant if is_ready {
+      ends.size == (if offset == 0 { 0 } else { @start_of(window.kept[offset - 1]) - first_entry })
+        and every at, end in ends { @is_between(window, first_entry + at, end) }
+    }
+
+    ends.grow_to(@segment_starts[version] - first_entry, Version(offset + window.start))
+  }
+
+  ends.grow_to(@log.size - first_entry, window.new_present())
+  ends
 }
 
 // Lists the cells in the order of their oldest entries from this position on.
@@ -80,6 +112,13 @@ fn Journal.cells_changed_from(self, first_entry: Size) -> List<u32> {
 // Drops the entries that the merge has no use for, in one pass along the log, which is much faster
 // than following each cell's. A cell's oldest entry stays, since `finish_merge` goes by those.
 fn Journal.thin(edit self, window: Window) {
+  spec before = old self
+  spec is_ready = before.is_ready_for(window)
+
+  claim if is_ready {
+    @is_ready_for(window) and @has_kept_values_of(before, window)
+  }
+
   var needed = window.kept + @canceled
   if @first_fresh > 0 { needed.push(@first_fresh - 1) }
   needed.sort()
@@ -87,12 +126,27 @@ fn Journal.thin(edit self, window: Window) {
   // An entry covers a needed version if it began before `needed_end`.
   first_entry = @segment_start(window.start)
   var size = first_entry, passed_count = 0, needed_end: Version = 0
+  spec var sources = range_list(0, first_entry)
   for version in window.start..@present() {
+    invariant size == sources.size
+      and 0 <= passed_count <= needed.size
+      and @segment_starts.size == before.segment_starts.size
+    invariant every passed in needed[..passed_count] { passed < needed_end }
+    invariant if is_ready {
+      @is_thinning(before, window, sources, version, before.start_of(version))
+    }
+
     while needed.get(passed_count) is some(passed) and passed <= version {
+      invariant 0 <= passed_count <= needed.size
+      invariant every earlier in needed[..passed_count] { earlier < needed_end }
+
       (passed_count, needed_end) = (passed_count + 1, passed + 1)
     }
 
     for at in replace(edit @segment_starts[version], size)..@segment_start(version + 1) {
+      invariant size == sources.size and @segment_starts.size == before.segment_starts.size
+      invariant if is_ready { @is_thinning(before, window, sources, version + 1, at) }
+
       if @log.get(at + lookahead) is some(coming) { @cells.prefetch(coming.cell) }
       edit entry = @log[at]
       is_oldest = entry.previous < first_entry
@@ -101,9 +155,11 @@ fn Journal.thin(edit self, window: Window) {
       if not is_oldest { entry.previous = previous }
       @log.swap(size, at)
       size += 1
+      spec sources = sources + [at]
     }
   }
 
+  proof if is_ready { thinning_is_sound(self, before, window, sources) }
   @log_peak = max(@log_peak, @log.size)
   @log.truncate(size)
 }
@@ -113,12 +169,12 @@ fn Journal.segment_start(self, version: Version) -> Size {
   if version == @present() { @log.size } else { @segment_starts[version] }
 }
 
-pub fn Journal.prefetch_entry(self, merge: Merge, cell: u32) {
+pub fn Journal.prefetch_entry(self, merge: Merge<T>, cell: u32) {
   @log.prefetch(max(@cells[cell].previous, merge.first_entry))
 }
 
 // Following one cell's entries means waiting for each in turn, so this follows many side by side.
-pub fn Journal.prefetch_chains(self, merge: Merge, cells: [u32]) {
+pub fn Journal.prefetch_chains(self, merge: Merge<T>, cells: [u32]) {
   if not merge.has_long_chains { return }
   var cursors = cells.map(cell => @cells[cell].previous)
   for _ in 0..max_prefetch_depth {
@@ -140,7 +196,7 @@ pub fn Journal.has_rewritten_before(self, version: Version) -> Bool { @earliest_
 // Visits the values that a cell has in the window's kept versions, or in the last version that the
 // previous collection kept. They come newest first, each with the old number of its first version.
 // The oldest is given as if it had always been there. The cell mustn't have been merged yet.
-pub inline fn Journal.each_value(self, merge: Merge, cell: u32, visit: fn(T, Version)) {
+pub inline fn Journal.each_value(self, merge: Merge<T>, cell: u32, visit: fn(T, Version)) {
   newest = @cells[cell]
   var at = @traced_entry_from(merge, newest.previous)
   visit(newest.value, if at == no_entry { 0 } else { newest.since })
@@ -152,7 +208,7 @@ pub inline fn Journal.each_value(self, merge: Merge, cell: u32, visit: fn(T, Ver
 }
 
 // Follows a cell's entries back from this one, to the first that `each_value` visits.
-inline fn Journal.traced_entry_from(self, merge: Merge, newest: Int) -> Int {
+inline fn Journal.traced_entry_from(self, merge: Merge<T>, newest: Int) -> Int {
   var at = newest
   while at >= merge.first_entry {
     since = @log[at].since
@@ -167,7 +223,7 @@ inline fn Journal.traced_entry_from(self, merge: Merge, newest: Int) -> Int {
 // Drops each of the cell's values that no wanted version held, and joins equal values that then
 // follow one another. Where a cell isn't wanted, restoring a version leaves it with one of its
 // other values. If it has entries before the window, the value after those has to be wanted.
-pub fn Journal.merge_cell(edit self, edit merge: Merge, cell: u32, wanted: VersionSet) {
+pub fn Journal.merge_cell(edit self, edit merge: Merge<T>, cell: u32, wanted: VersionSet) {
   var start = merge.window.renumber(@cells[cell].since)
 
   // A canceled restore would have split the value at the present, and its older part may be
@@ -204,7 +260,7 @@ fn Journal.would_log(self, cell: u32, versions: [Version]) -> Bool {
 // rest.
 fn Journal.merge_values(
   edit self,
-  edit merge: Merge,
+  edit merge: Merge<T>,
   cell: u32,
   start: Version,
   is_wanted: fn(Span) -> Bool,
@@ -246,7 +302,7 @@ fn Journal.merge_values(
 
 // Merges the cells that haven't been, as wanted in every version, and closes the gaps in the log.
 // Afterward the kept versions have their new numbers.
-pub fn Journal.finish_merge(edit self, take merge: Merge) {
+pub fn Journal.finish_merge(edit self, take merge: Merge<T>) {
   var size = merge.first_entry, cell_count = 0
   @segment_starts.truncate(merge.window.start)
   for at in merge.first_entry..@log.size {

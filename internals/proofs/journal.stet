@@ -58,23 +58,35 @@ spec fn Journal.has_landmarks_before(self, end: Int) -> Bool {
 }
 
 spec fn Journal.covers(self, at: Int, cell: Int, version: Int) -> Bool {
-  0 <= at < @log.size
-    and @log[at].cell == cell
-    and @log[at].since <= version
-    and @start_of(version) <= at
+  is_entry_for(@log, @start_of(version), at, cell, version)
+}
+
+spec fn is_entry_for<T: Owned>(
+  log: [Entry<T>],
+  start: Int,
+  at: Int,
+  cell: Int,
+  version: Int,
+) -> Bool {
+  max(start, 0) <= at < log.size and log[at].cell == cell and log[at].since <= version
 }
 
 // The entry that has the cell's value in a version.
 spec fn Journal.entry_of(self, cell: Int, version: Int) -> Int {
+  find_entry(@log, @start_of(version), cell, version)
+}
+
+spec fn find_entry<T: Owned>(log: [Entry<T>], start: Int, cell: Int, version: Int) -> Int {
   opaque
 
   claim if result == no_entry {
-    every at in 0..@log.size { not @covers(at, cell, version) }
+    every at in 0..log.size { not is_entry_for(log, start, at, cell, version) }
   } else {
-    @covers(result, cell, version)
+    is_entry_for(log, start, result, cell, version)
   }
 
-  range_list(0, @log.size).find_where(at => @covers(at, cell, version)) else no_entry
+  range_list(0, log.size).find_where(at => is_entry_for(log, start, at, cell, version))
+    else no_entry
 }
 
 // The version's values that are in the log before this position are back in their cells.
