@@ -16,9 +16,10 @@ pub type Merge<T: Owned + Copy + Key> {
   has_long_chains: Bool,
   first_fresh: Version,
   old_present: Version,
-  // For proofs: the journal as it was when merging began, and the cells that have been merged
-  // since.
-  original: ProofOnly<Journal<T>>,
+  // For proofs: the journal as it was when merging began, and the versions that each cell has been
+  // merged for, if it has.
+  pub readonly original: ProofOnly<Journal<T>>,
+  pub readonly wanted: ProofOnly<List<VersionSet?>>,
 }
 
 // Whether a value that began at this old version may equal the one before it. Comparing them can be
@@ -28,6 +29,7 @@ fn Merge.may_repeat(self, since: Version) -> Bool {
 }
 
 const dropped: Version = 0
+const all_versions = VersionSet.of(Span { start: 0, end: open_end })
 
 // A collection jumps about in memory, so its loops ask for what they'll need this many passes
 // early.
@@ -37,11 +39,13 @@ pub const lookahead = 64
 pub const batch_size = 512
 
 pub fn Journal.begin_merge(edit self, take window: Window) -> Merge<T> {
-  spec is_ready = (old self).is_sound() and (old window).old_present() == (old self).sealed_count()
+  spec is_ready =
+    (old self).is_sound() and (old window).old_present() == (old self).sealed_count() < open_end
 
   claim identical(result.window, old window) and identical(result.original, self)
+  claim every wanted in result.wanted { wanted is none }
   claim if is_ready {
-    result.is_sound() and @has_kept_values_of(old self, result.window) and result.has_true_ends()
+    @is_merging(result) and @has_kept_values_of(old self, result.window)
   }
 
   @catch_up()
@@ -67,6 +71,7 @@ pub fn Journal.begin_merge(edit self, take window: Window) -> Merge<T> {
     first_fresh: @first_fresh,
     old_present: @present(),
     original: proof_only(self),
+    wanted: proof_only(nothing_merged(@cells.size)),
   }
 }
 
@@ -224,6 +229,15 @@ inline fn Journal.traced_entry_from(self, merge: Merge<T>, newest: Int) -> Int {
 // follow one another. Where a cell isn't wanted, restoring a version leaves it with one of its
 // other values. If it has entries before the window, the value after those has to be wanted.
 pub fn Journal.merge_cell(edit self, edit merge: Merge<T>, cell: u32, wanted: VersionSet) {
+  spec is_ready =
+    (old self).is_merging(old merge) and cell < old @cells.size and (old merge).wanted[cell] is none
+
+  claim if is_ready {
+    @is_merging(merge)
+      and merge.goes_on_from(old merge)
+      and identical(merge.wanted, (old merge).wanted.with_item_at(cell, some(wanted)))
+  }
+
   var start = merge.window.renumber(@cells[cell].since)
 
   // A canceled restore would have split the value at the present, and its older part may be
@@ -235,7 +249,30 @@ pub fn Journal.merge_cell(edit self, edit merge: Merge<T>, cell: u32, wanted: Ve
     start = present
   }
 
-  @merge_values(edit merge, cell, start, versions => wanted.meets(versions))
+  @merge_values(edit merge, cell, start, wanted)
+  proof if is_ready {
+    staged = Staged { log: old @log, cells: old @cells, sources: [] }
+    cell_is_merged(
+      old merge,
+      merge,
+      staged,
+      old @log,
+      @log,
+      merge.first_entry,
+      cell,
+      @cells[cell],
+      wanted,
+    )
+    prove identical(@log, staged.log[..merge.first_entry] + @log[merge.first_entry..])
+    prove identical(@cells, staged.cells.with_item_at(cell, @cells[cell]))
+  }
+
+  merge.note(cell, wanted)
+}
+
+fn Merge.note(edit self, cell: u32, wanted: VersionSet) {
+  @wanted =
+    proof_only(if cell < @wanted.size { @wanted.with_item_at(cell, some(wanted)) } else { @wanted })
 }
 
 // Whether restoring these versions, which have to be sorted, would add an entry for the cell.
@@ -263,21 +300,53 @@ fn Journal.merge_values(
   edit merge: Merge<T>,
   cell: u32,
   start: Version,
-  is_wanted: fn(Span) -> Bool,
+  wanted: VersionSet,
 ) {
+  spec before = old merge
+  spec is_ready = before.is_sound()
+    and cell < old @cells.size
+    and before.is_unmerged(old @log, cell, old @cells[cell])
+    and before.may_start_at(cell, start, wanted)
+
+  claim @cells.size == old @cells.size and every other in 0..@cells.size {
+    other == cell or identical(@cells[other], old @cells[other])
+  }
+
+  claim if is_ready {
+    merge.differs_only_in(@log, before, old @log, cell)
+      and merge.is_merged(@log, cell, @cells[cell], wanted)
+  }
+
   edit newest = @cells[cell]
   var may_repeat = merge.may_repeat(newest.since)
   newest.since = start
 
   // The successor is the wanted value after the entry at hand. It's in the cell if it has no entry.
-  var has_successor = is_wanted(Span { start, end: open_end }), successor = no_entry
+  var has_successor = wanted.meets(Span { start, end: open_end }), successor = no_entry
   while newest.previous >= merge.first_entry {
+    invariant if is_ready {
+      merge.differs_only_in(@log, before, old @log, cell)
+        and newest.owner == merge.original.owner(cell)
+        and merge.is_on_chain(cell, newest.previous)
+        and merge.is_untouched(@log, cell, newest.previous)
+    }
+
+    invariant if is_ready { merge.is_renumbered(@log, cell, newest) }
+    invariant if is_ready { merge.is_next_live(cell, newest.previous, successor) }
+    invariant if is_ready and not has_successor {
+      successor == no_entry
+        and every number: Version { not merge.is_due(cell, newest.previous, wanted, number) }
+    }
+
+    invariant if is_ready { merge.gives_all(@log, cell, newest, wanted) }
+
     at = newest.previous
     newest.previous = @log[at].previous
     old_since = @log[at].since
     since = merge.window.renumber(old_since)
+    proof if is_ready { entry_is_all_that_is_due(merge, cell, at, since) }
     edit end = merge.ends[at - merge.first_entry]
-    if not is_wanted(Span { start: since, end }) {
+    if not wanted.meets(Span { start: since, end }) {
       (end, may_repeat) = (dropped, true)
       continue
     }
@@ -303,9 +372,19 @@ fn Journal.merge_values(
 // Merges the cells that haven't been, as wanted in every version, and closes the gaps in the log.
 // Afterward the kept versions have their new numbers.
 pub fn Journal.finish_merge(edit self, take merge: Merge<T>) {
+  spec is_ready = (old self).is_merging(old merge) and (old merge).can_finish()
+
+  claim if is_ready { @is_result_of(old merge) }
+
   var size = merge.first_entry, cell_count = 0
   @segment_starts.truncate(merge.window.start)
+  spec var staged = Staged { log: @log, cells: @cells, sources: range_list(0, size) }
   for at in merge.first_entry..@log.size {
+    invariant size == staged.sources.size and @log.size == old @log.size
+    invariant if is_ready {
+      merge.adds_to(old merge) and @is_finishing(merge, staged, at)
+    }
+
     if @log.get(at + lookahead) is some(coming) { @cells.prefetch(coming.cell) }
 
     if merge.has_long_chains and @log[at].previous < merge.first_entry {
@@ -320,7 +399,27 @@ pub fn Journal.finish_merge(edit self, take merge: Merge<T>) {
     cell = @log[at].cell
     if @cells[cell].previous >= at {
       start = merge.window.renumber(@cells[cell].since)
-      @merge_values(edit merge, cell, start, versions => not versions.is_empty())
+      spec (before, log_before) = (merge, @log)
+      @merge_values(edit merge, cell, start, all_versions)
+      proof if is_ready {
+        cell_is_merged(
+          before,
+          merge,
+          staged,
+          log_before,
+          @log,
+          at,
+          cell,
+          @cells[cell],
+          all_versions,
+        )
+      }
+
+      merge.note(cell, all_versions)
+      spec staged = staged.with_merged(@log, at, cell, @cells[cell])
+      prove if is_ready {
+        merge.adds_to(old merge) and @is_finishing(merge, staged, at)
+      }
     }
 
     end = merge.ends[at - merge.first_entry]
@@ -329,6 +428,7 @@ pub fn Journal.finish_merge(edit self, take merge: Merge<T>) {
     @log[at].previous = replace(edit @cells[cell].previous, size)
     @log.swap(size, at)
     size += 1
+    spec staged = Staged { ..staged, sources: staged.sources + [at] }
   }
 
   cut_down(edit @log, size, edit @log_peak)
@@ -336,6 +436,7 @@ pub fn Journal.finish_merge(edit self, take merge: Merge<T>) {
   @first_fresh = @present()
   @earliest_restored = open_end
   @canceled.clear()
+  proof if is_ready { finishing_is_sound(self, merge, staged) }
 }
 
 // The cells from start up to, but not including, end.
