@@ -29,10 +29,40 @@ fn History.merge_fields(edit self, objects: [u32], edit merge: Merge<V>) {
 
 fn History.free(edit self, lost: [u32]) {
   @object_count -= lost.size
-  var freed = lost.map(slot => @slots.free(slot))
-  freed.retain(cells => cells.start < cells.end)
-  freed.sort_by_int(cells => cells.start)
-  @fields.remove_cells(freed, (slot, first_cell) => @slots.move_cells(slot, first_cell))
+  var first_gap = u32(@fields.cell_count())
+  for slot in lost {
+    cells = @slots.free(slot)
+    if cells.start < cells.end { first_gap = min(first_gap, cells.start) }
+  }
+
+  @close_gaps(first_gap)
+}
+
+// Moves the cells of the objects that are left down over those of the freed ones.
+fn History.close_gaps(edit self, first_gap: u32) {
+  var size = first_gap, cell = first_gap
+  while cell < @fields.cell_count() {
+    owner = @fields.owner_of(cell)
+    cells = @slots.cells_of(owner)
+    if cell < cells.end {
+      @move_object(owner, size)
+      (size, cell) = (size + (cells.end - cells.start), cells.end)
+    } else {
+      cell += 1
+    }
+  }
+
+  // allow(slow-guard): it looks only at as many cells as were freed.
+  @fields.truncate_cells(size)
+}
+
+fn History.move_object(edit self, slot: u32, start: u32) {
+  cells = @slots.cells_of(slot)
+  for offset in 0..cells.end - cells.start {
+    @fields.move_cell(cells.start + offset, start + offset)
+  }
+
+  @slots.move_cells(slot, start)
 }
 
 // The lists are for one batch, and are kept to save allocating them.

@@ -138,7 +138,7 @@ test "merging keeps the wanted values, with exactly one entry for each change am
   var journal = journal_with_rows(rows.map(row => row.map(((value, _)) => Int(value))))
   kept = List.filled_by(rows.size - 1, version => Version(version))
   var merge = journal.begin_merge(Window.new(0, kept, journal.present()))
-  var unwanted = List<CellRange>()
+  var staying = List<u32>()
   for cell in 0..u32(3) {
     var wanted = VersionSet.empty
     for start in 0..Version(rows.size) {
@@ -148,19 +148,24 @@ test "merging keeps the wanted values, with exactly one entry for each change am
     }
 
     journal.merge_cell(edit merge, cell, wanted)
-    if wanted is :empty { unwanted.push(CellRange { start: cell, end: cell + 1 }) }
+    if wanted is not :empty { staying.push(cell) }
   }
 
   journal.finish_merge(merge)
   var renumbered: List<u32> = [0, 1, 2]
-  journal.remove_cells(unwanted, (owner, cell) => { renumbered[owner] = cell })
+  for place, cell in staying {
+    if place < cell { journal.move_cell(cell, u32(place)) }
+    renumbered[cell] = u32(place)
+  }
+
+  journal.truncate_cells(staying.size)
 
   var change_count = 0, cell_count = 0
   for cell in 0..3 {
     var wanted = rows.filter(row => row[cell].1).map(row => row[cell].0)
     wanted.dedup()
     if wanted.is_empty() { continue }
-    expect renumbered[cell] == cell_count
+    expect journal.owner_of(u32(cell_count)) == cell
     cell_count += 1
     change_count += wanted.size - 1
   }

@@ -295,7 +295,7 @@ fn Journal.would_log(self, cell: u32, versions: [Version]) -> Bool {
 
 // This leaves the cell linked to its last entry before the window, and `finish_merge` links the
 // rest.
-fn Journal.merge_values(
+inline fn Journal.merge_values(
   edit self,
   edit merge: Merge<T>,
   cell: u32,
@@ -442,17 +442,16 @@ pub fn Journal.finish_merge(edit self, take merge: Merge<T>) {
 // The cells from start up to, but not including, end.
 pub data CellRange { start: u32, end: u32 }
 
-// Removes cells that have no entries, and closes the gaps. The ranges have to be in order. Each
-// owner whose cells move is told the new number of its first one.
-pub fn Journal.remove_cells(edit self, ranges: [CellRange], moved: fn(u32, u32)) {
-  var size = ranges.first()?.start else return
-  for index, range in ranges {
-    next = ranges.get(index + 1)?.start else u32(@cells.size)
-    for cell in range.end..next {
-      owner = @cells[cell].owner
-      if size == 0 or owner != @cells[size - 1].owner { moved(owner, size) }
-      @move_cell(cell, size)
-      size += 1
+// Removes the cells from this one on, which mustn't have any entries.
+pub fn Journal.truncate_cells(edit self, size: Size) {
+  require every cell in size..@cells.size { @cells[cell].previous == no_entry }
+  require size <= @cells.size
+  claim @cells.size == size and every cell in 0..size { @has_cell_of(old self, cell, cell) }
+  claim if (old self).is_sound() { @is_sound() }
+
+  prove if @is_sound() {
+    every at, entry in @log {
+      entry.cell < @cells.size and at <= @cells[entry.cell].previous and entry.cell < size
     }
   }
 
@@ -469,11 +468,22 @@ fn cut_down<T: Owned>(edit items: List<T>, size: Size, edit peak: Size) {
   }
 }
 
-fn Journal.move_cell(edit self, from: u32, to: u32) {
+// Moves a cell, with all its past, to one that has no entries.
+pub fn Journal.move_cell(edit self, from: u32, to: u32) {
+  require @cells[to].previous == no_entry
+  claim @cells.size == old @cells.size
+  claim if (old self).is_sound() {
+    @is_sound() and @has_cell_of(old self, to, from) and every cell in 0..@cells.size {
+      cell == from or cell == to or @has_cell_of(old self, cell, cell)
+    }
+  }
+
   var at = @cells[from].previous
   @cells.swap(from, to)
   if at != no_entry { @landmarks.move_cell(from, to) }
   while at != no_entry {
+    invariant if (old self).is_sound() { @is_relabeling(old self, from, to, at) }
+
     @log[at].cell = to
     at = @log[at].previous
   }

@@ -1,5 +1,7 @@
 // The table of objects: where each one's fields are, and at which moments it exists.
 
+part proofs/slots
+
 import ./directory { Directory }
 import ./journal { CellRange, lookahead }
 import ./lineage { Lineage, only_older_objects_exist }
@@ -70,7 +72,18 @@ pub spec fn Slots.has_past_of(self, earlier: Slots) -> Bool {
   }
 }
 
-pub spec fn Slots.is_sound(self) -> Bool {
+pub spec fn Slots.is_sound(self) -> Bool { @is_sound_but_for([]) and @lists_the_young() }
+
+spec fn Slots.lists_the_young(self) -> Bool {
+  every index, slot in @slots {
+    if slot.lifetime is :young(_) {
+      any listed in @recent { listed == index }
+    }
+  }
+}
+
+// The directory may be out of date for these objects.
+spec fn Slots.is_sound_but_for(self, stale: [u32]) -> Bool {
   @present_origin <= @first_fresh < open_end
     and @slots.size <= 1 << 32
     and (every fresh in @fresh_versions {
@@ -81,7 +94,7 @@ pub spec fn Slots.is_sound(self) -> Bool {
     })
     and @has_true_vacancies()
     and every index: u32 {
-      if @directory.lists(index) { @is_listed_rightly(index) }
+      if @directory.lists(index) { stale.has(index) or @is_listed_rightly(index) }
     }
 }
 
@@ -189,12 +202,27 @@ pub fn Slots.add(edit self, cells: CellRange) {
 }
 
 pub fn Slots.move_cells(edit self, index: u32, start: u32) {
+  spec moved = old @slots[index].cells
+
+  claim @changes_only(old self, index) and @slots[index].generation == old @slots[index].generation
+  claim @slots[index].cells.start == start
+    and @slots[index].cells.end == start + moved.end - moved.start
+  claim if (old self).is_sound() { @is_sound() }
+
   edit cells = @slots[index].cells
   cells = CellRange { start, end: start + (cells.end - cells.start) }
   @update_directory(index)
 }
 
 fn Slots.update_directory(edit self, index: u32) {
+  claim not @directory.lists(index) or @is_listed_rightly(index)
+  claim every other: u32 {
+    if other != index and @directory.lists(other) {
+      (old self).directory.lists(other)
+        and (@is_listed_rightly(other) or not (old self).is_listed_rightly(other))
+    }
+  }
+
   slot = @slots[index]
   if slot.generation == 0
       and slot.lifetime is :traced(:run(span))
@@ -237,6 +265,9 @@ pub fn Slots.restore(edit self, version: Version) {
 // review even if it doesn't trace them. `kept` has to be increasing. A trace that has no base can't
 // tell which objects were lost.
 pub fn Slots.begin_collection(edit self, kept: [Version], has_base: Bool) -> Version {
+  claim identical(self, Slots { ..old self, recent: @recent, last_start: @last_start })
+  claim if (old self).is_sound() { @is_collecting() }
+
   var start: Version = 0
   while start + 1 < @first_fresh and kept.get(start + 1) == start + 1 { start += 1 }
 
@@ -244,6 +275,8 @@ pub fn Slots.begin_collection(edit self, kept: [Version], has_base: Bool) -> Ver
   // window is widened until there's no such object.
   var step = 1
   loop {
+    invariant if (old self).is_sound() { @lists_the_young() }
+
     if start < @last_start or (start == 0 and not has_base) { @list_recent(start) }
     if not @recent.any(index => @slots[index].lifetime.has_gap_at(start)) { break }
     start = Version(max(Int(start) - step, 0))
@@ -262,11 +295,19 @@ fn Lifetime.has_gap_at(self, version: Version) -> Bool {
 }
 
 fn Slots.list_recent(edit self, start: Version) {
+  claim @lists_all_since(start, @slots.size)
+
   @recent.clear()
   for index, slot in @slots {
+    invariant @lists_all_since(start, index)
+
     is_recent = match slot.lifetime {
       :young(_) => true
       :traced(versions) => versions is not :empty and (start == 0 or versions.changes_after(start))
+    }
+
+    prove if slot.lifetime is :traced(:run(span)) and span.start > start {
+      slot.lifetime.versions().holds(span.start)
     }
 
     if is_recent { @recent.push(u32(index)) }
@@ -281,11 +322,53 @@ pub fn Slots.finish_collection(
   reachable_in: [VersionSet],
   present: Version,
 ) -> List<u32> {
+  spec is_ready =
+    (old self).is_collecting() and (old self).can_take(objects, reachable_in) and present < open_end
+
+  claim @first_fresh == present and @present() == present
+  claim if is_ready {
+    every index in 0..@slots.size {
+      every version in 0..=present { @exists_at(index, version) == @was_traced_in(index, version) }
+    }
+  }
+
+  claim if is_ready {
+    @is_sound() and @has_objects_of(old self) and @are_lost(result)
+  }
+
+  // Each object gets the versions that it was given, and it's returned if there are none.
+  claim if is_ready {
+    every index in 0..@slots.size {
+      (result.has(u32(index))
+          == (objects.has(u32(index)) and @slots[index].lifetime is :traced(:empty)))
+        and every version in 0..=present {
+          @exists_at(index, version) == (old self).will_have(objects, reachable_in, index, version)
+        }
+    }
+  }
+
   var freed = List<u32>(), recent = List<u32>()
 
   // The objects behind one link get equal lifetimes in a row, and should share a single set.
   var last_before = VersionSet.empty, lifetime = VersionSet.empty
   for at, index in objects {
+    invariant if is_ready {
+      @has_taken(old self, objects, reachable_in, at) and @is_sound_but_for(objects[at..])
+    }
+
+    invariant if is_ready {
+      every lost: u32 {
+        freed.has(lost) == (objects[..at].has(lost) and @slots[lost].lifetime is :traced(:empty))
+      }
+    }
+
+    invariant if is_ready { are_distinct(freed) }
+    invariant at == 0
+      or (at <= reachable_in.size and every version: Version {
+        lifetime.holds(version)
+          == (last_before.holds(version) or reachable_in[at - 1].holds(version))
+      })
+
     if objects.get(at + lookahead) is some(coming) { @prefetch(coming) }
     edit slot = @slots[index]
     before = slot.lifetime.versions().within(Span { start: 0, end: @last_start })
@@ -315,10 +398,20 @@ fn Lifetime.versions(self) -> VersionSet {
 }
 
 // The versions in which the last collection found the object reachable.
-pub fn Slots.versions_of(self, index: u32) -> VersionSet { @slots[index].lifetime.versions() }
+pub fn Slots.versions_of(self, index: u32) -> VersionSet {
+  claim every version: Version { result.holds(version) == @was_traced_in(index, version) }
+
+  @slots[index].lifetime.versions()
+}
 
 // Returns the cells that the object had.
 pub fn Slots.free(edit self, index: u32) -> CellRange {
+  claim @changes_only(old self, index)
+    and @slots[index].cells == CellRange { start: 0, end: 0 }
+    and result == old @slots[index].cells
+  claim @slots[index].generation > old @slots[index].generation
+  claim if (old self).is_sound() and (old self).are_lost([index]) { @is_sound() }
+
   edit slot = @slots[index]
   slot.generation += 1
   if slot.generation < last_generation { @vacant.push(index) }

@@ -638,3 +638,22 @@ proof fn finishing_is_sound<T: Owned + Copy + Key>(
     }
   }
 }
+
+// Whether a cell has the owner and the values that one of an earlier journal's had.
+pub spec fn Journal.has_cell_of(self, earlier: Journal<T>, cell: Int, earlier_cell: Int) -> Bool {
+  @owner(cell) == earlier.owner(earlier_cell) and every version in 0..=@sealed_count() {
+    identical(@seen_at(cell, version), earlier.seen_at(earlier_cell, version))
+  }
+}
+
+// Partway through `move_cell`, which has relabeled the entries after `last`.
+spec fn Journal.is_relabeling(self, before: Journal<T>, from: u32, to: u32, last: Int) -> Bool {
+  no_entry <= last < @log.size == before.log.size
+    and (last == no_entry or before.log[last].cell == from)
+    and every at, entry in before.log {
+      identical(
+        @log[at],
+        if entry.cell == from and at > last { Entry { ..entry, cell: to } } else { entry },
+      )
+    }
+}

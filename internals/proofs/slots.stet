@@ -1,0 +1,97 @@
+// What holds of the table during a collection.
+
+part of slots
+
+pub spec fn Slots.is_collecting(self) -> Bool { @is_sound_but_for(@recent) and @lists_the_young() }
+
+// Of the first slots, `recent` lists each that's young, or whose object came after the start.
+spec fn Slots.lists_all_since(self, start: Version, count: Int) -> Bool {
+  every index, slot in @slots {
+    if index < count
+        and (slot.lifetime is :young(_)
+          or (slot.lifetime is :traced(:run(span)) and span.start > start)) {
+      any listed in @recent { listed == index }
+    }
+  }
+}
+
+pub spec fn are_distinct(indexes: [u32]) -> Bool {
+  every at, index in indexes {
+    every earlier in 0..at { indexes[earlier] != index }
+  }
+}
+
+// The objects include the recent ones, and none is a vacant slot or comes twice.
+pub spec fn Slots.can_take(self, objects: [u32], reachable_in: [VersionSet]) -> Bool {
+  objects.size == reachable_in.size
+    and are_distinct(objects)
+    and (every index in objects { index < @slots.size and not @vacant.has(index) })
+    and every index in @recent { objects.has(index) }
+}
+
+pub spec fn Slots.was_traced_in(self, index: Int, version: Version) -> Bool {
+  @slots.get(index) is some(slot) and slot.lifetime is :traced(versions) and versions.holds(version)
+}
+
+// Whether an object will exist in a version, by its new number, once the collection has finished.
+pub spec fn Slots.will_have(
+  self,
+  objects: [u32],
+  reachable_in: [VersionSet],
+  index: Int,
+  version: Version,
+) -> Bool {
+  at = objects.find_where(object => object == index) else return @was_traced_in(index, version)
+  (version < @last_start and @was_traced_in(index, version))
+    or (at < reachable_in.size and reachable_in[at].holds(version))
+}
+
+// The slots have the same cells and generations, and the same ones are vacant.
+pub spec fn Slots.has_objects_of(self, earlier: Slots) -> Bool {
+  @slots.size == earlier.slots.size and @vacant == earlier.vacant and every index, slot in @slots {
+    slot.cells == earlier.slots[index].cells and slot.generation == earlier.slots[index].generation
+  }
+}
+
+// Partway through `finish_collection`, which has dealt with this many of the objects.
+spec fn Slots.has_taken(
+  self,
+  before: Slots,
+  objects: [u32],
+  reachable_in: [VersionSet],
+  count: Int,
+) -> Bool {
+  0 <= count <= objects.size and @has_objects_of(before) and every index, slot in @slots {
+    if objects[..count].has(u32.wrap(index)) {
+      slot.lifetime is :traced(versions) and every version: Version {
+        versions.holds(version) == before.will_have(objects, reachable_in, index, version)
+      }
+    } else {
+      identical(slot, before.slots[index])
+    }
+  }
+}
+
+// These objects are in no version, and have yet to be freed.
+pub spec fn Slots.are_lost(self, indexes: [u32]) -> Bool {
+  are_distinct(indexes) and every index in indexes {
+    index < @slots.size and @slots[index].lifetime is :traced(:empty) and not @vacant.has(index)
+  }
+}
+
+// No object has come or gone, no id can be issued again, and no other slot has changed.
+pub spec fn Slots.changes_only(self, earlier: Slots, index: u32) -> Bool {
+  @slots.size == earlier.slots.size
+    and @first_fresh == earlier.first_fresh
+    and @present() == earlier.present()
+    and (every other, slot in @slots { other == index or identical(slot, earlier.slots[other]) })
+    and every other: u32 {
+      (other == index or @vacant.has(other) == earlier.vacant.has(other))
+        and (every version in 0..=@present() {
+          @exists_at(other, version) == earlier.exists_at(other, version)
+        })
+        and every generation: u32 {
+          if earlier.has_issued(other, generation) { @has_issued(other, generation) }
+        }
+    }
+}
