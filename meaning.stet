@@ -62,50 +62,61 @@ pub spec fn History.has_issued(self, id: ObjectId) -> Bool {
   @slots.has_issued(id.slot, id.generation)
 }
 
+pub spec fn History.has_issued_all_of(self, earlier: History<V>) -> Bool {
+  every id: ObjectId {
+    if earlier.has_issued(id) { @has_issued(id) }
+  }
+}
+
+// Whether each object that it has at a moment is just as it is at a moment of another history.
+pub spec fn History.shows_part_of(self, moment: Int, other: History<V>, other_moment: Int) -> Bool {
+  every id: ObjectId {
+    if @has_at(moment, id) { @shows_alike(moment, id, other, other_moment) }
+  }
+}
+
 // It's sound, and it has the earlier history's bookmarks, which show just what they did.
 pub spec fn History.carries_on(self, earlier: History<V>) -> Bool {
   @is_sound()
     and @present() >= earlier.present()
-    and (every id: ObjectId {
-      if earlier.has_issued(id) { @has_issued(id) }
-    })
+    and @has_issued_all_of(earlier)
     and every moment in 0..earlier.present() {
       @serial_of(moment) == earlier.serial_of(moment) and @shows_all_alike(moment, earlier, moment)
     }
 }
 
 // Its parts agree with each other.
-pub spec fn History.is_sound(self) -> Bool {
+pub spec fn History.is_sound(self) -> Bool { @has_sound_parts() and @has_ordered_bookmarks() }
+
+spec fn History.has_sound_parts(self) -> Bool {
   @fields.is_sound()
     and @slots.is_sound()
     and @slots.present() == @present() < max_count
-    and @slots.first_fresh == @kept_marks.size
-    and @has_ordered_bookmarks()
     and @owns_its_cells()
-    and @has_every_value()
+    and every moment in 0..=@present() { @has_values_at(moment) }
 }
 
 spec fn History.has_ordered_bookmarks(self) -> Bool {
-  every at, bookmark in @kept_marks {
+  @slots.first_fresh == @kept_marks.size and every at, bookmark in @kept_marks {
     bookmark.serial < @serial_of(@kept_marks.size)
       and every earlier in 0..at { @kept_marks[earlier].serial < bookmark.serial }
   }
 }
 
-spec fn History.owns_its_cells(self) -> Bool {
+spec fn History.owns_its_cells(self) -> Bool { @owns_cells_of(@fields) }
+
+spec fn History.owns_cells_of(self, fields: Journal<V>) -> Bool {
   every index, slot in @slots.slots {
-    slot.cells.start <= slot.cells.end <= @fields.cell_count()
-      and every cell in slot.cells.start..slot.cells.end { @fields.owner(cell) == index }
+    slot.cells.start <= slot.cells.end
+      and every cell in slot.cells.start..slot.cells.end { fields.owner(cell) == index }
   }
 }
 
-// An object has a value in each field, at each moment at which it exists.
-spec fn History.has_every_value(self) -> Bool {
+// Each object that exists at the moment has a value in each field.
+spec fn History.has_values_at(self, moment: Int) -> Bool {
   every index, slot in @slots.slots {
-    every moment in 0..=@present() {
-      if @slots.exists_at(index, moment) {
-        every cell in slot.cells.start..slot.cells.end { @fields.seen_at(cell, moment) is not none }
-      }
+    if @slots.exists_at(index, moment) {
+      every cell in slot.cells.start..slot.cells.end { @fields.seen_at(cell, moment) is not none }
     }
   }
 }

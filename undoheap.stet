@@ -6,11 +6,11 @@
 
 pub module
 
-part collecting, meaning
+part collecting, meaning, proofs/collecting
 
 import ./internals/journal { CellRange, Journal, Merge, batch_size, lookahead }
 import ./internals/links { LinkJoiner }
-import ./internals/slots { Slots }
+import ./internals/slots { Slots, are_distinct }
 import ./internals/support { Findings, Support, lasts_throughout }
 import ./internals/tracing { Link }
 import ./internals/versions { Version }
@@ -64,6 +64,8 @@ pub type History<V: Linked> {
   // consecutive serials, up to the next one.
   kept_marks: List<Bookmark>,
   next_serial: Int,
+  // For proofs: whether the last collection's trace found all that the later steps rely on.
+  pub readonly was_traced_well: ProofOnly<Bool>,
 }
 
 // Starts a history whose only object is the root, with these fields.
@@ -86,6 +88,7 @@ pub fn History.new(take root_fields: List<V>) -> History<V> fails Problem {
     support: Support.new(),
     kept_marks: [],
     next_serial: 0,
+    was_traced_well: proof_only(true),
   }
 
   _ = history.create(root_fields)
@@ -308,12 +311,63 @@ pub fn History.log_size(self) -> Size { @fields.log_size() }
 // any order, and may have repeats. Each kept moment is left with just the objects that its root
 // reaches.
 pub fn History.collect(edit self, keep: [Bookmark]) fails Problem {
+  spec before = old self
+
   claim if fails { identical(self, old self) }
+  claim if before.is_sound() {
+    if every bookmark in keep { before.has_bookmark(bookmark) } {
+      succeeds
+    } else {
+      fails :no_such_bookmark
+    }
+  }
 
-  var kept = keep.map(bookmark => @version_of(bookmark))
-  kept.sort()
-  kept.dedup()
+  // Just the listed bookmarks are left. Whatever they or the present still have is as it was.
+  claim if succeeds and before.is_sound() and @was_traced_well {
+    @is_sound()
+      and @has_issued_all_of(before)
+      and (every bookmark: Bookmark { @has_bookmark(bookmark) == keep.has(bookmark) })
+      and @shows_part_of(@present(), before, before.present())
+      and every moment in 0..@present() {
+        every old_moment in 0..before.present() {
+          if @serial_of(moment) == before.serial_of(old_moment) {
+            @shows_part_of(moment, before, old_moment)
+          }
+        }
+      }
+  }
 
+  kept = @versions_of(keep)
   @kept_marks = kept.map(version => @bookmark_of(version))
-  @keep_versions(kept)
+  @was_traced_well = @keep_versions(kept)
+  prove if before.is_sound() and @was_traced_well {
+    every moment, version in kept { @serial_of(moment) == before.serial_of(version) }
+  }
+}
+
+fn History.versions_of(self, bookmarks: [Bookmark]) -> List<Version> fails Problem {
+  claim if @is_sound() {
+    if every bookmark in bookmarks { @has_bookmark(bookmark) } {
+      succeeds
+    } else {
+      fails :no_such_bookmark
+    }
+  }
+
+  claim if succeeds and @is_sound() {
+    (every at, version in result {
+      version < @present() and every earlier in 0..at { result[earlier] < version }
+    })
+      and (every version in result {
+        any bookmark in bookmarks { @is_marked(version, bookmark) }
+      })
+      and every bookmark in bookmarks {
+        any version in result { @is_marked(version, bookmark) }
+      }
+  }
+
+  var versions = bookmarks.map(bookmark => @version_of(bookmark))
+  versions.sort()
+  versions.dedup()
+  versions
 }

@@ -249,7 +249,9 @@ fn Pair.take_step(edit self, edit rng: random.Rng, collect_chance: F64) {
   }
 }
 
-test "a History agrees with a full copy of each moment" (seed: u64) {
+test "a History agrees with a full copy of each moment" (seed: u64) { compare_any_steps(seed) }
+
+fn compare_any_steps(seed: u64) {
   var rng = random.new(seed), pair = Pair.new()
   collect_chance = [0.01, 0.05, 0.2][rng.below(3)]
   for _ in 0..200 {
@@ -294,6 +296,10 @@ fn Pair.edit_list(edit self, edit rng: random.Rng) {
 }
 
 test "it also agrees when each collection keeps most of what the last one kept" (seed: u64) {
+  compare_sessions(seed)
+}
+
+fn compare_sessions(seed: u64) {
   var rng = random.new(seed), pair = Pair.new(), endings = List<Bookmark>()
   for _ in 0..25 {
     for _ in 0..rng.below(16) {
@@ -319,6 +325,10 @@ fn Pair.browse(edit self, edit rng: random.Rng) {
 }
 
 test "it also agrees during long browsing, and in whatever follows" (seed: u64) {
+  compare_browsing(seed)
+}
+
+fn compare_browsing(seed: u64) {
   var rng = random.new(seed), pair = Pair.new()
   for _ in 0..5 {
     for _ in 0..rng.below(25) { pair.play(edit rng) }
@@ -331,4 +341,14 @@ test "it also agrees during long browsing, and in whatever follows" (seed: u64) 
   }
 
   pair.collect(pair.moments.keys())
+}
+
+// A test with parameters has too few steps to check the claim on `trace` at its larger collections.
+test "each trace in some whole runs finds what the proofs of the later steps rely on" {
+  set_max_claim_steps(2_000_000_000)
+  for seed in 0..u64(40) {
+    compare_any_steps(seed)
+    compare_sessions(seed)
+    compare_browsing(seed)
+  }
 }
