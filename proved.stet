@@ -123,3 +123,39 @@ pub fn play_and_undo(edit history: History<Field>, calls: [Call]) fails Problem 
   play(edit history, calls)
   history.return_to(bookmark)
 }
+
+pub data Session { calls: List<Call>, keep: List<Bookmark> }
+
+// Nor do collections change what a kept bookmark shows, apart from dropping objects, and no id is
+// ever issued again. It returns whether each trace kept its claim, which is only tested.
+pub fn collect_and_undo(edit history: History<Field>, sessions: [Session]) -> ProofOnly<Bool>
+    fails Problem {
+  spec before = old history
+
+  claim if succeeds and result and before.is_sound() {
+    history.shows_part_of(history.present(), before, before.present())
+      and history.has_issued_all_of(before)
+  }
+
+  bookmark = history.mark()
+  spec var were_traced_well = true
+  for session in sessions {
+    invariant if before.is_sound() and were_traced_well { remembers(history, bookmark, before) }
+
+    play(edit history, session.calls)
+    prove if before.is_sound() and were_traced_well { remembers(history, bookmark, before) }
+    history.collect(session.keep + [bookmark])
+    spec were_traced_well = were_traced_well and history.was_traced_well
+  }
+
+  history.return_to(bookmark)
+  proof_only(were_traced_well)
+}
+
+// It has the bookmark, which shows some of what was the earlier history's present.
+spec fn remembers(history: History<Field>, bookmark: Bookmark, earlier: History<Field>) -> Bool {
+  history.is_sound() and history.has_issued_all_of(earlier) and any moment in 0..history.present() {
+    history.is_marked(moment, bookmark)
+      and history.shows_part_of(moment, earlier, earlier.present())
+  }
+}

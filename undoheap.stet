@@ -8,7 +8,7 @@ pub module
 
 part collecting, meaning, proofs/collecting
 
-import ./internals/journal { CellRange, Journal, Merge, batch_size, lookahead }
+import ./internals/journal { CellRange, Journal, Merge, batch_size, entries_are_apart, lookahead }
 import ./internals/links { LinkJoiner }
 import ./internals/slots { Slots, are_distinct }
 import ./internals/support { Findings, Support, lasts_throughout }
@@ -337,9 +337,12 @@ pub fn History.collect(edit self, keep: [Bookmark]) fails Problem {
       }
   }
 
+  claim if succeeds and before.is_sound() and @was_traced_well { @fields.has_one_entry_per_step() }
+
   kept = @versions_of(keep)
   @kept_marks = kept.map(version => @bookmark_of(version))
   @was_traced_well = @keep_versions(kept)
+  proof if @fields.is_sound() { entries_are_apart(@fields) }
   prove if before.is_sound() and @was_traced_well {
     every moment, version in kept { @serial_of(moment) == before.serial_of(version) }
   }

@@ -74,6 +74,17 @@ pub spec fn Journal.still_shows(self, earlier: Journal<T>, cell: Int) -> Bool {
   earlier.shown(cell) is none or identical(@shown(cell), earlier.shown(cell))
 }
 
+// Between one version and the next, the log has at most one entry for each cell.
+pub spec fn Journal.has_one_entry_per_step(self) -> Bool {
+  every at, entry in @log {
+    every earlier in 0..at {
+      if @log[earlier].cell == entry.cell {
+        any start in @segment_starts { earlier < start <= at }
+      }
+    }
+  }
+}
+
 pub fn Journal.new() -> Journal<T> {
   claim result.is_sound() and result.cell_count() == 0 and result.present() == 0
 

@@ -125,3 +125,8 @@ spec fn Journal.is_closing_up(self, before: Journal<T>, end: Int, at: Int) -> Bo
       }
     }
 }
+
+pub proof fn entries_are_apart<T: Owned + Copy + Key>(journal: Journal<T>) {
+  require journal.is_sound()
+  claim journal.has_one_entry_per_step()
+}
