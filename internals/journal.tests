@@ -44,7 +44,9 @@ test "a cell with a long past is read correctly at every version, with nothing w
     expect journal.get(u32(1 - version % 2)) == version - 1
   }
 
-  expect journal.log.size == stored and journal.postponed.size <= 2000
+  expect journal.log.size == stored
+    and journal.postponed.size <= 2000
+    and journal.canceled.size <= 2000
 }
 
 type Few = u8 where it < 3

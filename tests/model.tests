@@ -343,6 +343,38 @@ fn compare_browsing(seed: u64) {
   pair.collect(pair.moments.keys())
 }
 
+// With only two objects to link and unlink, they often have gaps in their past, and returns often
+// cross those.
+fn Pair.flicker(edit self, edit rng: random.Rng) {
+  (holder, moments) = (rng.below(2), @moments.keys())
+  held = @ids[rng.between(max(@ids.size - 2, 0), @ids.size - 1)]
+  match rng.below(12) {
+    0 => if not @present.has(held) or @ids.size < 3 { @create([:number(0)]) }
+    1 | 2 => @set(@ids[0], holder, :link(held))
+    3 => @set(@ids[0], holder, :number(0))
+    4 | 5 => @set(held, 0, :number(rng.below(3)))
+    6..=8 => @mark()
+    else => for _ in 0..rng.between(1, 4) {
+      if rng.choice(moments) is some(bookmark) { @return_to(bookmark) }
+    }
+  }
+}
+
+test "it also agrees when a few objects come and go" (seed: u64) { compare_flickering(seed) }
+
+fn compare_flickering(seed: u64) {
+  var rng = random.new(seed), pair = Pair.new()
+  for _ in 0..30 {
+    for _ in 0..rng.below(20) {
+      pair.flicker(edit rng)
+      pair.expect_present()
+    }
+
+    share = [0.6, 0.9, 1.0][rng.below(3)]
+    pair.collect(pair.moments.keys().filter(_ => rng.chance(share)))
+  }
+}
+
 // A test with parameters has too few steps to check the claim on `trace` at its larger collections.
 test "each trace in some whole runs finds what the proofs of the later steps rely on" {
   set_max_claim_steps(2_000_000_000)
@@ -350,5 +382,6 @@ test "each trace in some whole runs finds what the proofs of the later steps rel
     compare_any_steps(seed)
     compare_sessions(seed)
     compare_browsing(seed)
+    compare_flickering(seed)
   }
 }
