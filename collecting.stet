@@ -88,10 +88,6 @@ fn History.merge_fields(edit self, objects: [u32], edit merge: Merge<V>) {
 
   var batch_cells = List<u32>()
   for first in 0..objects.size by batch_size {
-    invariant if is_ready {
-      merge.goes_on_from(old merge) and @has_merged(merge, objects[..first])
-    }
-
     batch = objects[first..].first_items(batch_size)
     @list_cells(batch, edit batch_cells)
     for cell in batch_cells { @fields.prefetch(cell) }
@@ -115,11 +111,7 @@ inline fn History.merge_object(edit self, slot: u32, edit merge: Merge<V>) {
   claim if is_ready { @has_merged_more(merge, old merge, slot, cells.end) }
 
   (own, lifetime) = (@slots.cells_of(slot), @slots.versions_of(slot))
-  for cell in own.start..own.end {
-    invariant if is_ready { @has_merged_more(merge, old merge, slot, cell) }
-
-    @fields.merge_cell(edit merge, cell, lifetime)
-  }
+  for cell in own.start..own.end { @fields.merge_cell(edit merge, cell, lifetime) }
 }
 
 fn History.free(edit self, lost: [u32]) {

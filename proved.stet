@@ -90,8 +90,6 @@ pub fn play(edit history: History<Field>, calls: [Call]) {
   claim if (old history).is_sound() { goes_on_from(history, old history) }
 
   for call in calls {
-    invariant if (old history).is_sound() { goes_on_from(history, old history) }
-
     make(edit history, call) catch _ {}
   }
 }

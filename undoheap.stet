@@ -342,6 +342,8 @@ pub fn History.collect(edit self, keep: [Bookmark]) fails Problem {
   kept = @versions_of(keep)
   @kept_marks = kept.map(version => @bookmark_of(version))
   @was_traced_well = @keep_versions(kept)
+
+  // No sound journal has two entries for a cell between neighboring versions.
   proof if @fields.is_sound() { entries_are_apart(@fields) }
   prove if before.is_sound() and @was_traced_well {
     every moment, version in kept { @serial_of(moment) == before.serial_of(version) }

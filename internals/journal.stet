@@ -135,11 +135,7 @@ fn Journal.entry_for(self, cell: u32, version: Version) -> Size {
 pub fn Journal.add_cells(edit self, take values: List<T>, owner: u32) {
   claim @has_added(old self, old values, owner)
 
-  for at, value in take values {
-    invariant @has_added(old self, (old values)[..at], owner)
-
-    @add_cell(value, owner)
-  }
+  for value in take values { @add_cell(value, owner) }
 }
 
 spec fn Journal.has_added(self, earlier: Journal<T>, values: [T], owner: u32) -> Bool {
@@ -234,11 +230,6 @@ fn Journal.drop_reverted_entries(edit self) {
 
   var end = @segment_starts.last() else return
   for at in end..@log.size {
-    invariant @cells.size == old @cells.size and every cell in 0..@cells.size {
-      identical(@cells[cell].value, old @cells[cell].value)
-        and @owner(cell) == (old self).owner(cell)
-    }
-
     invariant if (old self).is_sound() { @is_closing_up(old self, end, at) }
 
     edit cell = @cells[@log[at].cell]
@@ -303,7 +294,6 @@ fn Journal.catch_up(edit self) {
   }
 
   for turn in 0..@postponed.size {
-    invariant @cells.size == old @cells.size
     invariant if (old self).is_sound() { @is_sound() and @has_past_of(old self) }
     invariant if turn == 0 { identical(@cells, old @cells) }
     invariant if (old self).is_sound() and turn > 0 {

@@ -60,11 +60,6 @@ spec fn form_a_tree(branches: [Branch]) -> Bool {
   }
 }
 
-proof fn new_branch_changes_no_other(branches: [Branch], added: Branch, at: Int, number: Int) {
-  require at < branches.size
-  claim inherits(branches + [added], at, number) == inherits(branches, at, number)
-}
-
 pub fn Lineage.new() -> Lineage {
   claim result.count == 0 and result.tip == 0
 
@@ -88,8 +83,6 @@ pub fn Lineage.add(edit self) -> u32 {
       every number: u32 {
         inherits(@branches + [branch], at, number) == inherits(@branches, at, number)
       }
-    } by {
-      new_branch_changes_no_other(@branches, branch, at, number)
     }
 
     @branches.push(branch)
@@ -126,7 +119,6 @@ pub fn Lineage.has(self, number: u32) -> Bool {
   var at = @tip_branch
   if number >= @branches[at].start { return number < @tip }
   while number < @branches[@branches[at].parent].start {
-    invariant at < @branches.size and number < @branches[at].start
     invariant inherits(@branches, at, number) == inherits(@branches, @tip_branch, number)
 
     branch = @branches[at]

@@ -263,8 +263,6 @@ pub fn Journal.merge_cell(edit self, edit merge: Merge<T>, cell: u32, wanted: Ve
       @cells[cell],
       wanted,
     )
-    prove identical(@log, staged.log[..merge.first_entry] + @log[merge.first_entry..])
-    prove identical(@cells, staged.cells.with_item_at(cell, @cells[cell]))
   }
 
   merge.note(cell, wanted)

@@ -299,15 +299,9 @@ fn Slots.list_recent(edit self, start: Version) {
 
   @recent.clear()
   for index, slot in @slots {
-    invariant @lists_all_since(start, index)
-
     is_recent = match slot.lifetime {
       :young(_) => true
       :traced(versions) => versions is not :empty and (start == 0 or versions.changes_after(start))
-    }
-
-    prove if slot.lifetime is :traced(:run(span)) and span.start > start {
-      slot.lifetime.versions().holds(span.start)
     }
 
     if is_recent { @recent.push(u32(index)) }

@@ -86,7 +86,11 @@ fn Graph.trace_by_periods(self, period: Span) -> Trace {
   (first, second) = (Span { ..period, end: middle }, Span { ..period, start: middle })
   earlier = @within(first).trace_by_periods(first)
   later = @within(second).trace_by_periods(second)
+
+  // A version's paths use only its own links, so the first half is right for the whole graph.
   proof same_links_same_trace(@within(first), self, first, earlier.reachable_in)
+
+  // So is the second.
   proof same_links_same_trace(@within(second), self, second, later.reachable_in)
   Trace {
     reachable_in: unions(earlier.reachable_in, later.reachable_in),
@@ -105,9 +109,6 @@ fn Graph.busy_middle(self, period: Span) -> Version? {
 
     lasting_count += Int(edge.versions == period)
     for change in [edge.versions.start, edge.versions.end] {
-      invariant (first, last, change_count) == (open_end, 0, 0)
-        or period.start < first <= last < period.end
-
       if period.start < change < period.end {
         (change_count, first, last) = (change_count + 1, min(first, change), max(last, change))
       }
@@ -124,8 +125,6 @@ fn unions(a: [VersionSet], b: [VersionSet]) -> List<VersionSet> {
 
   var sets = List<VersionSet>()
   for at in 0..a.size {
-    invariant sets.size == at and are_unions(sets, a, b)
-
     is_repeat = at > 0 and a[at] == a[at - 1] and b[at] == b[at - 1]
     sets.push(if is_repeat { copy sets[at - 1] } else { a[at].union(b[at]) })
   }
@@ -273,12 +272,9 @@ fn Graph.within(self, period: Span) -> Graph {
   for object in 0..u32(@object_count()) {
     invariant graph.edge_starts.size == object + 1 and graph.edge_starts[object] == graph.edges.size
     invariant every start in graph.edge_starts { start <= graph.edges.size }
-    invariant graph.agrees_with(self, period)
 
-    spec before = graph
     add_edges_within(edit graph.edges, @edges_from(object), period)
     graph.edge_starts.push(graph.edges.size)
-    proof object_is_added(before, graph)
   }
 
   graph
@@ -294,7 +290,6 @@ fn add_edges_within(edit edges: List<Edge>, added: [Edge], period: Span) {
 
   start = edges.size
   for at, edge in added {
-    invariant edges.size >= start and edges[..start] == old edges
     invariant every version in period.start..period.end {
       every target: u32 {
         leads_to(edges[start..], version, target) == leads_to(added[..at], version, target)

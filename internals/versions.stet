@@ -110,11 +110,12 @@ fn hull_of(stretches: [Stretch]) -> Span {
     end: (stretches[last].end - 1) * 64 + u32(stretches[last].bits.bit_width()),
   }
 
-  proof bits_lie_between(stretches[first].bits)
-  proof bits_lie_between(stretches[last].bits)
-  proof look_up(stretches, first)
-  proof look_up(stretches, last)
-  prove covers(stretches, first, hull.start) and covers(stretches, last, hull.end - 1)
+  // Each end of the hull is a bit that's set, with none beyond it.
+  proof {
+    bits_lie_between(stretches[first].bits)
+    bits_lie_between(stretches[last].bits)
+  }
+
   hull
 }
 
@@ -154,7 +155,6 @@ inline fn VersionSet.stretch_at(self, word: u32, edit cursor: Size) -> Stretch {
         cursor = set.stretches.partition_point(stretch => stretch.end <= word)
       }
 
-      proof look_up(set.stretches, cursor)
       set.stretches[cursor]
     }
   }
@@ -207,7 +207,6 @@ fn combine(a: VersionSet, b: VersionSet, operation: Operation) -> VersionSet {
   var stretches = List<Stretch>(), word: u32 = 0, a_cursor: Size = 0, b_cursor: Size = 0
   stretches.reserve(a.weight() + 4)
   while word < word_count {
-    invariant a.is_cursor(a_cursor, word) and b.is_cursor(b_cursor, word)
     invariant are_in_order(stretches) and start_of(stretches, stretches.size) == word <= word_count
     invariant every version: Version {
       if version / 64 < word {
@@ -236,17 +235,8 @@ inline fn add_stretch(edit stretches: List<Stretch>, next: Stretch) {
     }
   }
 
-  spec before = stretches
   if stretches.last() is some(last) and last.bits == next.bits { stretches.pop() }
   stretches.push(next)
-  proof look_up(stretches, stretches.size - 1)
-  prove every version: Version {
-    if version / 64 < start { is_in(stretches, version) == is_in(before, version) }
-  } by {
-    at = index_of(before, version)
-    look_up(before, at)
-    look_up(stretches, at)
-  }
 }
 
 // Roughly what it costs to read the whole set.
@@ -302,7 +292,6 @@ fn is_subset(wanted: [Stretch], held: [Stretch]) -> Bool {
   while wanted_at < wanted.size {
     spec word = max(start_of(wanted, wanted_at), start_of(held, held_at))
 
-    invariant 0 <= wanted_at <= wanted.size and 0 <= held_at <= held.size
     invariant if wanted_at < wanted.size {
       held_at < held.size and word < min(wanted[wanted_at].end, held[held_at].end)
     }
@@ -311,17 +300,12 @@ fn is_subset(wanted: [Stretch], held: [Stretch]) -> Bool {
       if version / 64 < word and is_in(wanted, version) { is_in(held, version) }
     }
 
-    proof look_up(wanted, wanted_at)
     proof look_up(held, held_at)
     (left, right) = (wanted[wanted_at], held[held_at])
     if (left.bits & ~right.bits) != 0 {
       spec missing = version_in(word, left.bits & ~right.bits)
       prove is_in(wanted, missing) and not is_in(held, missing)
       return false
-    }
-
-    prove every version: Version {
-      if left.holds(version) { right.holds(version) }
     }
 
     // A small set mustn't pay for reading all of a large one.
@@ -489,14 +473,7 @@ pub fn Accumulator.add(edit self, versions: VersionSet) {
   if versions is :empty { return }
   if not is_worth_merging(@lightest, versions) { @heavier.push(replace(edit @lightest, :empty)) }
   @lightest = @lightest.union(versions)
-  proof only_empty_is_empty(versions)
   while @heavier.last() is some(heavy) and is_worth_merging(heavy, @lightest) {
-    invariant @lightest is not :empty
-    invariant every version: Version {
-      @holds(version) == ((old self).holds(version) or versions.holds(version))
-    }
-
-    proof only_empty_is_empty(@lightest)
     @lightest = heavy.union(@lightest)
     @heavier.pop()
   }

@@ -42,7 +42,6 @@ pub fn Window.new(start: Version, kept: [Version], present: Version) -> Window {
     and result.kept_count() == kept.size
   claim every number, version in kept { result.old_number(number) == version }
 
-  proof increase_by_at_least_one(kept)
   var new_numbers = List<Version>()
   new_numbers.reserve_exact(Int(present - start) + 1)
   for position in Int(start)..kept.size {
@@ -58,13 +57,6 @@ pub fn Window.new(start: Version, kept: [Version], present: Version) -> Window {
 
   new_numbers.grow_to(Int(present - start) + 1, Version(kept.size))
   Window { start, kept: copy kept[start..], new_numbers }
-}
-
-proof fn increase_by_at_least_one(versions: [Version]) {
-  require every i in 1..versions.size { versions[i - 1] < versions[i] }
-  claim every j in 0..versions.size {
-    j <= versions[j] and every i in 0..j { versions[j] - versions[i] >= j - i }
-  }
 }
 
 pub fn Window.new_present(self) -> Version { Version(@kept.size + @start) }

@@ -164,15 +164,7 @@ proof fn thinning_is_sound<T: Owned + Copy + Key>(
     }
   }
 
-  prove thinned.has_whole_chains()
-  prove every place, source in sources {
-    every version in 0..=before.sealed_count() {
-      (thinned.start_of(version) <= place) == (before.start_of(version) <= source)
-    }
-  }
-
   prove thinned.has_separate_spans()
-  prove thinned.has_landmarks_before(thinned.start_of(window.start))
   prove every cell in 0..before.cells.size {
     every number in 0..=window.kept_count() {
       was = before.value_at(cell, window.old_number(number))
@@ -182,10 +174,7 @@ proof fn thinning_is_sound<T: Owned + Copy + Key>(
     version = window.old_number(number)
     at = before.entry_of(cell, version)
     if at != no_entry {
-      if window.start > 0 { prove window.kept[0] == window.start }
-      prove before.is_needed(window, at)
       entry_gives_value(thinned, sources.find(at) else 0, cell, version)
-      entry_gives_value(before, at, cell, version)
     }
   }
 }

@@ -59,9 +59,7 @@ spec fn Graph.has_passed_on(
 }
 
 proof fn root_is_reached(graph: Graph) {
-  claim every version: Version { graph.reaches(version, 0) } by {
-    prove graph.reaches_within(version, 0, Route { length: 0 }.length)
-  }
+  claim every version: Version { graph.reaches(version, 0) }
 }
 
 proof fn link_extends_path(graph: Graph, version: Version, source: Int, target: Int) {
@@ -141,19 +139,6 @@ spec fn Graph.agrees_with(self, other: Graph, period: Span) -> Bool {
     every version in period.start..period.end {
       every target: u32 {
         @has_link(version, source, target) == other.has_link(version, source, target)
-      }
-    }
-  }
-}
-
-proof fn object_is_added(before: Graph, after: Graph) {
-  require every start in before.edge_starts { start <= before.edges.size }
-  require before.edge_starts.is_prefix_of(after.edge_starts)
-    and before.edges.is_prefix_of(after.edges)
-  claim every source in 0..before.edge_starts.size - 1 {
-    every version: Version {
-      every target: u32 {
-        after.has_link(version, source, target) == before.has_link(version, source, target)
       }
     }
   }

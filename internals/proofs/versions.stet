@@ -10,13 +10,6 @@ proof fn look_up(stretches: [Stretch], at: Int) {
   }
 }
 
-spec fn index_of(stretches: [Stretch], version: Version) -> Int {
-  require version / 64 < start_of(stretches, stretches.size)
-  claim covers(stretches, result, version)
-
-  stretches.find_where(stretch => version / 64 < stretch.end) else 0
-}
-
 proof fn bits_lie_between(bits: u64) {
   require bits != 0
   claim has_bit(bits, bits.trailing_zeros()) and has_bit(bits, bits.bit_width() - 1)
@@ -37,11 +30,9 @@ spec fn version_in(word: Int, bits: u64) -> Version {
 pub proof fn only_empty_is_empty(set: VersionSet) {
   claim set is :empty or any version: Version { set.holds(version) }
 
-  if set is :run(span) { prove set.holds(span.start) }
   if set is :scattered(scattered) {
     stretches = scattered.stretches
     at = Int(stretches[0].bits == 0)
-    look_up(stretches, at)
     prove set.holds(version_in(start_of(stretches, at), stretches[at].bits))
   }
 }
