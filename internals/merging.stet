@@ -4,7 +4,7 @@
 part of journal
 
 // A merge that's under way. The journal can't be used for anything else until `finish_merge`.
-pub type Merge<T: Owned + Copy + Key> {
+pub unique type Merge<T: Owned + Copy + Key> {
   pub readonly window: Window,
   // The cells that have entries in the window.
   pub readonly changed_cells: List<u32>,
@@ -20,7 +20,7 @@ pub type Merge<T: Owned + Copy + Key> {
   // merged for, if it has.
   pub readonly original: ProofOnly<Journal<T>>,
   pub readonly wanted: ProofOnly<List<VersionSet?>>,
-}
+} must finish
 
 // Whether a value that began at this old version may equal the one before it. Comparing them can be
 // slow, and a seal or a collection has usually done that already.
@@ -435,6 +435,7 @@ pub fn Journal.finish_merge(edit self, take merge: Merge<T>) {
   @earliest_restored = open_end
   @canceled.clear()
   proof if is_ready { finishing_is_sound(self, merge, staged) }
+  Merge { .. } = take merge
 }
 
 // The cells from start up to, but not including, end.
