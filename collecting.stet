@@ -2,7 +2,7 @@
 
 part of undoheap
 
-// `kept` has to be increasing.
+// `kept` has to be increasing. For proofs, it returns whether the trace kept its claim.
 fn History.keep_versions(edit self, kept: [Version]) -> ProofOnly<Bool> {
   spec before = old self
 

@@ -35,6 +35,10 @@ spec fn links_lead_somewhere(history: History<Field>) -> Bool {
 }
 
 pub fn start(root_fields: List<Field>) -> History<Field> fails Problem {
+  claim if root_fields.size < 4_000_000_000 and every value in root_fields { value is :text(_) } {
+    succeeds
+  }
+
   claim if succeeds { result.is_sound() and links_lead_somewhere(result) }
 
   History<Field>.new(root_fields)

@@ -3,6 +3,8 @@
 // Each object has a fixed number of fields, whose values are of a type that you choose. `mark`
 // gives the present moment a bookmark, and `return_to` brings such a moment back. `collect` forgets
 // all but the moments that you list, and frees whatever none of those can show.
+//
+// The claims' terms are defined in meaning.stet.
 
 pub module
 
@@ -74,7 +76,10 @@ pub fn History.new(take root_fields: List<V>) -> History<V> fails Problem {
     fails :dangling_link or (fails :full and old root_fields.size > max_count)
   }
 
-  claim if succeeds { result.is_sound() and result.present() == 0 }
+  claim if succeeds {
+    result.is_sound() and result.present() == 0 and result.has_issued(result.root())
+  }
+
   claim if succeeds {
     every id: ObjectId { result.has_at(0, id) == (id == result.root()) } and every field: Int {
       identical(result.field_at(0, result.root(), field), (old root_fields).get(field))
@@ -337,6 +342,7 @@ pub fn History.collect(edit self, keep: [Bookmark]) fails Problem {
       }
   }
 
+  // Between neighboring kept moments, at most one log entry is left for each field.
   claim if succeeds and before.is_sound() and @was_traced_well { @fields.has_one_entry_per_step() }
 
   kept = @versions_of(keep)
@@ -350,6 +356,7 @@ pub fn History.collect(edit self, keep: [Bookmark]) fails Problem {
   }
 }
 
+// Returns them in order, with no repeats.
 fn History.versions_of(self, bookmarks: [Bookmark]) -> List<Version> fails Problem {
   claim if @is_sound() {
     if every bookmark in bookmarks { @has_bookmark(bookmark) } {

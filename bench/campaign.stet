@@ -1,8 +1,8 @@
-// The load that TICKET.md describes: a campaign tracker's years of weekly play.
+// The load that the package was tuned for: a campaign tracker's years of weekly play.
 import random
 import ../undoheap { Bookmark, History, Linked, ObjectId }
 
-// The defaults are the ticket's numbers.
+// The defaults are the numbers that it was tuned for.
 pub data Plan {
   session_count: Int = 520,
   moves_per_session: Int = 2000,

@@ -132,14 +132,6 @@ fn unions(a: [VersionSet], b: [VersionSet]) -> List<VersionSet> {
   sets
 }
 
-spec fn are_unions(sets: [VersionSet], a: [VersionSet], b: [VersionSet]) -> Bool {
-  sets.size <= min(a.size, b.size) and every at, versions in sets {
-    every version: Version {
-      versions.holds(version) == (a[at].holds(version) or b[at].holds(version))
-    }
-  }
-}
-
 fn Graph.sweep_fully(self, all_versions: Span) -> Trace {
   @sweep(all_versions, Int.max_value()) else panic("the queue has lost an object")
 }

@@ -46,36 +46,6 @@ pub spec fn VersionSet.holds(self, version: Version) -> Bool {
   }
 }
 
-spec fn is_in(stretches: [Stretch], version: Version) -> Bool {
-  opaque
-  any at in 0..stretches.size {
-    covers(stretches, at, version) and stretches[at].holds(version)
-  }
-}
-
-spec fn Stretch.holds(self, version: Version) -> Bool { has_bit(@bits, version % 64) }
-
-spec fn covers(stretches: [Stretch], at: Int, version: Version) -> Bool {
-  0 <= at < stretches.size and start_of(stretches, at) <= version / 64 < stretches[at].end
-}
-
-spec fn start_of(stretches: [Stretch], at: Int) -> Int {
-  if 0 < at <= stretches.size { stretches[at - 1].end } else { 0 }
-}
-
-// None is empty, and each differs from the next.
-spec fn are_in_order(stretches: [Stretch]) -> Bool {
-  (every j in 0..stretches.size {
-    stretches[j].end > 0 and every i in 0..j { stretches[i].end < stretches[j].end }
-  }) and every at in 1..stretches.size { stretches[at - 1].bits != stretches[at].bits }
-}
-
-spec fn cover_all_words(stretches: [Stretch]) -> Bool {
-  are_in_order(stretches) and start_of(stretches, stretches.size) == word_count
-}
-
-spec fn are_blank(stretches: [Stretch]) -> Bool { stretches.size == 1 and stretches[0].bits == 0 }
-
 pub fn VersionSet.of(span: Span) -> VersionSet {
   claim every version: Version { result.holds(version) == span.has(version) }
 
@@ -157,12 +127,6 @@ inline fn VersionSet.stretch_at(self, word: u32, edit cursor: Size) -> Stretch {
 
       set.stretches[cursor]
     }
-  }
-}
-
-spec fn VersionSet.is_cursor(self, cursor: Int, word: Int) -> Bool {
-  if self is :scattered(set) {
-    0 <= cursor < set.stretches.size and start_of(set.stretches, cursor) <= word
   }
 }
 

@@ -1,6 +1,49 @@
-// What holds of the table during a collection.
+// What keeps the table sound, and what holds of it during a collection.
 
 part of slots
+
+pub spec fn Slots.is_sound(self) -> Bool { @is_sound_but_for([]) and @lists_the_young() }
+
+spec fn Slots.lists_the_young(self) -> Bool {
+  every index, slot in @slots {
+    if slot.lifetime is :young(_) {
+      any listed in @recent { listed == index }
+    }
+  }
+}
+
+// The directory may be out of date for these objects.
+spec fn Slots.is_sound_but_for(self, stale: [u32]) -> Bool {
+  @present_origin <= @first_fresh < open_end
+    and @slots.size <= 1 << 32
+    and (every fresh in @fresh_versions {
+      fresh.origin <= @first_fresh and fresh.tip <= @lineage.count
+    })
+    and (every slot in @slots {
+      if slot.lifetime is :young(number) { number < @lineage.count }
+    })
+    and @has_true_vacancies()
+    and every index: u32 {
+      if @directory.lists(index) { stale.has(index) or @is_listed_rightly(index) }
+    }
+}
+
+spec fn Slots.has_true_vacancies(self) -> Bool {
+  every at, index in @vacant {
+    index < @slots.size
+      and @slots[index].lifetime is :traced(:empty)
+      and every earlier in 0..at { @vacant[earlier] != index }
+  }
+}
+
+spec fn Slots.is_listed_rightly(self, index: Int) -> Bool {
+  @slots.get(index) is some(slot)
+    and slot.generation == 0
+    and slot.lifetime is :traced(:run(span))
+    and span.start <= @last_start
+    and span.end == open_end
+    and @directory.says(index, slot.cells, span.start == 0)
+}
 
 pub spec fn Slots.is_collecting(self) -> Bool { @is_sound_but_for(@recent) and @lists_the_young() }
 

@@ -58,6 +58,14 @@ spec fn Graph.has_passed_on(
   }
 }
 
+spec fn are_unions(sets: [VersionSet], a: [VersionSet], b: [VersionSet]) -> Bool {
+  sets.size <= min(a.size, b.size) and every at, versions in sets {
+    every version: Version {
+      versions.holds(version) == (a[at].holds(version) or b[at].holds(version))
+    }
+  }
+}
+
 proof fn root_is_reached(graph: Graph) {
   claim every version: Version { graph.reaches(version, 0) }
 }

@@ -1,6 +1,42 @@
-// Lemmas about sets of versions.
+// What a list of stretches means, and lemmas about it.
 
 part of versions
+
+spec fn is_in(stretches: [Stretch], version: Version) -> Bool {
+  opaque
+  any at in 0..stretches.size {
+    covers(stretches, at, version) and stretches[at].holds(version)
+  }
+}
+
+spec fn Stretch.holds(self, version: Version) -> Bool { has_bit(@bits, version % 64) }
+
+spec fn covers(stretches: [Stretch], at: Int, version: Version) -> Bool {
+  0 <= at < stretches.size and start_of(stretches, at) <= version / 64 < stretches[at].end
+}
+
+spec fn start_of(stretches: [Stretch], at: Int) -> Int {
+  if 0 < at <= stretches.size { stretches[at - 1].end } else { 0 }
+}
+
+// None is empty, and each differs from the next.
+spec fn are_in_order(stretches: [Stretch]) -> Bool {
+  (every j in 0..stretches.size {
+    stretches[j].end > 0 and every i in 0..j { stretches[i].end < stretches[j].end }
+  }) and every at in 1..stretches.size { stretches[at - 1].bits != stretches[at].bits }
+}
+
+spec fn cover_all_words(stretches: [Stretch]) -> Bool {
+  are_in_order(stretches) and start_of(stretches, stretches.size) == word_count
+}
+
+spec fn are_blank(stretches: [Stretch]) -> Bool { stretches.size == 1 and stretches[0].bits == 0 }
+
+spec fn VersionSet.is_cursor(self, cursor: Int, word: Int) -> Bool {
+  if self is :scattered(set) {
+    0 <= cursor < set.stretches.size and start_of(set.stretches, cursor) <= word
+  }
+}
 
 // Only one stretch covers a version, so that one says whether the set has it.
 proof fn look_up(stretches: [Stretch], at: Int) {
