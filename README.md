@@ -67,7 +67,7 @@ collecting.stet has these steps, and the modules that they name are in internals
 4. Values that no kept moment shows are dropped, equal neighbors are joined, and objects with an empty set are freed (merging.stet).
 
 ## Speed
-bench/ plays the campaign in TICKET.md: a million moves among 300,000 objects, with undo, 520 visits to the past and 40 collections. That takes about 0.9 s and 204 MB on one core, most of it waiting for memory. To time five campaigns, run `stet build bench/main.stet && tmp/main 5`.
+bench/ plays a long campaign: a million moves among 300,000 objects, with undo, 520 visits to the past and 40 collections. That takes about 0.9 s and 204 MB on one core, most of it waiting for memory. To time five campaigns, run `stet build bench/main.stet && tmp/main 5`.
 
 - `get` and `set` take constant time, apart from the size of the value and, for an object that came and went or is newer than the last collection, a short search.
 - `return_to` only notes where you are. The next `set`, `create`, `mark` or `collect` reads the log back to that bookmark, unless you've come back by then.
@@ -88,8 +88,30 @@ These times for a first `collect` are from test/large.stet:
 The trace visits each object once if the links have no cycles, and usually a few times if they do. If it takes more, and the links have changed more often than there are objects and lasting links, it starts over and takes the moments a period at a time. A doubly linked list then costs a visit or two for each link that it ever had, however often it's been reordered. A long singly linked one costs more: about 150 visits for each of 50,000 entries, after 30,000 moves. At worst it's one visit for each kept moment in the window, and four more for the first try.
 
 ## What's proved and what's tested
-**Proved,** for the field types that the programs here use: a `create`, `set`, `mark`, `return_to` or `collect` that's refused changes nothing, and after a `set` succeeds, a `get` of that field can only return the new value. That it leaves other fields alone is only tested.
+The claims are in undoheap.stet, in terms that meaning.stet defines. proved.stet has laws about many calls in a row. Every proof covers the calls that return, so none rules out a panic.
 
-**Only tested:** everything else, including which calls are refused. tests/model.tests runs random steps beside a model that copies the whole heap at each moment and traces each copy separately. It checks that every kept moment shows exactly what it had, that exactly the reachable objects survive, that stale ids find nothing, and that the log has exactly one entry for each change that the kept moments can see. It also checks every id, and the log's size after every step, against plain versions. internals/tracing.tests counts the trace's visits on hard shapes, and test/campaign.stet checks the whole campaign's answers. The limits of about four billion objects, fields and bookmarks aren't tested.
+**Proved,** for any field type:
+- A call that's refused changes nothing.
+- `create`, `set`, `mark` and `return_to` never change what a bookmark shows. `return_to` makes the present show exactly those objects and values, however much you've browsed or written since.
+- `get` returns what the field holds. `set` changes that field and no other, and `create` adds one object with the values that you gave.
+- `create` never returns an id that it has returned before, even after a collection.
+- A call is refused for a missing object, field or bookmark exactly when that's missing, with a missing object reported first, then a missing field, then a dangling link. Otherwise it's accepted, unless it has a dangling link or would pass a limit of about four billion.
+- A collection leaves just the bookmarks that you listed. Each object that a kept moment or the present still has was there before, with the same values. At most one log entry is left for each field between neighboring kept moments.
 
-**Checked at run time:** the package's own indexes and arithmetic, where a bug would panic.
+**Where those proofs stop.** From the first collection on, all but the first of them rest on one claim that's only tested, on `trace` in collecting.stet. It says that the trace keeps no object at a moment that didn't have it, and lists, once each, the objects that the later steps have to review.
+
+**Proved for fields that hold a text, a link or a list of links:** a value is refused as dangling exactly when one of its links leads nowhere, and `create`, `set`, `mark` and `return_to` never make a link lead nowhere. Your own `each_link` isn't covered.
+
+**Which objects a collection keeps is only tested,** though its middle step is proved. Given a graph of links, the tracer gives each object exactly the moments at which links that all existed then lead to it. The operations on sets of moments are proved too. But choosing the objects to trace, reading their links and building that graph are only tested. So these are only tested as well:
+- that a kept moment loses no object that it could reach, so that no link leads nowhere after a collection
+- that every object which no kept moment reaches is freed.
+
+**Also only tested:** `object_count`, `log_size`, that equal values in a row are joined, that a forgotten bookmark stays refused, and all that's said here of time and memory.
+- tests/model.tests runs random steps, long browsing among them, beside a model that copies the whole heap at each moment and traces each copy separately. It checks what every kept moment shows, which objects survive, every id, and the log's exact size after every step.
+- tests/large_heap.tests checks what 40,000 objects show and which of them survive, and test/campaign.stet checks the whole campaign's answers.
+- tests/costs.tests counts bytes, to check that a collection gives memory back and leaves old moments alone.
+- internals/tracing.tests counts the trace's visits on hard shapes, including lists that are reordered thousands of times. test/large.stet prints times, but doesn't check them.
+
+The limits of about four billion objects, fields and bookmarks aren't tested.
+
+**Checked at run time,** where a bug would panic: that the tracer has passed on every moment before it stops, that a freed field has no log entries left, and the package's own indexes and arithmetic.
