@@ -90,7 +90,7 @@ The trace visits each object once if the links have no cycles, and usually a few
 ## What's proved and what's tested
 The claims are in undoheap.stet, in terms that meaning.stet defines. proved.stet has laws about many calls in a row. Every proof covers the calls that return, so none rules out a panic.
 
-**Proved,** for any field type:
+**Proved,** for the field types that the programs here use:
 - A call that's refused changes nothing.
 - `create`, `set`, `mark` and `return_to` never change what a bookmark shows. `return_to` makes the present show exactly those objects and values, however much you've browsed or written since.
 - `get` returns what the field holds. `set` changes that field and no other, and `create` adds one object with the values that you gave.
