@@ -79,3 +79,16 @@ fn cost_of_last_session(changes_per_session: Size) -> Int {
 test "a collection does no work for the changes between old moments that it keeps again" {
   expect cost_of_last_session(1000) == cost_of_last_session(1)
 }
+
+// Reading the log once for each return would take far longer than a test may run.
+test "undoing a long game a move at a time doesn't hold up the next move" {
+  var history = history_of_width(1)
+  marks = List.filled_by(200_000, move => {
+    set_all(edit history, move)
+    history.mark()
+  })
+
+  for bookmark in reverse marks { history.return_to(bookmark) }
+  _ = history.mark()
+  expect history.get(history.root(), 0) == :number(0) and history.log_size() == marks.size
+}
