@@ -1,4 +1,5 @@
 // What a collection costs, and what it gives back. Bytes are counted since time would be noisy.
+import random
 import sim
 import ../undoheap { History }
 import ./values { Value }
@@ -91,4 +92,56 @@ test "undoing a long game a move at a time doesn't hold up the next move" {
   for bookmark in reverse marks { history.return_to(bookmark) }
   _ = history.mark()
   expect history.get(history.root(), 0) == :number(0) and history.log_size() == marks.size
+}
+
+// Each move changes one of the root's notes. Writing a note back copies it, which takes bytes.
+fn history_of_notes(count: Size) -> History<Value> {
+  var history = History<Value>.new(List.filled(count, :text("before".repeat(10))))
+  for field in 0..count {
+    history.set(history.root(), field, :text("after".repeat(10)))
+    _ = history.mark()
+  }
+
+  history
+}
+
+// An object is lost for a moment, and comes back changed. A return to a moment before that can't
+// cancel another.
+fn add_gap(edit history: History<Value>) {
+  torch = history.create([:number(0)])
+  for moment in 0..3 {
+    history.set(torch, 0, :number(moment))
+    history.set(history.root(), 0, if moment == 1 { :number(0) } else { :link(torch) })
+    _ = history.mark()
+  }
+
+  history.collect(history.bookmarks())
+}
+
+type NextCall = set | create | mark | collect
+
+test "any browsing, and the call after it, cost only so much for each return and entry" (
+  seed: u64,
+  next_call: NextCall,
+) {
+  (move_count, return_count) = (200, 600)
+  var history = history_of_notes(move_count), rng = random.new(seed)
+  if rng.chance(0.7) { add_gap(edit history) }
+  (marks, longest_jump) = (history.bookmarks(), rng.between(1, move_count))
+  var moment = rng.below(move_count)
+  bytes = sim.bytes_allocated(() => {
+    for _ in 0..return_count {
+      moment = (moment + rng.between(-longest_jump, longest_jump)).floor_mod(move_count)
+      history.return_to(marks[moment])
+    }
+
+    match next_call {
+      :set => history.set(history.root(), 0, :number(0))
+      :create => _ = history.create([:number(0)])
+      :mark => _ = history.mark()
+      :collect => history.collect(marks)
+    }
+  })
+
+  expect bytes <= 400 * (move_count + return_count)
 }
