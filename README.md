@@ -70,7 +70,7 @@ collecting.stet has these steps, and the modules that they name are in internals
 bench/ plays a long campaign: a million moves among 300,000 objects, with undo, 520 visits to the past and 40 collections. That takes about 0.9 s and 204 MB on one core, most of it waiting for memory. To time five campaigns, run `stet build bench/main.stet && tmp/main 5`.
 
 - `get` and `set` take constant time, apart from the size of the value and, for an object that came and went or is newer than the last collection, a short search.
-- `return_to` only notes where you are. The next `set`, `create`, `mark` or `collect` reads the log back to that bookmark, unless you've come back by then.
+- `return_to` only notes where you are. The next `set`, `create`, `mark` or `collect` reads the log back to the oldest bookmark that you've visited: once if you made one return, and at most four times however many you made. Coming back to a bookmark that's newer than the last collection cancels the visits to older ones.
 - Until then `get` looks in the log, which takes up to about half a microsecond, and each call of `log_size` reads the log back to the bookmark, even if you've come back. If you'll read the whole heap in the past, or read it over and over, call `mark` first.
 - `collect` takes time for the changes in its window, and for the objects that it traces. That's about 6 ms in the campaign. A first collection, or one that drops an early moment, has the whole log in its window.
 

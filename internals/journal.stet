@@ -284,6 +284,9 @@ fn add_version(edit versions: List<Version>, version: Version, version_count: Si
   }
 }
 
+// For up to this many, it's quicker to read the log once for each.
+const few_restores = 4
+
 // Carries out the postponed restores.
 fn Journal.catch_up(edit self) {
   claim @postponed.is_empty() and @cells.size == old @cells.size
@@ -293,10 +296,16 @@ fn Journal.catch_up(edit self) {
       and every cell in 0..@cells.size { @still_shows(old self, cell) }
   }
 
-  for turn in 0..@postponed.size {
+  var first_turn = 0
+  if @postponed.size > few_restores {
+    first_turn = @postponed.size - 1
+    @restore_together(copy @postponed[..first_turn])
+  }
+
+  for turn in first_turn..@postponed.size {
     invariant if (old self).is_sound() { @is_sound() and @has_past_of(old self) }
     invariant if turn == 0 { identical(@cells, old @cells) }
-    invariant if (old self).is_sound() and turn > 0 {
+    invariant if (old self).is_sound() and turn > first_turn {
       @has_written(@postponed[turn - 1], @log.size)
     }
 
@@ -323,6 +332,44 @@ fn Journal.catch_up(edit self) {
   }
 
   @postponed.clear()
+}
+
+// Has the effect of restoring these versions in turn, but reads the log only twice. The first round
+// logs the values that get overwritten, so that the second can bring those back too.
+fn Journal.restore_together(edit self, versions: [Version]) {
+  claim @cells.size == old @cells.size
+  claim if (old self).is_sound() { @is_sound() and @has_past_of(old self) }
+
+  @earliest_restored = min(@earliest_restored, versions.min() else return)
+  for _ in 0..2 {
+    for (_, at) in @entries_by_turn(versions) {
+      entry = @log[at]
+      if entry.value != @cells[entry.cell].value { @write(entry.cell, copy entry.value) }
+    }
+  }
+}
+
+type Restore { version: Version, turn: Int }
+
+// Lists each entry that covers any of the versions, by the turn of the last one that it covers.
+fn Journal.entries_by_turn(self, versions: [Version]) -> List<(Int, Size)> {
+  var restores = List.filled_by(versions.size, turn => Restore { version: versions[turn], turn })
+  restores.sort_by_int(restore => restore.version)
+
+  // Of the restores so far, `latest` has each one whose turn is after those of all newer versions.
+  var latest = List<Restore>(), entries = List<(Int, Size)>()
+  for position, restore in restores {
+    while latest.last() is some(older) and older.turn < restore.turn { latest.pop() }
+    latest.push(restore)
+    next = restores.get(position + 1)?.version else @present()
+    for at in @segment_starts[restore.version]..@segment_start(next) {
+      first = latest.partition_point(other => other.version < @log[at].since)
+      if latest.get(first) is some(covered) { entries.push((covered.turn, at)) }
+    }
+  }
+
+  entries.sort_by_int(((turn, _)) => turn)
+  entries
 }
 
 // The number of entries that there would be if each restore had been carried out at once.

@@ -1,3 +1,5 @@
+import random
+
 fn journal_of(values: [Int]) -> Journal<Int> {
   var journal = Journal<Int>.new()
   for owner, value in values { journal.add_cell(value, u32(owner)) }
@@ -181,4 +183,40 @@ test "merging keeps the wanted values, with exactly one entry for each change am
       if is_wanted { expect journal.get(renumbered[cell]) == value }
     }
   }
+}
+
+// Each cell is wanted in only some versions, so a restore often leaves it as an earlier one did.
+fn journal_with_gaps(edit rng: random.Rng, version_count: Version) -> Journal<Int> {
+  rows = List.filled_by(version_count + 1, _ => List.filled_by(8, _ => rng.below(3)))
+  var journal = journal_with_rows(rows)
+  kept = List.filled_by(version_count, version => Version(version))
+  var merge = journal.begin_merge(Window.new(0, kept, version_count))
+  for cell in 0..u32(8) {
+    var wanted = VersionSet.empty
+    for start in kept {
+      if rng.chance(0.5) {
+        wanted = wanted.union(VersionSet.of(Span { start, end: start + 1 }))
+      }
+    }
+
+    journal.merge_cell(edit merge, cell, wanted)
+  }
+
+  journal.finish_merge(merge)
+  journal
+}
+
+test "restoring versions together has the effect of restoring each in turn" (seed: u64) {
+  var rng = random.new(seed), together = journal_with_gaps(edit rng, 10)
+  if rng.chance(0.5) { together.set(0, rng.below(3)) }
+  var in_turn = copy together
+  versions = List.filled_by(rng.below(12), _ => Version(rng.below(10)))
+  together.restore_together(versions)
+  for version in versions {
+    in_turn.restore(version)
+    in_turn.catch_up()
+  }
+
+  expect together.values() == in_turn.values() and together.log_size() == in_turn.log_size()
+  expect together.earliest_restored == in_turn.earliest_restored
 }
