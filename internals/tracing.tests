@@ -194,3 +194,27 @@ test "objects that have equal sets in each period share a single set for both" {
   (a, b) = (List.filled(1000, flickering), List.filled(1000, VersionSet.of(span(20_000, 20_001))))
   expect sim.bytes_allocated(() => _ = unions(a, b)) < 100 * a.size
 }
+
+// Gives a shape a new root, which links to a different one of its objects in each version.
+fn entered_anywhere(
+  edit rng: random.Rng,
+  shape: [Link],
+  size: Size,
+  version_count: Size,
+) -> List<Link> {
+  shape.map(old_link => Link {
+    ..old_link,
+    source: old_link.source + 1,
+    target: old_link.target + 1,
+  }) + List.filled_by(version_count, version => link(0, rng.between(1, size), version, version + 1))
+}
+
+test "a reordered list that's entered at a new place each time isn't traced a version at a time" {
+  (size, version_count) = (16_000, 1000)
+  var rng = random.new(1)
+  list = reordered_list(size, 4, version_count, is_doubly_linked: true)
+  links = entered_anywhere(edit rng, list, size + 1, version_count)
+  traced = trace_versions(size + 2, links, span(0, version_count))
+  expect traced.visit_count <= 20 * links.size
+  expect traced.reachable_in.all(versions => versions == VersionSet.of(span(0, version_count)))
+}
