@@ -218,3 +218,39 @@ test "a reordered list that's entered at a new place each time isn't traced a ve
   expect traced.visit_count <= 20 * links.size
   expect traced.reachable_in.all(versions => versions == VersionSet.of(span(0, version_count)))
 }
+
+// A map whose tiles are added over time, each linked both ways to its neighbors. One that's a
+// single tile wide is a doubly linked list. A tile's first links count as if it had always had
+// them.
+fn growing_map(size: Size, width: Size, version_count: Size) -> List<Link> {
+  var links = List<Link>()
+  for tile in 1..size {
+    for neighbor in [if tile % width > 0 { tile - 1 } else { -1 }, tile - width] {
+      if neighbor < 0 { continue }
+      links.push(link(tile, neighbor, 0, version_count))
+      links.push(link(neighbor, tile, tile * version_count / size / 2, version_count))
+    }
+  }
+
+  links
+}
+
+fn any_shape(edit rng: random.Rng, size: Size, version_count: Size) -> List<Link> {
+  if rng.chance(0.4) {
+    return growing_map(size, [1, 1, 3, 50][rng.below(4)], version_count)
+  }
+
+  reordered_list(size - 1, rng.below(5), version_count, is_doubly_linked: rng.chance(0.5))
+}
+
+test "any list or map takes only so many visits for each link, wherever it's entered" (seed: u64) {
+  var rng = random.new(seed)
+  (size, version_count) = (rng.between(3000, 6000), rng.between(400, 800))
+  var links = any_shape(edit rng, size, version_count)
+  if rng.chance(0.7) {
+    links = entered_anywhere(edit rng, links, size, version_count)
+  }
+
+  rng.shuffle(edit links)
+  expect trace_versions(size + 1, links, span(0, version_count)).visit_count <= 30 * links.size
+}
