@@ -11,14 +11,14 @@
 // When an entry of a linked list is moved, some versions take a detour through it, far from its
 // rank. A sweep would leave them behind for the rest of the list, so detours are followed at once.
 //
-// Once a list has had about as many moves as it has entries, no ranking suits all its versions. So
-// if the sweeps drag on, they start over with a period of versions at a time. A period is only cut
-// short if its links change more often than it has objects and lasting links, so the work of going
-// over those again is in proportion to the changes.
+// If a list keeps changing, or is entered at ever new places, no ranking suits all its versions. So
+// if the sweeps drag on, the graph is folded, and they start over with half the versions at a time.
+// A period is only cut in two if its links change often for the number of its objects and lasting
+// links, so the work of going over those again is in proportion to the changes.
 //
 // Each visit gives an object at least one new version, so at worst it's visited once for each.
 
-part proofs/tracing
+part folding, proofs/folding, proofs/tracing
 
 import ./sweeps { SweepQueue }
 import ./versions { Accumulator, Span, Version, VersionSet, open_end }
@@ -70,22 +70,27 @@ const fair_visit_count = 4
 pub fn Graph.trace(self, all_versions: Span) -> Trace {
   claim @is_traced_as(all_versions, result.reachable_in)
 
-  if @busy_middle(all_versions) is none { return @sweep_fully(all_versions) }
-
   max_visits = fair_visit_count * @object_count()
   if @sweep(all_versions, max_visits) is some(trace) { return trace }
-  trace = @trace_by_periods(all_versions)
-  Trace { ..trace, visit_count: max_visits + trace.visit_count }
+
+  grouping = @group(all_versions)
+  folded = @fold(grouping)
+  trace = folded.trace_by_periods(all_versions)
+  proof folding_keeps_reach(self, folded, grouping, all_versions)
+  Trace {
+    reachable_in: grouping.unfold(trace.reachable_in),
+    visit_count: max_visits + @object_count() + trace.visit_count,
+  }
 }
 
 // allow(may-not-terminate): each cut halves the range of the changes, so it's at most 33 deep.
 fn Graph.trace_by_periods(self, period: Span) -> Trace {
   claim @is_traced_as(period, result.reachable_in)
 
-  middle = @busy_middle(period) else return @sweep_fully(period)
+  middle = @busy_middle(period, worth_of_change: 4) else return @sweep_fully(period)
   (first, second) = (Span { ..period, end: middle }, Span { ..period, start: middle })
-  earlier = @within(first).trace_by_periods(first)
-  later = @within(second).trace_by_periods(second)
+  earlier = @within(first).trace_half(first)
+  later = @within(second).trace_half(second)
 
   // A version's paths use only its own links, so the first half is right for the whole graph.
   proof same_links_same_trace(@within(first), self, first, earlier.reachable_in)
@@ -98,8 +103,16 @@ fn Graph.trace_by_periods(self, period: Span) -> Trace {
   }
 }
 
-// Where to cut the period, if its links change more often than it has objects and lasting links.
-fn Graph.busy_middle(self, period: Span) -> Version? {
+// If the changes still outnumber all that lasts, it isn't worth trying to sweep or fold.
+fn Graph.trace_half(self, period: Span) -> Trace {
+  claim @is_traced_as(period, result.reachable_in)
+
+  is_busy = @busy_middle(period, worth_of_change: 1) is not none
+  if is_busy { @trace_by_periods(period) } else { @trace(period) }
+}
+
+// Where to cut the period, if the changes to its links outweigh its objects and lasting links.
+fn Graph.busy_middle(self, period: Span, worth_of_change: Size) -> Version? {
   claim if result is some(middle) { period.start < middle < period.end }
 
   var lasting_count = 0, change_count = 0, first = open_end, last: Version = 0
@@ -115,7 +128,8 @@ fn Graph.busy_middle(self, period: Span) -> Version? {
     }
   }
 
-  if change_count > @object_count() + lasting_count { first + (last - first) / 2 } else { none }
+  is_busy = worth_of_change * change_count > @object_count() + lasting_count
+  if is_busy { first + (last - first) / 2 } else { none }
 }
 
 // The objects behind one link have equal sets in a row, and should go on sharing a single one.

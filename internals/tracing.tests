@@ -254,3 +254,13 @@ test "any list or map takes only so many visits for each link, wherever it's ent
   rng.shuffle(edit links)
   expect trace_versions(size + 1, links, span(0, version_count)).visit_count <= 30 * links.size
 }
+
+test "a lasting link folds two objects together if it's from the root, the only way in, or mutual" {
+  lasting = [(0, 1), (2, 1), (2, 3), (2, 4), (4, 2), (3, 5), (4, 5), (6, 0)]
+  links = lasting.map(((source, target)) => link(source, target, 0, 2))
+    + [link(1, 2, 0, 1), link(5, 4, 1, 2)]
+  graph = Graph.new(7, visit => for each_link in links { visit(each_link) })
+  grouping = graph.group(span(0, 2))
+  expect grouping.groups == [0, 0, 1, 1, 1, 2, none]
+  expect graph.fold(grouping).edges.size == 4
+}
