@@ -264,3 +264,31 @@ test "a lasting link folds two objects together if it's from the root, the only 
   expect grouping.groups == [0, 0, 1, 1, 1, 2, none]
   expect graph.fold(grouping).edges.size == 4
 }
+
+const max_bytes_per_link = 20_000
+
+// Each set with gaps that's made takes bytes, so this measures work without trusting `visit_count`.
+fn bytes_per_link(object_count: Size, links: [Link], version_count: Size) -> Int {
+  sim.bytes_allocated(() => _ = trace_versions(object_count, links, span(0, version_count)))
+    / links.size
+}
+
+// Links from one object to many new ones, which are numbered from `first`.
+fn crowd(holder: Int, first: Int, size: Size, version_count: Size) -> List<Link> {
+  List.filled_by(size, member => link(holder, first + member, 0, version_count))
+}
+
+test "an entry with many links doesn't pass the versions along each of them one by one" {
+  var rng = random.new(1)
+  ring = reordered_list(99, 1, 2000, is_doubly_linked: false) + [link(99, 0, 0, 2000)]
+  links = entered_anywhere(edit rng, ring, 100, 2000) + crowd(50, 101, 20_000, 2000)
+  expect bytes_per_link(20_101, links, 2000) <= max_bytes_per_link
+}
+
+test "a list that's entered anywhere in very many versions doesn't need a large set for each entry" {
+  (size, version_count) = (70_000, 70_000)
+  var rng = random.new(1)
+  list = reordered_list(size - 1, 0, version_count, is_doubly_linked: true)
+  links = entered_anywhere(edit rng, list, size, version_count)
+  expect bytes_per_link(size + 1, links, version_count) <= max_bytes_per_link
+}
