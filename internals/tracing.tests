@@ -292,3 +292,13 @@ test "a list that's entered anywhere in very many versions doesn't need a large 
   links = entered_anywhere(edit rng, list, size, version_count)
   expect bytes_per_link(size + 1, links, version_count) <= max_bytes_per_link
 }
+
+test "nor does any list or map take many bytes for each link, with any crowd or number of versions" (
+  seed: u64,
+) {
+  var rng = random.new(seed)
+  (size, crowd_size, version_count) = (100 << rng.below(7), rng.below(20_000), 200 << rng.below(4))
+  links = entered_anywhere(edit rng, any_shape(edit rng, size, version_count), size, version_count)
+    + crowd(rng.between(1, size), size + 1, crowd_size, version_count)
+  expect bytes_per_link(size + 1 + crowd_size, links, version_count) <= max_bytes_per_link
+}
