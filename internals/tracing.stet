@@ -26,7 +26,7 @@ import ./versions { Accumulator, Span, Version, VersionSet, open_end }
 // Objects are numbered from 0, which is the root.
 pub data Link { source: u32, target: u32, versions: Span }
 
-// `visit_count` measures the work that was done.
+// `visit_count` measures the cost. Sweeps that were given up count as all that they were allowed.
 pub data Trace { reachable_in: List<VersionSet>, visit_count: Int }
 
 // Each object has just the versions in which a path of that version's links leads to it.
@@ -67,11 +67,15 @@ spec fn leads_to(edges: [Edge], version: Version, target: Int) -> Bool {
 // Sweeps that are going well take no more than this for each object, on average.
 const fair_visit_count = 4
 
+// A plain visit is one unit of work. So is following this many links, or adding this much to a set.
+const links_per_unit = 8
+const weight_per_unit = 32
+
 pub fn Graph.trace(self, all_versions: Span) -> Trace {
   claim @is_traced_as(all_versions, result.reachable_in)
 
-  max_visits = fair_visit_count * @object_count()
-  if @sweep(all_versions, max_visits) is some(trace) { return trace }
+  max_work = fair_visit_count * @work_of_one_sweep()
+  if @sweep(all_versions, max_work) is some(trace) { return trace }
 
   grouping = @group(all_versions)
   folded = @fold(grouping)
@@ -79,9 +83,17 @@ pub fn Graph.trace(self, all_versions: Span) -> Trace {
   proof folding_keeps_reach(self, folded, grouping, all_versions)
   Trace {
     reachable_in: grouping.unfold(trace.reachable_in),
-    visit_count: max_visits + @object_count() + trace.visit_count,
+    visit_count: max_work + @object_count() + trace.visit_count,
   }
 }
+
+fn Graph.work_of_one_sweep(self) -> Int {
+  var work = 0
+  for object in 0..u32(@object_count()) { work += @work_of_visit(object) }
+  work
+}
+
+fn Graph.work_of_visit(self, object: u32) -> Int { 1 + @edges_from(object).size / links_per_unit }
 
 // allow(may-not-terminate): each cut halves the range of the changes, so it's at most 33 deep.
 fn Graph.trace_by_periods(self, period: Span) -> Trace {
@@ -150,8 +162,8 @@ fn Graph.sweep_fully(self, all_versions: Span) -> Trace {
   @sweep(all_versions, Int.max_value()) else panic("the queue has lost an object")
 }
 
-// Returns none if there are versions left to pass on after this many visits.
-fn Graph.sweep(self, all_versions: Span, max_visits: Int) -> Trace? {
+// Returns none if there are versions left to pass on after this much work.
+fn Graph.sweep(self, all_versions: Span, max_work: Int) -> Trace? {
   claim if result is some(trace) { @is_traced_as(all_versions, trace.reachable_in) }
 
   object_count = @object_count()
@@ -159,14 +171,14 @@ fn Graph.sweep(self, all_versions: Span, max_visits: Int) -> Trace? {
   var ranks = List.filled(object_count, u32(0))
   for rank, object in order { ranks[object] = u32(rank) }
 
-  var reachable_in = List.filled(object_count, VersionSet.empty), visit_count = 0
+  var reachable_in = List.filled(object_count, VersionSet.empty), visit_count = 0, work = 0
   var arrivals = List.filled(object_count, Accumulator.new()), queue = SweepQueue.new(order.size)
   arrivals[0].add(VersionSet.of(all_versions))
   queue.add(ranks[0])
   var detours = Deque<u32>()
   is_on_detour = @detour_ends(order, ranks, all_versions)
   proof root_is_reached(self)
-  while visit_count < max_visits {
+  while work < max_work {
     invariant @has_only_reached(all_versions, reachable_in, arrivals)
     invariant has_come(all_versions, 0, reachable_in, arrivals)
     invariant @has_passed_on(reachable_in, reachable_in, arrivals)
@@ -176,6 +188,7 @@ fn Graph.sweep(self, all_versions: Span, max_visits: Int) -> Trace? {
     fresh = arrivals[object].drain().without(reachable_in[object])
     reachable_in[object] = reachable_in[object].union(fresh)
     visit_count += 1
+    work += @work_of_visit(object) + fresh.weight() / weight_per_unit
 
     edges = @edges_from(object)
     for at, edge in edges {

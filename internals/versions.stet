@@ -204,7 +204,7 @@ inline fn add_stretch(edit stretches: List<Stretch>, next: Stretch) {
 }
 
 // Roughly what it costs to read the whole set.
-fn VersionSet.weight(self) -> Size {
+pub fn VersionSet.weight(self) -> Size {
   if self is :scattered(set) { set.stretches.size } else { 1 }
 }
 
