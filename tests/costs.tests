@@ -145,3 +145,36 @@ test "any browsing, and the call after it, cost only so much for each return and
 
   expect bytes <= 400 * (move_count + return_count)
 }
+
+// Chains whose objects are created in a random order. Returns their heads.
+fn add_chains(
+  edit history: History<Value>,
+  edit rng: random.Rng,
+  object_count: Size,
+) -> List<Value> {
+  var heads = List.filled(history.field_count(history.root()), Value.number(0))
+  for _ in 0..object_count {
+    edit head = heads[rng.below(heads.size)]
+    head = :link(history.create([copy head]))
+  }
+
+  heads
+}
+
+// At each new moment, the root has about half of the chains.
+fn flicker(edit history: History<Value>, edit rng: random.Rng, heads: [Value], moment_count: Size) {
+  for _ in 0..moment_count {
+    for field, head in heads {
+      history.set(history.root(), field, if rng.chance(0.5) { head } else { :number(0) })
+    }
+
+    _ = history.mark()
+  }
+}
+
+test "collecting again doesn't give each object that comes and goes its own set of moments" {
+  var history = history_of_width(2), rng = random.new(1)
+  flicker(edit history, edit rng, add_chains(edit history, edit rng, 20_000), 8000)
+  history.collect(history.bookmarks())
+  expect sim.bytes_allocated(() => history.collect(history.bookmarks())) <= 400 * 20_000
+}
