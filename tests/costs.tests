@@ -161,7 +161,7 @@ fn add_chains(
   heads
 }
 
-// At each new moment, the root has about half of the chains.
+// At each new moment, the root has about half of the chains. The present has them all.
 fn flicker(edit history: History<Value>, edit rng: random.Rng, heads: [Value], moment_count: Size) {
   for _ in 0..moment_count {
     for field, head in heads {
@@ -170,6 +170,8 @@ fn flicker(edit history: History<Value>, edit rng: random.Rng, heads: [Value], m
 
     _ = history.mark()
   }
+
+  for field, head in heads { history.set(history.root(), field, head) }
 }
 
 test "collecting again doesn't give each object that comes and goes its own set of moments" {
@@ -177,4 +179,18 @@ test "collecting again doesn't give each object that comes and goes its own set 
   flicker(edit history, edit rng, add_chains(edit history, edit rng, 20_000), 8000)
   history.collect(history.bookmarks())
   expect sim.bytes_allocated(() => history.collect(history.bookmarks())) <= 400 * 20_000
+}
+
+test "no collection does, however the objects are mixed and whichever moments it drops" (
+  seed: u64,
+) {
+  var rng = random.new(seed), history = history_of_width(rng.between(1, 3))
+  heads = add_chains(edit history, edit rng, 15_000)
+  for _ in 0..3 {
+    flicker(edit history, edit rng, heads, rng.below(4000))
+    var keep = history.bookmarks()
+    if rng.chance(0.5) and not keep.is_empty() { keep.remove(rng.below(keep.size)) }
+    size = history.object_count + history.log_size()
+    expect sim.bytes_allocated(() => history.collect(keep)) <= 600 * size
+  }
 }
