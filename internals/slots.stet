@@ -5,7 +5,7 @@ part proofs/slots
 import ./directory { Directory }
 import ./journal { CellRange, lookahead }
 import ./lineage { Lineage, only_older_objects_exist }
-import ./versions { Span, Version, VersionSet, open_end }
+import ./versions { Span, Splicer, Version, VersionSet, open_end }
 
 // A slot that reaches this generation is never used again, since starting over would revive its
 // old ids.
@@ -298,10 +298,7 @@ pub fn Slots.finish_collection(
     }
   }
 
-  var freed = List<u32>(), recent = List<u32>()
-
-  // The objects behind one link get equal lifetimes in a row, and should share a single set.
-  var last_before = VersionSet.empty, lifetime = VersionSet.empty
+  var freed = List<u32>(), recent = List<u32>(), splicer = Splicer.new(@last_start)
   for at, index in objects {
     invariant if is_ready {
       @has_taken(old self, objects, reachable_in, at) and @is_sound_but_for(objects[at..])
@@ -314,20 +311,11 @@ pub fn Slots.finish_collection(
     }
 
     invariant if is_ready { are_distinct(freed) }
-    invariant at == 0
-      or (at <= reachable_in.size and every version: Version {
-        lifetime.holds(version)
-          == (last_before.holds(version) or reachable_in[at - 1].holds(version))
-      })
+    invariant splicer.start == @last_start
 
     if objects.get(at + lookahead) is some(coming) { @prefetch(coming) }
     edit slot = @slots[index]
-    before = slot.lifetime.versions().within(Span { start: 0, end: @last_start })
-    if at == 0 or before != last_before or reachable_in[at] != reachable_in[at - 1] {
-      lifetime = before.union(reachable_in[at])
-      last_before = before
-    }
-
+    lifetime = splicer.splice(slot.lifetime.versions(), reachable_in[at])
     slot.lifetime = :traced(lifetime)
     @update_directory(index)
     if lifetime is :empty { freed.push(index) }

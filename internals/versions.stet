@@ -460,3 +460,36 @@ pub fn Accumulator.drain(edit self) -> VersionSet {
 
   all
 }
+
+// Replaces the part of each set that's from one version on. Equal sets that get equal new parts go
+// on sharing their stretches, in whatever order they come.
+pub type Splicer { pub readonly start: Version, results: Map<(VersionSet, VersionSet), VersionSet> }
+  claim every (earlier, later), spliced in @results { is_splice(spliced, @start, earlier, later) }
+
+pub spec fn is_splice(
+  spliced: VersionSet,
+  start: Version,
+  earlier: VersionSet,
+  later: VersionSet,
+) -> Bool {
+  every version: Version {
+    spliced.holds(version) == ((version < start and earlier.holds(version)) or later.holds(version))
+  }
+}
+
+pub fn Splicer.new(start: Version) -> Splicer { Splicer { start, results: Map() } }
+
+// Returns the versions of `earlier` that are before the start, and all those of `later`.
+pub fn Splicer.splice(edit self, earlier: VersionSet, later: VersionSet) -> VersionSet {
+  claim is_splice(result, @start, earlier, later)
+
+  before = Span { start: 0, end: @start }
+  if not earlier.meets(before) { return later }
+  if earlier is :run(_) and earlier.within(before).simple_union(later) is some(run) { return run }
+
+  pair = (earlier, later)
+  if @results.get(pair) is some(spliced) { return spliced }
+  spliced = earlier.within(before).union(later)
+  @results[pair] = spliced
+  spliced
+}
