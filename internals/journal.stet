@@ -296,42 +296,47 @@ fn Journal.catch_up(edit self) {
       and every cell in 0..@cells.size { @still_shows(old self, cell) }
   }
 
-  var first_turn = 0
+  last = @postponed.last() else return
+  earlier_count = @postponed.size - 1
   if @postponed.size > few_restores {
-    first_turn = @postponed.size - 1
-    @restore_together(copy @postponed[..first_turn])
-  }
+    @restore_together(copy @postponed[..earlier_count])
+  } else {
+    for turn in 0..earlier_count {
+      invariant if (old self).is_sound() { @is_sound() and @has_past_of(old self) }
 
-  for turn in first_turn..@postponed.size {
-    invariant if (old self).is_sound() { @is_sound() and @has_past_of(old self) }
-    invariant if turn == 0 { identical(@cells, old @cells) }
-    invariant if (old self).is_sound() and turn > first_turn {
-      @has_written(@postponed[turn - 1], @log.size)
-    }
-
-    version = @postponed[turn]
-    @earliest_restored = min(@earliest_restored, version)
-    spec end = @log.size
-    for at in @segment_starts[version]..@log.size {
-      invariant @cells.size == old @cells.size and end <= @log.size
-      invariant if (old self).is_sound() {
-        @is_sound()
-          and @has_past_of(old self)
-          and @has_written(version, at)
-          and every later in end..@log.size { @log[later].since > version }
-      }
-
-      @prefetch_restored(at + lookahead, version)
-      entry = @log[at]
-      if entry.since <= version and entry.value != @cells[entry.cell].value {
-        cell = entry.cell
-        value = copy entry.value
-        @write(cell, value)
-      }
+      @restore_now(@postponed[turn])
     }
   }
 
+  @restore_now(last)
   @postponed.clear()
+}
+
+fn Journal.restore_now(edit self, version: Version) {
+  claim @cells.size == old @cells.size
+  claim if (old self).is_sound() {
+    @is_sound() and @has_past_of(old self) and @has_written(version, @log.size)
+  }
+
+  @earliest_restored = min(@earliest_restored, version)
+  spec end = @log.size
+  for at in @segment_starts[version]..@log.size {
+    invariant @cells.size == old @cells.size and end <= @log.size
+    invariant if (old self).is_sound() {
+      @is_sound()
+        and @has_past_of(old self)
+        and @has_written(version, at)
+        and every later in end..@log.size { @log[later].since > version }
+    }
+
+    @prefetch_restored(at + lookahead, version)
+    entry = @log[at]
+    if entry.since <= version and entry.value != @cells[entry.cell].value {
+      cell = entry.cell
+      value = copy entry.value
+      @write(cell, value)
+    }
+  }
 }
 
 // Has the effect of restoring these versions in turn, but reads the log only twice. The first round
