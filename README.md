@@ -94,7 +94,7 @@ The claims are in undoheap.stet, in terms that meaning.stet defines. proved.stet
 - A call that's refused changes nothing.
 - `create`, `set`, `mark` and `return_to` never change what a bookmark shows. `return_to` makes the present show exactly those objects and values, however much you've browsed or written since.
 - `get` returns what the field holds. `set` changes that field and no other, and `create` adds one object with the values that you gave.
-- `create` never returns an id that it has returned before, even after a collection.
+- `create` never returns an id that it has returned before, nor `mark` a bookmark, even after a collection.
 - A call is refused for a missing object, field or bookmark exactly when that's missing, with a missing object reported first, then a missing field, then a dangling link. Otherwise it's accepted, unless it has a dangling link or would pass a limit of about four billion.
 - A collection leaves just the bookmarks that you listed. Each object that a kept moment or the present still has was there before, with the same values. At most one log entry is left for each field between neighboring kept moments.
 

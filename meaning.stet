@@ -62,8 +62,14 @@ pub spec fn History.has_issued(self, id: ObjectId) -> Bool {
   @slots.has_issued(id.slot, id.generation)
 }
 
+// The same for a bookmark, and `mark`.
+pub spec fn History.has_issued_bookmark(self, bookmark: Bookmark) -> Bool {
+  bookmark.serial < @next_serial
+}
+
+// It has issued every id and bookmark that the earlier history had.
 pub spec fn History.has_issued_all_of(self, earlier: History<V>) -> Bool {
-  every id: ObjectId {
+  @next_serial >= earlier.next_serial and every id: ObjectId {
     if earlier.has_issued(id) { @has_issued(id) }
   }
 }

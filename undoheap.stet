@@ -240,6 +240,11 @@ pub fn History.mark(edit self) -> Bookmark fails Problem {
   claim if fails { identical(self, old self) }
   claim if now < max_count - 1 { succeeds } else { fails :full }
 
+  // The bookmark is new, so one that was forgotten never comes to show some other moment.
+  claim if succeeds {
+    @has_issued_bookmark(result) and not before.has_issued_bookmark(result)
+  }
+
   // The bookmark shows what the present did, and still does.
   claim if succeeds and before.is_sound() {
     @carries_on(before)
