@@ -1,4 +1,5 @@
 // These tests look inside a History. The ones in tests/ use it as a caller would.
+import random
 import ./tests/values { Value }
 
 test "a steady turnover of objects needs no more memory" {
@@ -27,4 +28,40 @@ test "a collection's window starts at the last of the old moments that it keeps 
   marks.remove(dropped)
   history.collect(marks)
   expect history.slots.last_start == start
+}
+
+fn take_step(edit history: History<Value>, edit rng: random.Rng, edit ids: List<ObjectId>) {
+  present = ids.filter(id => history.has(id))
+  (source, target) = (present[rng.below(present.size)], present[rng.below(present.size)])
+  match rng.below(8) {
+    0 => {
+      ids.push(history.create([:link(source), :link(target)]))
+      history.set(source, rng.below(2), :link(ids[ids.size - 1]))
+    }
+    1 => if rng.choice(history.bookmarks()) is some(bookmark) { history.return_to(bookmark) }
+    2..=4 => _ = history.mark()
+    else => history.set(source, rng.below(2), :link(target))
+  }
+}
+
+// Ranks run out after four billion links have been traced in all, which a long-lived history can
+// reach.
+test "a collection has the same result if the ranks ran out in the one before" (seed: u64) {
+  var rng = random.new(seed), history = History<Value>.new([:number(0), :number(0)])
+  var ids: List<ObjectId> = [history.root()]
+  for _ in 0..10 {
+    for _ in 0..rng.below(20) { take_step(edit history, edit rng, edit ids) }
+    share = [0.3, 0.9][rng.below(2)]
+    keep = history.bookmarks().filter(_ => rng.chance(share))
+    var unranked = History { ..copy history, support: Support.new() }
+    history.collect(keep)
+    unranked.collect(keep)
+    expect unranked.object_count == history.object_count
+      and unranked.log_size() == history.log_size()
+    for id in ids {
+      expect unranked.slots.versions_of(id.slot) == history.slots.versions_of(id.slot)
+    }
+
+    if rng.chance(0.5) { history = unranked }
+  }
 }
