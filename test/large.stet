@@ -175,8 +175,14 @@ fn tile_map() {
   collect_and_check("tile map", edit history, keep)
 }
 
-// A doubly linked ring, in which every link changes sooner or later.
-fn reshuffled_ring(size: Size, moves_per_moment: Int, moment_count: Size) {
+// A doubly linked ring, in which every link changes sooner or later. The root links to its first
+// entry, or else to a different one at each moment.
+fn reshuffled_ring(
+  size: Size,
+  moves_per_moment: Int,
+  moment_count: Size,
+  is_entered_anywhere: Bool = false,
+) {
   var history = History<Value>.new([:number(0)]), rng = random.new(4)
   entries = List.filled_by(size, _ => history.create([:number(0), :number(0)]))
   for index, entry in entries {
@@ -191,6 +197,10 @@ fn reshuffled_ring(size: Size, moves_per_moment: Int, moment_count: Size) {
       join(edit history, neighbor(history, moved, 0), neighbor(history, moved, 1))
       join(edit history, moved, neighbor(history, anchor, 1))
       join(edit history, anchor, moved)
+    }
+
+    if is_entered_anywhere {
+      history.set(history.root(), 0, :link(entries[rng.below(size)]))
     }
 
     history.mark()
@@ -235,6 +245,7 @@ fn main() {
   hot_potato()
   tile_map()
   reshuffled_ring(20_000, moves_per_moment: 20, moment_count: 1000)
+  reshuffled_ring(20_000, moves_per_moment: 20, moment_count: 1000, is_entered_anywhere: true)
   reshuffled_ring(5000, moves_per_moment: 20, moment_count: 1500)
   reshuffled_ring(2000, moves_per_moment: 1, moment_count: 20_000)
   busy_fields()
