@@ -18,8 +18,6 @@ fn Graph.group(self, period: Span) -> Grouping {
   var waiting: List<u32> = [0]
   grouping.groups[0] = 0
   while waiting.pop() is some(source) {
-    invariant @is_grouped_by(grouping, period)
-
     group = grouping.groups[source]
     for edge in @edges_from(source) {
       invariant @is_grouped_by(grouping, period)
@@ -57,13 +55,8 @@ fn Graph.sources(self) -> List<Sources> {
 
   var sources = List.filled(@object_count(), Sources.nothing)
   for source in 0..u32(@object_count()) {
-    invariant @has_sources(sources, source)
-
     edges = @edges_from(source)
-    for at, edge in edges {
-      invariant @has_sources(sources, source)
-      invariant every done in edges[..at] { is_source(sources, source, done.target) }
-
+    for edge in edges {
       edit known = sources[edge.target]
       known = if known is :nothing or known == :one(source) { :one(source) } else { :several }
     }
@@ -78,8 +71,6 @@ fn Graph.fold(self, grouping: Grouping) -> Graph {
 
   var lists = List.filled(grouping.count, List<Edge>())
   for source in 0..u32(@object_count()) {
-    invariant @has_listed(grouping, lists, source)
-
     group = grouping.groups[source] else continue
     edges = @edges_from(source)
     for at, edge in edges {

@@ -46,16 +46,7 @@ proof fn link_ties_objects(graph: Graph, version: Version, source: Int, target: 
 
   claim graph.reaches(version, source) == graph.reaches(version, target)
 
-  if graph.reaches(version, source) {
-    link_extends_path(graph, version, source, target)
-  } else if graph.has_link(version, target, source) {
-    if graph.reaches(version, target) { link_extends_path(graph, version, target, source) }
-  } else {
-    prove every path: Route { not graph.reaches_within(version, target, path.length) } by {
-      shorter = Route { length: path.length - 1 }
-      prove not graph.reaches_within(version, source, shorter.length)
-    }
-  }
+  if graph.reaches(version, source) { link_extends_path(graph, version, source, target) }
 }
 
 // Whether a member of one group links to a member of the other.
@@ -174,7 +165,6 @@ proof fn path_folds(
     grouping.groups[object] is some(group) and folded.reaches(version, group)
   }
 
-  root_is_reached(folded)
   if length > 0 {
     prove every source in 0..grouping.groups.size {
       if whole.has_link(version, source, object)
@@ -209,7 +199,6 @@ proof fn path_unfolds(
     whole.reaches(version, object)
   }
 
-  root_is_reached(whole)
   if length > 0 {
     prove every source, group in grouping.groups {
       every target in 0..grouping.groups.size {

@@ -171,6 +171,7 @@ proof fn thinning_is_sound<T: Owned + Copy + Key>(
       was is none or identical(thinned.value_at(cell, window.old_number(number)), was)
     }
   } by {
+    // The entry that had the value is still there, in its new place.
     version = window.old_number(number)
     at = before.entry_of(cell, version)
     if at != no_entry {
