@@ -72,7 +72,7 @@ bench/ plays a long campaign: a million moves among 300,000 objects, with undo, 
 - `get` and `set` take constant time, apart from the size of the value and, for an object that came and went or is newer than the last collection, a short search.
 - `return_to` only notes where you are. The next `set`, `create`, `mark` or `collect` reads the log back to the oldest bookmark that you've visited: once if you made one return, and at most four times however many you made. Coming back to a bookmark that's newer than the last collection cancels the visits to older ones.
 - Until then `get` looks in the log, which takes up to about half a microsecond, and each call of `log_size` reads the log back to the bookmark, even if you've come back. If you'll read the whole heap in the past, or read it over and over, call `mark` first.
-- `collect` takes time for the changes in its window, and for the objects that it traces. That's about 6 ms in the campaign. A first collection, or one that drops an early moment, has the whole log in its window. The window also reaches back to before any object was lost that's absent at its start, and came back.
+- `collect` takes time for the changes in its window, and for the objects that it traces. That's about 6 ms in the campaign. A first collection, or one that drops an early moment, has the whole log in its window. If the window would start while an object is away that later came back, it's widened to before that object left.
 - Two things make `collect` take time for the whole heap. Freeing an object moves the fields of all newer ones, which takes about 25 ms for a million, and more if they have log entries. And a collection that keeps no bookmark leaves the next one to trace everything.
 
 These times for a first `collect` are from test/large.stet:

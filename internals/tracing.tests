@@ -285,7 +285,7 @@ test "an entry with many links doesn't pass the versions along each of them one 
   expect bytes_per_link(20_101, links, 2000) <= max_bytes_per_link
 }
 
-test "a list that's entered anywhere in very many versions doesn't need a large set for each entry" {
+test "a list that's entered anywhere in very many versions needs no large set for each entry" {
   (size, version_count) = (70_000, 70_000)
   var rng = random.new(1)
   list = reordered_list(size - 1, 0, version_count, is_doubly_linked: true)
@@ -293,7 +293,7 @@ test "a list that's entered anywhere in very many versions doesn't need a large 
   expect bytes_per_link(size + 1, links, version_count) <= max_bytes_per_link
 }
 
-test "nor does any list or map take many bytes for each link, with any crowd or number of versions" (
+test "no list or map takes many bytes for each link, with any crowd or number of versions" (
   seed: u64,
 ) {
   var rng = random.new(seed)
