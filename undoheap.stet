@@ -8,8 +8,9 @@
 
 pub module
 
-part collecting, meaning, proofs/collecting
+part collecting, meaning, saving, proofs/collecting
 
+import bytes { Bytes }
 import ./internals/journal { CellRange, Journal, Merge, batch_size, entries_are_apart, lookahead }
 import ./internals/links { LinkJoiner }
 import ./internals/slots { Slots, are_distinct }
@@ -294,7 +295,8 @@ fn History.version_of(self, bookmark: Bookmark) -> Version fails Problem {
     }
   }
 
-  fresh = bookmark.serial - @next_serial + @fields.present()
+  // A bookmark that was read from bytes can have any serial.
+  fresh = i128(bookmark.serial) - @next_serial + @fields.present()
   if @kept_marks.size <= fresh < @fields.present() { return Version(fresh) }
 
   kept = @kept_marks.partition_point(mark => mark < bookmark)
