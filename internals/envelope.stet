@@ -1,0 +1,103 @@
+// The outside of a save: a signature, the number of its format, the body's size, the body, and a
+// checksum of all that. It catches accidents, but anyone can put one around a forged body.
+
+must not panic
+
+import crc { crc32, crc32_of, crc32_shows_change }
+
+pub type LoadProblem = not_a_save | later_format | damaged | rejected_value
+
+pub LoadProblem is Shown {
+  fn text(self) -> Text {
+    match self {
+      :not_a_save => "the bytes aren't a saved history"
+      :later_format => "the history was saved in a later format than this program knows"
+      :damaged => "the saved history is damaged"
+      :rejected_value => "the saved history has a value that this program can't read"
+    }
+  }
+}
+
+// Every later format has to begin with these eight bytes, and then a higher number.
+const signature: [u8] = "UNDOHEAP".bytes
+const format: u8 = 1
+
+const format_at = 8
+const size_at = 9
+const body_at = 17
+const checksum_size = 4
+
+pub spec fn is_envelope_of(saved: [u8], body: [u8]) -> Bool {
+  end = body_at + body.size
+  saved.size == end + checksum_size
+    and saved[..format_at] == signature
+    and saved[format_at] == format
+    and saved.le64(size_at) is some(size)
+    and size == body.size
+    and saved[body_at..end] == body
+    and saved.le32(end) == crc32_of(0, saved[..end])
+}
+
+pub fn wrap(body: [u8]) -> List<u8> {
+  claim is_envelope_of(result, body)
+
+  var saved = List<u8>()
+  saved.reserve_exact(body_at + body.size + checksum_size)
+  saved.extend(signature)
+  saved.push(format)
+  saved.put_le64(u64(body.size))
+  saved.extend(body)
+  saved.put_le32(crc32(0, saved))
+  saved
+}
+
+// Returns the body.
+pub fn unwrap(saved: [u8]) -> [u8] fails LoadProblem {
+  claim if succeeds { is_envelope_of(saved, result) }
+  claim if not saved.starts_with(signature) {
+    fails :not_a_save
+  } else if saved.size > format_at and saved[format_at] > format {
+    fails :later_format
+  } else {
+    succeeds or fails :damaged
+  }
+
+  if not saved.starts_with(signature) { fail :not_a_save }
+  own_format = saved.get(format_at) else fail :damaged
+  if own_format > format { fail :later_format }
+
+  end = saved.size - checksum_size
+  if own_format < format or end < body_at { fail :damaged }
+  if saved.le64(size_at) != u64(end - body_at) { fail :damaged }
+  if saved.le32(end) != crc32(0, saved[..end]) { fail :damaged }
+  saved[body_at..end]
+}
+
+pub proof fn the_body_comes_back(saved: [u8], body: [u8]) {
+  require is_envelope_of(saved, body)
+  claim unwrap(saved) succeeds and unwrap(saved) == body
+}
+
+pub proof fn a_cut_is_refused(saved: [u8], body: [u8], size: Size) {
+  require is_envelope_of(saved, body) and size < saved.size
+  claim unwrap(saved[..size]) fails _
+}
+
+pub proof fn an_addition_is_refused(saved: [u8], body: [u8], size: Size) {
+  require size < saved.size and is_envelope_of(saved[..size], body)
+  claim unwrap(saved) fails :damaged
+}
+
+pub proof fn a_changed_byte_is_refused(saved: [u8], body: [u8], changed: [u8], at: Size) {
+  require is_envelope_of(saved, body) and at < saved.size == changed.size
+  require changed[at] != saved[at] and changed == saved.with_item_at(at, changed[at])
+  claim unwrap(changed) fails _
+
+  end = saved.size - checksum_size
+  if at < end {
+    crc32_shows_change(0, saved[..end], at, changed[at])
+    prove changed[..end] == saved[..end].with_item_at(at, changed[at])
+  } else {
+    prove changed[..end] == saved[..end]
+  }
+}
