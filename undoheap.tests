@@ -56,6 +56,7 @@ test "a collection has the same result if the ranks ran out in the one before" (
     var unranked = History { ..copy history, support: Support.new() }
     history.collect(keep)
     unranked.collect(keep)
+    expect unranked.slots.last_start == 0
     expect unranked.object_count == history.object_count
       and unranked.log_size() == history.log_size()
     for id in ids {

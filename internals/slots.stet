@@ -220,13 +220,14 @@ pub fn Slots.restore(edit self, version: Version) {
 
 // Chooses where a collection's window starts, and lists in `recent` the objects that it has to
 // review even if it doesn't trace them. `kept` has to be increasing. A trace that has no base can't
-// tell which objects were lost.
+// tell which objects were lost, and a loaded past needn't be as a collection would have left it, so
+// then the window has every version.
 pub fn Slots.begin_collection(edit self, kept: [Version], has_base: Bool) -> Version {
   claim identical(self, Slots { ..old self, recent: @recent, last_start: @last_start })
   claim if (old self).is_sound() { @is_collecting() }
 
   var start: Version = 0
-  while start + 1 < @first_fresh and kept.get(start + 1) == start + 1 { start += 1 }
+  while has_base and start + 1 < @first_fresh and kept.get(start + 1) == start + 1 { start += 1 }
 
   // An object that's absent at the start may have values on both sides that need joining, so the
   // window is widened until there's no such object.
@@ -234,7 +235,7 @@ pub fn Slots.begin_collection(edit self, kept: [Version], has_base: Bool) -> Ver
   loop {
     invariant if (old self).is_sound() { @lists_the_young() }
 
-    if start < @last_start or (start == 0 and not has_base) { @list_recent(start) }
+    if start < @last_start or not has_base { @list_recent(start) }
     if not @recent.any(index => @slots[index].lifetime.has_gap_at(start)) { break }
     start = Version(max(Int(start) - step, 0))
     step *= 2
