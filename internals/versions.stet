@@ -4,7 +4,10 @@
 // ends. Any other set is a bit set in which equal neighboring words are stored once. So a set of a
 // few long runs is small, and one of many short runs is still handled 64 versions at a time.
 
-part proofs/versions
+part proofs/versions, saving/versions
+
+import ./coding { Reader, Writer, u32_end }
+import ./envelope { LoadProblem }
 
 pub type Version = u32
 

@@ -105,3 +105,33 @@ test "versions that arrive one at a time, out of order, end up as one span" {
 
   expect accumulator.drain() == VersionSet.of(Span { start: 0, end: 10_000 })
 }
+
+test "every set of six pieces loads as it was saved" {
+  cuts = each(layouts)
+  var out = Writer.new()
+  for bits in 0..64 { set_of(cuts, bits).save(edit out) }
+  var input = Reader.new(out.written)
+  for bits in 0..64 { expect VersionSet.load(edit input) == set_of(cuts, bits) }
+}
+
+test "stretches that go back, stop short, go too far or have `open_end` are damaged" {
+  end = each(1, 2, word_count + 1, word_count)
+  var out = Writer.new()
+  out.put(Int(Form.scattered))
+  for stretch in [Stretch { end: 1, bits: 5 }, Stretch { end, bits: all_bits }] {
+    out.put(stretch.end)
+    out.put_word(stretch.bits)
+  }
+
+  var input = Reader.new(out.written)
+  expect VersionSet.load(edit input) fails :damaged
+}
+
+test "each set's first holder is found, even among sets with the same sketch" {
+  var base = VersionSet.empty, holders = FirstHolders.new()
+  for step in 0..u32(100) { base = base.union(only(step * 200)) }
+  sets = List.filled_by(50, step => base.union(only(Version(step * 200 + 2))))
+  for holder in 0..u32(200) {
+    expect holders.find_or_add(sets[holder % 50], holder) == holder % 50
+  }
+}
