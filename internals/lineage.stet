@@ -128,6 +128,13 @@ pub fn Lineage.has(self, number: u32) -> Bool {
   number < @branches[at].fork
 }
 
+// For each object, the tip that it was created at.
+pub fn Lineage.parent_tips(self) -> List<u32> {
+  var tips = List.filled_by(@count, number => u32(number))
+  for branch in @branches[1..] { tips[branch.start] = branch.fork }
+  tips
+}
+
 pub proof fn only_older_objects_exist(lineage: Lineage) {
   claim every tip: u32 {
     every number: u32 {
