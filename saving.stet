@@ -1,6 +1,9 @@
-// Saving and loading.
+// Saving and loading. A save has the bookmarks, the table of objects and the journal, inside the
+// envelope of internals/envelope.stet. If any of those changes, so must the envelope's `format`.
 
 part of undoheap
+
+pub type LoadProblem = envelope.LoadProblem
 
 // An id and a bookmark are each written as one number. Any number reads back, and calls refuse one
 // that names nothing.
@@ -18,4 +21,52 @@ pub ObjectId is StandIn {
 pub Bookmark is StandIn {
   fn stand_in(self) -> Int { @serial }
   fn from_stand_in(take serial: Int) -> Bookmark? { Bookmark { serial } }
+}
+
+// Turns the history into bytes, just as it is. `write_value` gives the bytes of one value.
+pub fn History.save(self, write_value: fn(V) -> List<u8>) -> List<u8> {
+  var out = Writer.new()
+  out.put(@kept_marks.size)
+  for version in 0..=@kept_marks.size { out.put(@bookmark_of(version).serial) }
+  @slots.save(edit out)
+  out.put(@fields.cell_count())
+  @fields.save(edit out, write_value)
+  envelope.wrap(out.written)
+}
+
+// Makes a copy of the history that was saved. `read_value` gets the bytes that `write_value` gave,
+// and returns none to reject them. If the save is forged, it may get any bytes at all.
+pub fn History.load(saved: [u8], read_value: fn([u8]) -> V?) -> History<V> fails LoadProblem {
+  var input = Reader.new(envelope.unwrap(saved))
+  (kept_marks, fresh_serial) = load_bookmarks(edit input)
+  first_fresh = Version(kept_marks.size)
+  (slots, _) = Slots.load(edit input, first_fresh)
+  owners = slots.owners_of_cells(input.count()) else fail :damaged
+  fields = Journal<V>.load(edit input, owners, first_fresh, slots.sealed_count(), read_value)
+  if not input.is_at_end() { fail :damaged }
+
+  History {
+    object_count: slots.slots.count(slot => slot.is_in_use()),
+    next_serial: fresh_serial + (fields.present() - first_fresh),
+    slots,
+    fields,
+    support: Support.new(),  // With no base, the next collection reviews the whole history.
+    kept_marks,
+    was_traced_well: proof_only(true),
+  }
+}
+
+// Returns the kept bookmarks, and the serial of the first one that came after them.
+fn load_bookmarks(edit input: Reader) -> (List<Bookmark>, Int) fails LoadProblem {
+  var kept_marks = List<Bookmark>()
+  count = input.count()
+  var serial = input.size()
+  for _ in 0..count {
+    kept_marks.push(Bookmark { serial })
+    next = input.size()
+    if next <= serial { fail :damaged }
+    serial = next
+  }
+
+  (kept_marks, serial)
 }

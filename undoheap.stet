@@ -2,7 +2,8 @@
 //
 // Each object has a fixed number of fields, whose values are of a type that you choose. `mark`
 // gives the present moment a bookmark, and `return_to` brings such a moment back. `collect` forgets
-// all but the moments that you list, and frees whatever none of those can show.
+// all but the moments that you list, and frees whatever none of those can show. `save` and `load`,
+// in saving.stet, turn a history into bytes and back.
 //
 // The claims' terms are defined in meaning.stet.
 
@@ -11,6 +12,8 @@ pub module
 part collecting, meaning, saving, proofs/collecting
 
 import bytes { Bytes }
+import ./internals/coding { Reader, Writer }
+import ./internals/envelope
 import ./internals/journal { CellRange, Journal, Merge, batch_size, entries_are_apart, lookahead }
 import ./internals/links { LinkJoiner }
 import ./internals/slots { Slots, are_distinct }

@@ -5,8 +5,10 @@
 // Restoring a version counts as writing its values, but that work waits for the next write or seal.
 // Until then, reads look in the log. So a visit to the past costs only what's read there.
 
-part merging, proofs/journal, proofs/merging
+part merging, proofs/journal, proofs/merging, saving/journal
 
+import ./coding { Reader, Writer }
+import ./envelope { LoadProblem }
 import ./landmarks { Landmarks }
 import ./versions { Span, Version, VersionSet, open_end }
 import ./window { Window }
@@ -267,8 +269,11 @@ pub fn Journal.restore(edit self, version: Version) {
   }
 
   add_version(edit @postponed, version, @present())
+  @extend_landmarks()
+}
 
-  // Sealing can still move the entries of the last segment.
+// It leaves out the last segment, since sealing can still move those entries.
+inline fn Journal.extend_landmarks(edit self) {
   @landmarks.extend_to(@segment_starts[@present() - 1], at => @log[at].cell)
 }
 

@@ -1,5 +1,6 @@
 // The field type that the tests store.
-import ../undoheap { Linked, ObjectId }
+import bytes { Bytes }
+import ../undoheap { History, Linked, ObjectId }
 
 pub type Value = number(Int) | text(Text) | link(ObjectId) | links(List<ObjectId>)
 
@@ -11,4 +12,12 @@ pub Value is Linked {
       :links(targets) => for target in targets { visit(target) }
     }
   }
+}
+
+pub Value is Bytes
+
+pub fn save(history: History<Value>) -> List<u8> { history.save(value => bytes.encode(value)) }
+
+pub fn load(saved: [u8]) -> History<Value> {
+  History<Value>.load(saved, written => bytes.try_decode<Value>(written))
 }

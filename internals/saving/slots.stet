@@ -135,7 +135,7 @@ fn load_traced(edit input: Reader, first_fresh: Version) -> VersionSet fails Loa
   versions
 }
 
-fn Slot.is_in_use(self) -> Bool { @lifetime is not :traced(:empty) }
+pub fn Slot.is_in_use(self) -> Bool { @lifetime is not :traced(:empty) }
 
 // The list has to have each slot that can be used again, just once.
 fn load_vacant(edit input: Reader, slots: [Slot]) -> List<u32> fails LoadProblem {
@@ -148,6 +148,8 @@ fn load_vacant(edit input: Reader, slots: [Slot]) -> List<u32> fails LoadProblem
   if is_unlisted.has(true) { fail :damaged }
   vacant
 }
+
+pub fn Slots.sealed_count(self) -> Version { Version(@fresh_versions.size + @first_fresh) }
 
 // The object that each cell is a field of. It's none unless each belongs to exactly one.
 pub fn Slots.owners_of_cells(self, cell_count: Size) -> List<u32>? {

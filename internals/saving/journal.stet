@@ -1,0 +1,85 @@
+// Saving and loading a journal. The links between a cell's entries are worked out again.
+//
+// Postponed restores stay postponed, since carrying them out could make the log much longer.
+// `earliest_restored` is left out, because the first merge after loading starts at version 0.
+
+part of journal
+
+// It leaves out the number of versions and the cells' owners, which the caller gives to `load`.
+pub fn Journal.save(self, edit out: Writer, write_value: fn(T) -> List<u8>) {
+  out.put(@log.size)
+  for version in 0..@present() {
+    segment = @log[@segment_starts[version]..@segment_start(version + 1)]
+    out.put(segment.size)
+    for entry in segment {
+      out.put(entry.cell)
+      out.put(entry.since)
+      out.put_bytes(write_value(entry.value))
+    }
+  }
+
+  for cell in @cells {
+    out.put(cell.since)
+    out.put_bytes(write_value(cell.value))
+  }
+
+  out.put_list(@postponed)
+  out.put_list(@canceled)
+  out.put(@gaps_end)
+}
+
+pub fn Journal.load(
+  edit input: Reader,
+  owners: [u32],
+  first_fresh: Version,
+  present: Version,
+  read_value: fn([u8]) -> T?,
+) -> Journal<T> fails LoadProblem {
+  var journal = Journal<T> { first_fresh }, newest = List.filled(owners.size, no_entry)
+  journal.load_log(edit input, present, edit newest, read_value)
+  journal.cells.reserve_exact(owners.size)
+  for cell, owner in owners {
+    since = journal.load_since(edit input, newest[cell], present)
+    value = read_value(input.bytes()) else fail :rejected_value
+    journal.cells.push(Cell { value, since, previous: newest[cell], owner })
+  }
+
+  journal.postponed = input.list_below(present)
+  journal.canceled = input.list_below(present)
+  journal.gaps_end = input.below(Int(present) + 1)
+  if not journal.postponed.is_empty() { journal.extend_landmarks() }
+  journal
+}
+
+// `newest` has the position of each cell's last entry so far.
+fn Journal.load_log(
+  edit self,
+  edit input: Reader,
+  present: Version,
+  edit newest: [Int],
+  read_value: fn([u8]) -> T?,
+) fails LoadProblem {
+  entry_count = input.count()
+  @log.reserve_exact(entry_count)
+  @segment_starts.reserve_exact(present)
+  for version in 0..present {
+    @segment_starts.push(@log.size)
+    for _ in 0..input.count() {
+      cell = input.below(newest.size)
+      since = @load_since(edit input, newest[cell], version)
+      value = read_value(input.bytes()) else fail :rejected_value
+      previous = replace(edit newest[cell], @log.size)
+      @log.push(Entry { value, since, previous, cell })
+    }
+  }
+
+  if @log.size != entry_count { fail :damaged }
+}
+
+// A value can't begin until the cell's previous entry has ended.
+fn Journal.load_since(self, edit input: Reader, previous: Int, latest: Version) -> Version
+    fails LoadProblem {
+  since = input.below(Int(latest) + 1)
+  if previous >= @segment_start(since) { fail :damaged }
+  since
+}
