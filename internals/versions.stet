@@ -288,6 +288,33 @@ fn is_subset(wanted: [Stretch], held: [Stretch]) -> Bool {
   true
 }
 
+// Whether it has each version that's in both of the others. It builds no set, and skips whatever
+// one of the three decides alone.
+pub fn VersionSet.has_all_in_both(self, a: VersionSet, b: VersionSet) -> Bool {
+  claim result == every version: Version {
+    if a.holds(version) and b.holds(version) { @holds(version) }
+  }
+
+  var word: u32 = 0, own_cursor: Size = 0, a_cursor: Size = 0, b_cursor: Size = 0
+  while word < word_count {
+    invariant every version: Version {
+      if version / 64 < word and a.holds(version) and b.holds(version) { @holds(version) }
+    }
+
+    own = @stretch_at(word, edit own_cursor)
+    (left, right) = (a.stretch_at(word, edit a_cursor), b.stretch_at(word, edit b_cursor))
+    missing = left.bits & right.bits & ~own.bits
+    if missing != 0 { return false }
+
+    word = min(own.end, min(left.end, right.end))
+    if own.bits == all_bits { word = max(word, own.end) }
+    if left.bits == 0 { word = max(word, left.end) }
+    if right.bits == 0 { word = max(word, right.end) }
+  }
+
+  true
+}
+
 // Whether the window has a version that's in the set, or if it's flipped, one that isn't.
 fn any_bit_in(stretches: [Stretch], window: Span, is_flipped: Bool) -> Bool {
   proved require cover_all_words(stretches)

@@ -52,6 +52,18 @@ test "union, without and has_all agree with bits, for every two sets of six piec
   }
 }
 
+test "has_all_in_both agrees with bits, for every three sets of five pieces" {
+  cuts = each(layouts)
+  sets = List.filled_by(32, bits => set_of(cuts, bits << 1))
+  for own, set in sets {
+    for a in 0..32 {
+      for b in 0..32 {
+        expect set.has_all_in_both(sets[a], sets[b]) == ((a & b & ~own) == 0)
+      }
+    }
+  }
+}
+
 test "meets and within agree with bits, for every set and span of six pieces" {
   cuts = each(layouts)
   for bits in 0..64 {
