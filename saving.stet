@@ -40,12 +40,12 @@ pub fn History.load(saved: [u8], read_value: fn([u8]) -> V?) -> History<V> fails
   var input = Reader.new(envelope.unwrap(saved))
   (kept_marks, fresh_serial) = load_bookmarks(edit input)
   first_fresh = Version(kept_marks.size)
-  (slots, _) = Slots.load(edit input, first_fresh)
+  (slots, twins) = Slots.load(edit input, first_fresh)
   owners = slots.owners_of_cells(input.count()) else fail :damaged
   fields = Journal<V>.load(edit input, owners, first_fresh, slots.sealed_count(), read_value)
   if not input.is_at_end() { fail :damaged }
 
-  History {
+  history = History {
     object_count: slots.slots.count(slot => slot.is_in_use()),
     next_serial: fresh_serial + (fields.present() - first_fresh),
     slots,
@@ -54,6 +54,9 @@ pub fn History.load(saved: [u8], read_value: fn([u8]) -> V?) -> History<V> fails
     kept_marks,
     was_traced_well: proof_only(true),
   }
+
+  history.check_moments(twins)
+  history
 }
 
 // Returns the kept bookmarks, and the serial of the first one that came after them.

@@ -9,17 +9,17 @@
 
 pub module
 
-part collecting, meaning, saving, proofs/collecting
+part checking, collecting, meaning, saving, proofs/collecting
 
 import bytes { Bytes }
 import ./internals/coding { Reader, Writer }
 import ./internals/envelope
 import ./internals/journal { CellRange, Journal, Merge, batch_size, entries_are_apart, lookahead }
 import ./internals/links { LinkJoiner }
-import ./internals/slots { Slots, are_distinct }
+import ./internals/slots { Presence, Slots, are_distinct }
 import ./internals/support { Findings, Support, lasts_throughout }
 import ./internals/tracing { Link }
-import ./internals/versions { Version }
+import ./internals/versions { Span, Version }
 import ./internals/window { Window }
 
 // Objects, fields and versions are all numbered in 32 bits, which keeps the log small.

@@ -1,12 +1,13 @@
 // The table of objects: where each one's fields are, and at which moments it exists.
 
-part proofs/slots, saving/slots
+part proofs/slots, saving/presence, saving/slots
 
 import ./coding { Reader, Writer, u32_end }
 import ./directory { Directory }
 import ./envelope { LoadProblem }
 import ./journal { CellRange, lookahead }
 import ./lineage { Lineage, only_older_objects_exist }
+import ./timeline { Timeline }
 import ./versions { FirstHolders, Span, Splicer, Version, VersionSet, open_end }
 
 // A slot that reaches this generation is never used again, since starting over would revive its

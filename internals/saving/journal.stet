@@ -83,3 +83,31 @@ fn Journal.load_since(self, edit input: Reader, previous: Int, latest: Version) 
   if previous >= @segment_start(since) { fail :damaged }
   since
 }
+
+// The version whose values the present shows.
+pub fn Journal.shown_version(self) -> Version { @postponed.last() else @present() }
+
+// Visits all of a cell's values, in the way that `each_value` visits some.
+pub fn Journal.each_stored_value(self, cell: u32, visit: fn(T, Version)) {
+  var at = @cells[cell].previous
+  visit(@cells[cell].value, if at == no_entry { 0 } else { @cells[cell].since })
+  while at != no_entry {
+    entry = @log[at]
+    at = entry.previous
+    visit(entry.value, if at == no_entry { 0 } else { entry.since })
+  }
+}
+
+// Visits each span of versions in which a cell has no value.
+pub fn Journal.each_gap(self, cell: u32, visit: fn(Span)) {
+  var at = @cells[cell].previous, end = @cells[cell].since
+  while at != no_entry {
+    if at < @segment_starts[end - 1] {
+      visit(Span { start: Version(@segment_starts.partition_point(first => first <= at)), end })
+    }
+
+    (at, end) = (@log[at].previous, @log[at].since)
+  }
+
+  if end > 0 { visit(Span { start: 0, end }) }
+}
