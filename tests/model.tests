@@ -3,7 +3,7 @@
 import random
 import ../undoheap { Bookmark, History, ObjectId, Problem }
 import ./plain_log { PlainLog }
-import ./values { Value }
+import ./values { Value, load, save }
 
 type Snapshot = Map<ObjectId, List<Value>>
 
@@ -55,9 +55,11 @@ type Pair {
   log: PlainLog,
   slots: List<(ObjectId, Int)>,
   vacant_slots: List<Int>,
+  // If it's there, it chooses when to save the history and go on with the loaded one.
+  reloads: random.Rng?,
 }
 
-fn Pair.new() -> Pair {
+fn Pair.new(reloads: random.Rng?) -> Pair {
   fields = List.filled(3, Value.number(0))
   history = History<Value>.new(fields)
   root = history.root()
@@ -72,6 +74,7 @@ fn Pair.new() -> Pair {
     log,
     slots: [(root, 0)],
     vacant_slots: [],
+    reloads,
   }
 }
 
@@ -157,12 +160,31 @@ fn Pair.collect(edit self, keep: [Bookmark]) {
   @expect_every_moment()
 
   @log.collect(kept, (id, version) => snapshots[version].has(id))
+  expect count_saved_values(@history) == @log.count_values()  // No dropped value would be saved.
   for slot, (id, _) in @slots {
     if not snapshots.any(snapshot => snapshot.has(id)) { @vacant_slots.push_unique(slot) }
   }
 }
 
-fn Pair.expect_present(self) {
+fn Pair.reload(edit self) {
+  saved = save(@history)
+  var original = replace(edit @history, load(saved)), loaded = copy @history
+  expect save(loaded) == saved and loaded.object_count == original.object_count
+  expect loaded.mark() == original.mark()
+}
+
+fn count_saved_values(history: History<Value>) -> Map<Value, Int> {
+  var counts = Map<Value, Int>()
+  _ = history.save(value => {
+    counts.increment(value)
+    []
+  })
+
+  counts
+}
+
+fn Pair.expect_present(edit self) {
+  if edit @reloads is some(rng) and rng.chance(0.05) { @reload() }
   expect shown_by(@history, @ids) == @present
   expect @history.log_size() == @log.entry_count()
 }
@@ -251,8 +273,8 @@ fn Pair.take_step(edit self, edit rng: random.Rng, collect_chance: F64) {
 
 test "a History agrees with a full copy of each moment" (seed: u64) { compare_any_steps(seed) }
 
-fn compare_any_steps(seed: u64) {
-  var rng = random.new(seed), pair = Pair.new()
+fn compare_any_steps(seed: u64, reloads: random.Rng? = none) {
+  var rng = random.new(seed), pair = Pair.new(reloads)
   collect_chance = [0.01, 0.05, 0.2][rng.below(3)]
   for _ in 0..200 {
     pair.take_step(edit rng, collect_chance)
@@ -299,8 +321,8 @@ test "it also agrees when each collection keeps most of what the last one kept" 
   compare_sessions(seed)
 }
 
-fn compare_sessions(seed: u64) {
-  var rng = random.new(seed), pair = Pair.new(), endings = List<Bookmark>()
+fn compare_sessions(seed: u64, reloads: random.Rng? = none) {
+  var rng = random.new(seed), pair = Pair.new(reloads), endings = List<Bookmark>()
   for _ in 0..25 {
     for _ in 0..rng.below(16) {
       pair.play(edit rng)
@@ -328,8 +350,8 @@ test "it also agrees during long browsing, and in whatever follows" (seed: u64) 
   compare_browsing(seed)
 }
 
-fn compare_browsing(seed: u64) {
-  var rng = random.new(seed), pair = Pair.new()
+fn compare_browsing(seed: u64, reloads: random.Rng? = none) {
+  var rng = random.new(seed), pair = Pair.new(reloads)
   for _ in 0..5 {
     for _ in 0..rng.below(25) { pair.play(edit rng) }
     if rng.chance(0.8) {
@@ -362,8 +384,8 @@ fn Pair.flicker(edit self, edit rng: random.Rng) {
 
 test "it also agrees when a few objects come and go" (seed: u64) { compare_flickering(seed) }
 
-fn compare_flickering(seed: u64) {
-  var rng = random.new(seed), pair = Pair.new()
+fn compare_flickering(seed: u64, reloads: random.Rng? = none) {
+  var rng = random.new(seed), pair = Pair.new(reloads)
   for _ in 0..30 {
     for _ in 0..rng.below(20) {
       pair.flicker(edit rng)
@@ -372,6 +394,16 @@ fn compare_flickering(seed: u64) {
 
     share = [0.6, 0.9, 1.0][rng.below(3)]
     pair.collect(pair.moments.keys().filter(_ => rng.chance(share)))
+  }
+}
+
+test "it also agrees when it's saved and loaded at any time" (seed: u64) {
+  reloads = random.new(~seed)
+  match each(0..4) {
+    0 => compare_any_steps(seed, reloads)
+    1 => compare_sessions(seed, reloads)
+    2 => compare_browsing(seed, reloads)
+    else => compare_flickering(seed, reloads)
   }
 }
 

@@ -17,6 +17,18 @@ pub fn PlainLog.entry_count(self) -> Int {
   count
 }
 
+pub fn PlainLog.count_values(self) -> Map<Value, Int> {
+  var counts = Map<Value, Int>()
+  for _, fields in @objects {
+    for field in fields {
+      counts.increment(field.value)
+      for held in field.past { counts.increment(held.value) }
+    }
+  }
+
+  counts
+}
+
 pub fn PlainLog.create(edit self, id: ObjectId, values: [Value]) {
   @objects[id] = values.map(value => Field { value, since: @present, past: [] })
 }
