@@ -1,4 +1,5 @@
 // The load that the package was tuned for: a campaign tracker's years of weekly play.
+import bytes { Bytes }
 import random
 import ../undoheap { Bookmark, History, Linked, ObjectId }
 
@@ -16,9 +17,11 @@ pub data Plan {
 // The checksum covers all that was read in the past, and the history's size after each session.
 pub data Outcome { object_count: Int, log_size: Int, checksum: Int }
 
-type Field = nothing | number(Int) | text(Text) | link(ObjectId) | links(List<ObjectId>)
+pub type Field = nothing | number(Int) | text(Text) | link(ObjectId) | links(List<ObjectId>)
 
-Field is Linked {
+Field is Bytes
+
+pub Field is Linked {
   fn each_link(self, visit: fn(ObjectId)) {
     match self {
       :nothing | :number(_) | :text(_) => {}
@@ -26,6 +29,12 @@ Field is Linked {
       :links(targets) => for target in targets { visit(target) }
     }
   }
+}
+
+pub fn save(history: History<Field>) -> List<u8> { history.save(field => bytes.encode(field)) }
+
+pub fn load(saved: [u8]) -> History<Field> {
+  History<Field>.load(saved, written => bytes.try_decode<Field>(written))
 }
 
 // A holder is a character or a place. It has a name, and then these fields.
@@ -61,12 +70,21 @@ type Tracker {
 }
 
 pub fn play(plan: Plan) -> Outcome {
+  play_with_breaks(plan, (_, edit _history) => {})
+}
+
+// Calls `take_break` after each session. They're numbered from 1.
+pub fn play_with_breaks<E>(
+  plan: Plan,
+  take_break: fn(Int, edit History<Field>) fails E,
+) -> Outcome {
   history = History<Field>.new([:nothing, :nothing, :nothing])
   var tracker = Tracker { plan, history, rng: random.new(1) }
   tracker.build_world()
   for session in 1..=plan.session_count {
     tracker.play_session()
     if session % 13 == 0 { tracker.collect() }
+    take_break(session, edit tracker.history)
     tracker.add_to_checksum(tracker.history.object_count)
     tracker.add_to_checksum(tracker.history.log_size())
   }

@@ -1,6 +1,6 @@
 // Plays the ticket's whole campaign, and checks that it ends as it did before the package was
-// tuned.
-import ../bench/campaign { Outcome, Plan, play }
+// tuned. Then it does so again, going on twice from a save.
+import ../bench/campaign { Outcome, Plan, load, play, play_with_breaks, save }
 
 const expected = Outcome {
   object_count: 375_792,
@@ -12,4 +12,16 @@ fn main() {
   outcome = play(Plan {})
   Console.print("{outcome}")
   if outcome != expected { panic("the campaign ended differently") }
+
+  resumed = play_with_breaks(Plan {}, (session, edit history) => if session is 260 | 265 | 520 {
+    start = Clock.monotonic()
+    saved = save(history)
+    middle = Clock.monotonic()
+    loaded = load(saved)
+    times = "saved in {middle - start}, loaded in {Clock.monotonic() - middle}"
+    Console.print("session {session}: {saved.size.with_commas()} bytes, {times}")
+    history = loaded
+  })
+
+  if resumed != expected { panic("the campaign ended differently after loading") }
 }
