@@ -1,9 +1,13 @@
 // Collects histories of the size that years of play would make, and of shapes that are hard for a
-// tracer. It checks what's left, and prints how long each part took.
+// tracer. It saves and loads each before and after, checks what's left, and prints how long each
+// part took.
+import bytes { Bytes }
 import random
 import ../undoheap { Bookmark, History, Linked, ObjectId }
 
 type Value = number(Int) | link(ObjectId)
+
+Value is Bytes
 
 Value is Linked {
   fn each_link(self, visit: fn(ObjectId)) {
@@ -36,6 +40,16 @@ fn view_of(history: History<Value>) -> View {
   View { object_count: numbers.size, checksum }
 }
 
+fn reload(history: History<Value>) -> History<Value> {
+  start = Clock.monotonic()
+  saved = history.save(value => bytes.encode(value))
+  middle = Clock.monotonic()
+  loaded = History<Value>.load(saved, written => bytes.try_decode<Value>(written))
+  times = "saved in {middle - start}, loaded in {Clock.monotonic() - middle}"
+  Console.print("  {saved.size.with_commas()} bytes, {times}")
+  loaded
+}
+
 // Collects, and checks that the first, middle and last of the kept moments are as they were.
 fn collect_and_check(name: Str, edit history: History<Value>, keep: [Bookmark]) {
   var before = copy history
@@ -45,11 +59,14 @@ fn collect_and_check(name: Str, edit history: History<Value>, keep: [Bookmark]) 
   Console.print("  objects: {before.object_count} -> {history.object_count}")
   Console.print("  log entries: {before.log_size()} -> {history.log_size()}")
 
-  var after = copy history
+  var others = [copy history, reload(before), reload(history)]
   for bookmark in [keep[0], keep[keep.size / 2], keep[keep.size - 1]] {
     before.return_to(bookmark)
-    after.return_to(bookmark)
-    if view_of(after) != view_of(before) { panic("a kept moment changed") }
+    expected = view_of(before)
+    for edit other in others {
+      other.return_to(bookmark)
+      if view_of(other) != expected { panic("a kept moment changed") }
+    }
   }
 }
 
@@ -238,6 +255,38 @@ fn busy_fields() {
   collect_and_check("busy fields", edit history, keep)
 }
 
+// Two regions come and go at random, and each room of one links to a room of the other. After the
+// collection each gets a new item, and play then goes on from many of the kept moments.
+fn linked_regions() {
+  var history = History<Value>.new([:number(0)]), rng = random.new(6)
+  var cellar = Value.number(0), tower = Value.number(0)
+  rooms = List.filled_by(100_000, _ => {
+    cellar = :link(history.create([cellar]))
+    room = history.create([tower, cellar, :number(0)])
+    tower = :link(room)
+    room
+  })
+
+  keep = List.filled_by(50_000, _ => {
+    history.set(history.root(), 0, [tower, cellar, :number(0)][rng.below(3)])
+    history.mark()
+  })
+
+  history.set(history.root(), 0, tower)
+  collect_and_check("linked regions", edit history, keep)
+  for room in rooms {
+    history.set(room, 2, :link(history.create([:link(room)])))
+    _ = history.mark()
+  }
+
+  for _ in 0..5000 {
+    history.return_to(keep[rng.below(keep.size)])
+    if not history.has(rooms[0]) { _ = history.mark() }
+  }
+
+  if reload(history).log_size() != history.log_size() { panic("the log changed") }
+}
+
 fn main() {
   campaign()
   diary()
@@ -249,4 +298,5 @@ fn main() {
   reshuffled_ring(5000, moves_per_moment: 20, moment_count: 1500)
   reshuffled_ring(2000, moves_per_moment: 1, moment_count: 20_000)
   busy_fields()
+  linked_regions()
 }

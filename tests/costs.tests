@@ -2,7 +2,7 @@
 import random
 import sim
 import ../undoheap { History }
-import ./values { Value }
+import ./values { Value, load, save }
 
 const item_count = 4000
 
@@ -193,4 +193,13 @@ test "no collection does, however the objects are mixed and whichever moments it
     size = history.object_count + history.log_size()
     expect sim.bytes_allocated(() => history.collect(keep)) <= 600 * size
   }
+}
+
+test "objects that come and go together share their moments in a save, and after loading" {
+  var history = history_of_width(3), rng = random.new(1)
+  flicker(edit history, edit rng, add_chains(edit history, edit rng, 20_000), 8000)
+  history.collect(history.bookmarks())
+  (saved, size) = (save(history), history.object_count + history.log_size())
+  expect saved.size <= 20 * size
+  expect sim.bytes_allocated(() => _ = load(saved)) <= 250 * size
 }
