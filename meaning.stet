@@ -99,7 +99,7 @@ spec fn History.has_sound_parts(self) -> Bool {
     and @slots.is_sound()
     and @slots.present() == @present() < max_count
     and @owns_its_cells()
-    and every moment in 0..=@present() { @has_values_at(moment) }
+    and @has_all_values()
 }
 
 spec fn History.has_ordered_bookmarks(self) -> Bool {
@@ -116,6 +116,10 @@ spec fn History.owns_cells_of(self, fields: Journal<V>) -> Bool {
     slot.cells.start <= slot.cells.end
       and every cell in slot.cells.start..slot.cells.end { fields.owner(cell) == index }
   }
+}
+
+pub spec fn History.has_all_values(self) -> Bool {
+  every moment in 0..=@present() { @has_values_at(moment) }
 }
 
 // Each object that exists at the moment has a value in each field.

@@ -1,7 +1,11 @@
 // Laws about many calls in a row, for fields that hold links. It's only here for its proofs.
-import ./undoheap { Bookmark, History, Linked, ObjectId, Problem }
+import bytes { Bytes }
+import ./internals/envelope { a_changed_byte_is_seen }
+import ./undoheap { Bookmark, History, Linked, LoadProblem, ObjectId, Problem }
 
 pub type Field = text(Text) | link(ObjectId) | links(List<ObjectId>)
+
+Field is Bytes
 
 pub Field is Linked {
   fn each_link(self, visit: fn(ObjectId)) {
@@ -160,4 +164,26 @@ spec fn remembers(history: History<Field>, bookmark: Bookmark, earlier: History<
     history.is_marked(moment, bookmark)
       and history.shows_part_of(moment, earlier, earlier.present())
   }
+}
+
+pub type Damage = cut(Size) | add(List<u8>) | change(Size, u8)
+
+// A save that was damaged in one of these ways only loads if that left it as it was.
+pub fn save_damage_and_load(history: History<Field>, damage: Damage) -> Bool fails LoadProblem {
+  claim if succeeds { result }
+
+  saved = history.save(value => bytes.encode(value))
+  var damaged = copy saved
+  match damage {
+    :cut(size) => damaged.truncate(size)
+    :add(extra) => damaged.extend(extra)
+    :change(at, byte) => damaged[at] = byte
+  }
+
+  proof if damage is :change(at, byte) and byte != saved[at] {
+    a_changed_byte_is_seen(saved, damaged, at)
+  }
+
+  _ = History<Field>.load(damaged, written => bytes.try_decode<Field>(written))
+  damaged == saved
 }

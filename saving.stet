@@ -25,6 +25,8 @@ pub Bookmark is StandIn {
 
 // Turns the history into bytes, just as it is. `write_value` gives the bytes of one value.
 pub fn History.save(self, write_value: fn(V) -> List<u8>) -> List<u8> {
+  claim envelope.is_intact(result)
+
   var out = Writer.new()
   out.put(@kept_marks.size)
   for version in 0..=@kept_marks.size { out.put(@bookmark_of(version).serial) }
@@ -37,6 +39,12 @@ pub fn History.save(self, write_value: fn(V) -> List<u8>) -> List<u8> {
 // Makes a copy of the history that was saved. `read_value` gets the bytes that `write_value` gave,
 // and returns none to reject them. If the save is forged, it may get any bytes at all.
 pub fn History.load(saved: [u8], read_value: fn([u8]) -> V?) -> History<V> fails LoadProblem {
+  claim if envelope.problem_with(saved) is some(problem) { fails own and own == problem }
+
+  // So the claims on the other calls cover a loaded history, even a forged one.
+  claim if succeeds and result.has_all_values() { result.is_sound() }
+  tested claim if succeeds { result.has_all_values() }
+
   var input = Reader.new(envelope.unwrap(saved))
   (kept_marks, fresh_serial) = load_bookmarks(edit input)
   first_fresh = Version(kept_marks.size)
@@ -61,10 +69,14 @@ pub fn History.load(saved: [u8], read_value: fn([u8]) -> V?) -> History<V> fails
 
 // Returns the kept bookmarks, and the serial of the first one that came after them.
 fn load_bookmarks(edit input: Reader) -> (List<Bookmark>, Int) fails LoadProblem {
+  claim if succeeds { are_ordered_before(result.0, result.1) }
+
   var kept_marks = List<Bookmark>()
   count = input.count()
   var serial = input.size()
   for _ in 0..count {
+    invariant are_ordered_before(kept_marks, serial)
+
     kept_marks.push(Bookmark { serial })
     next = input.size()
     if next <= serial { fail :damaged }
@@ -72,4 +84,11 @@ fn load_bookmarks(edit input: Reader) -> (List<Bookmark>, Int) fails LoadProblem
   }
 
   (kept_marks, serial)
+}
+
+spec fn are_ordered_before(bookmarks: [Bookmark], serial: Int) -> Bool {
+  every at, bookmark in bookmarks {
+    bookmark.serial < serial
+      and every earlier in 0..at { bookmarks[earlier].serial < bookmark.serial }
+  }
 }

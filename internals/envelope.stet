@@ -27,19 +27,25 @@ const size_at = 9
 const body_at = 17
 const checksum_size = 4
 
-pub spec fn is_envelope_of(saved: [u8], body: [u8]) -> Bool {
-  end = body_at + body.size
-  saved.size == end + checksum_size
+pub spec fn is_intact(saved: [u8]) -> Bool {
+  end = saved.size - checksum_size
+  end >= body_at
     and saved[..format_at] == signature
     and saved[format_at] == format
     and saved.le64(size_at) is some(size)
-    and size == body.size
-    and saved[body_at..end] == body
+    and size == end - body_at
     and saved.le32(end) == crc32_of(0, saved[..end])
 }
 
+// The first reason to refuse the bytes that the envelope alone can give.
+pub spec fn problem_with(saved: [u8]) -> LoadProblem? {
+  if not saved.starts_with(signature) { return :not_a_save }
+  if saved.size > format_at and saved[format_at] > format { return :later_format }
+  if is_intact(saved) { none } else { :damaged }
+}
+
 pub fn wrap(body: [u8]) -> List<u8> {
-  claim is_envelope_of(result, body)
+  claim is_intact(result) and result[body_at..result.size - checksum_size] == body
 
   var saved = List<u8>()
   saved.reserve_exact(body_at + body.size + checksum_size)
@@ -53,13 +59,10 @@ pub fn wrap(body: [u8]) -> List<u8> {
 
 // Returns the body.
 pub fn unwrap(saved: [u8]) -> [u8] fails LoadProblem {
-  claim if succeeds { is_envelope_of(saved, result) }
-  claim if not saved.starts_with(signature) {
-    fails :not_a_save
-  } else if saved.size > format_at and saved[format_at] > format {
-    fails :later_format
+  claim if problem_with(saved) is some(problem) {
+    fails own and own == problem
   } else {
-    succeeds or fails :damaged
+    succeeds and result == saved[body_at..saved.size - checksum_size]
   }
 
   if not saved.starts_with(signature) { fail :not_a_save }
@@ -73,25 +76,10 @@ pub fn unwrap(saved: [u8]) -> [u8] fails LoadProblem {
   saved[body_at..end]
 }
 
-pub proof fn the_body_comes_back(saved: [u8], body: [u8]) {
-  require is_envelope_of(saved, body)
-  claim unwrap(saved) succeeds and unwrap(saved) == body
-}
-
-pub proof fn a_cut_is_refused(saved: [u8], body: [u8], size: Size) {
-  require is_envelope_of(saved, body) and size < saved.size
-  claim unwrap(saved[..size]) fails _
-}
-
-pub proof fn an_addition_is_refused(saved: [u8], body: [u8], size: Size) {
-  require size < saved.size and is_envelope_of(saved[..size], body)
-  claim unwrap(saved) fails :damaged
-}
-
-pub proof fn a_changed_byte_is_refused(saved: [u8], body: [u8], changed: [u8], at: Size) {
-  require is_envelope_of(saved, body) and at < saved.size == changed.size
+pub proof fn a_changed_byte_is_seen(saved: [u8], changed: [u8], at: Size) {
+  require is_intact(saved) and at < saved.size == changed.size
   require changed[at] != saved[at] and changed == saved.with_item_at(at, changed[at])
-  claim unwrap(changed) fails _
+  claim not is_intact(changed)
 
   end = saved.size - checksum_size
   if at < end {

@@ -304,7 +304,11 @@ pub fn VersionSet.has_all_in_both(self, a: VersionSet, b: VersionSet) -> Bool {
     own = @stretch_at(word, edit own_cursor)
     (left, right) = (a.stretch_at(word, edit a_cursor), b.stretch_at(word, edit b_cursor))
     missing = left.bits & right.bits & ~own.bits
-    if missing != 0 { return false }
+    if missing != 0 {
+      spec version = version_in(word, missing)
+      prove a.holds(version) and b.holds(version) and not @holds(version)
+      return false
+    }
 
     word = min(own.end, min(left.end, right.end))
     if own.bits == all_bits { word = max(word, own.end) }

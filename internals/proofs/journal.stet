@@ -126,6 +126,18 @@ spec fn Journal.is_closing_up(self, before: Journal<T>, end: Int, at: Int) -> Bo
     }
 }
 
+// Partway through `load`, where `newest` stands in for the cells.
+spec fn Journal.has_loaded_log(self, newest: [Int]) -> Bool {
+  @has_ordered_segments()
+    and are_linked(@log, @log.size)
+    and (every cell, at in newest { is_last(@log, @log.size, cell, at) })
+    and every at, entry in @log {
+      entry.cell < newest.size
+        and entry.since < @sealed_count()
+        and entry.previous < @start_of(entry.since) <= at
+    }
+}
+
 pub proof fn entries_are_apart<T: Owned + Copy + Key>(journal: Journal<T>) {
   require journal.is_sound()
   claim journal.has_one_entry_per_step()

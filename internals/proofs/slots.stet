@@ -138,3 +138,16 @@ pub spec fn Slots.changes_only(self, earlier: Slots, index: u32) -> Bool {
         }
     }
 }
+
+spec fn Slot.is_within(self, young_count: Int) -> Bool {
+  @cells.start <= @cells.end and if @lifetime is :young(number) { number < young_count }
+}
+
+// Each of the first slots is listed as the owner of all its cells.
+pub spec fn Slots.are_owners(self, owners: [u32], count: Int) -> Bool {
+  every index, slot in @slots {
+    index >= count or every cell in slot.cells.start..slot.cells.end {
+      cell < owners.size and owners[cell] == index
+    }
+  }
+}

@@ -35,10 +35,22 @@ pub fn Journal.load(
   present: Version,
   read_value: fn([u8]) -> T?,
 ) -> Journal<T> fails LoadProblem {
+  claim if succeeds {
+    result.is_sound()
+      and result.sealed_count() == present
+      and every cell, owner in owners { result.owner(cell) == owner }
+  }
+
   var journal = Journal<T> { first_fresh }, newest = List.filled(owners.size, no_entry)
   journal.load_log(edit input, present, edit newest, read_value)
   journal.cells.reserve_exact(owners.size)
   for cell, owner in owners {
+    invariant journal.cells.size == cell and every number, done in journal.cells {
+      done.owner == owners[number]
+        and done.since <= present
+        and done.previous == newest[number] < journal.start_of(done.since)
+    }
+
     since = journal.load_since(edit input, newest[cell], present)
     value = read_value(input.bytes()) else fail :rejected_value
     journal.cells.push(Cell { value, since, previous: newest[cell], owner })
@@ -59,12 +71,20 @@ fn Journal.load_log(
   edit newest: [Int],
   read_value: fn([u8]) -> T?,
 ) fails LoadProblem {
+  proved require @log.is_empty() and @segment_starts.is_empty()
+  proved require every at in newest { at == no_entry }
+  claim if succeeds { @has_loaded_log(newest) and @sealed_count() == present }
+
   entry_count = input.count()
   @log.reserve_exact(entry_count)
   @segment_starts.reserve_exact(present)
   for version in 0..present {
+    invariant @has_loaded_log(newest) and @sealed_count() == version
+
     @segment_starts.push(@log.size)
     for _ in 0..input.count() {
+      invariant @has_loaded_log(newest)
+
       cell = input.below(newest.size)
       since = @load_since(edit input, newest[cell], version)
       value = read_value(input.bytes()) else fail :rejected_value

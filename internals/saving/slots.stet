@@ -33,6 +33,13 @@ pub fn Slots.save(self, edit out: Writer) {
 // Also returns each slot's twin, which is itself or an earlier one that it shares a lifetime with.
 pub fn Slots.load(edit input: Reader, first_fresh: Version) -> (Slots, List<u32>)
     fails LoadProblem {
+  claim if succeeds {
+    result.0.is_sound()
+      and result.0.first_fresh == first_fresh
+      and result.0.present() < open_end
+      and every slot in result.0.slots { slot.cells.start <= slot.cells.end }
+  }
+
   var lineage = load_lineage(edit input), fresh_versions = List<FreshVersion>()
   for _ in 0..input.count() {
     fresh_versions.push(FreshVersion.load(edit input, first_fresh, lineage.count))
@@ -56,7 +63,12 @@ pub fn Slots.load(edit input: Reader, first_fresh: Version) -> (Slots, List<u32>
   }
 
   loaded.list_recent(last_start)
-  for index in 0..u32(loaded.count()) { loaded.update_directory(index) }
+  for index in 0..u32(loaded.count()) {
+    invariant loaded.is_sound()
+
+    loaded.update_directory(index)
+  }
+
   (loaded, twins)
 }
 
@@ -102,10 +114,16 @@ fn Lifetime.save(self, edit out: Writer) {
 
 fn load_slots(edit input: Reader, first_fresh: Version, young_count: u32) -> (List<Slot>, List<u32>)
     fails LoadProblem {
+  claim if succeeds {
+    result.0.size < u32_end and every slot in result.0 { slot.is_within(young_count) }
+  }
+
   count = input.count()
   var slots = List<Slot>(), twins = List.filled_by(count, index => u32(index))
   slots.reserve_exact(count)
   for index in 0..count {
+    invariant slots.size == index and every done in slots { done.is_within(young_count) }
+
     (generation, start) = (input.below(u32_end), input.below(u32_end))
     cells = CellRange { start, end: start + input.below(u32_end - Int(start)) }
     lifetime: Lifetime = match Form.all[input.below(Form.all.size)] {
@@ -139,9 +157,20 @@ pub fn Slot.is_in_use(self) -> Bool { @lifetime is not :traced(:empty) }
 
 // The list has to have each slot that can be used again, just once.
 fn load_vacant(edit input: Reader, slots: [Slot]) -> List<u32> fails LoadProblem {
+  claim if succeeds {
+    are_distinct(result)
+      and every index in result { index < slots.size and not slots[index].is_in_use() }
+  }
+
   vacant = input.list_below(slots.size)
   var is_unlisted = slots.map(slot => not slot.is_in_use() and slot.generation < last_generation)
-  for index in vacant {
+  for at, index in vacant {
+    invariant is_unlisted.size == slots.size
+      and every other, slot in slots { not (is_unlisted[other] and slot.is_in_use()) }
+
+    invariant are_distinct(vacant[..at])
+      and every done in vacant[..at] { not is_unlisted[done] and not slots[done].is_in_use() }
+
     if not replace(edit is_unlisted[index], false) { fail :damaged }
   }
 
@@ -153,10 +182,19 @@ pub fn Slots.sealed_count(self) -> Version { Version(@fresh_versions.size + @fir
 
 // The object that each cell is a field of. It's none unless each belongs to exactly one.
 pub fn Slots.owners_of_cells(self, cell_count: Size) -> List<u32>? {
+  claim if result is some(owners) { @are_owners(owners, @slots.size) }
+
   nobody = u32(@slots.size)
   var owners = List.filled(cell_count, nobody)
   for index, slot in @slots {
+    invariant @are_owners(owners, index)
+
     for cell in slot.cells.start..slot.cells.end {
+      invariant @are_owners(owners, index)
+      invariant every done in slot.cells.start..cell {
+        done < owners.size and owners[done] == index
+      }
+
       if owners.get(cell) != nobody { return none }
       owners[cell] = u32(index)
     }
