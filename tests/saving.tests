@@ -1,5 +1,6 @@
 // Saving and loading, as a tracker would do it.
 import bytes
+import codec
 import ../undoheap { Bookmark, History, ObjectId }
 import ./values { Value, load, save }
 
@@ -168,4 +169,35 @@ test "a save's size follows what's stored, and not objects times moments" {
 
   expect padded.size < 2_000_000
   expect load(save(history)).log_size() == history.log_size()
+}
+
+// It has a vacant slot, a shared set of moments, young objects, and both kinds of waiting return.
+fn history_with_every_part() -> History<Value> {
+  var game = Game.new()
+  edit history = game.history
+  bag = history.create([:link(game.torch)])
+  marks = [Value.link(bag), nothing, :link(bag)].map(value => {
+    hold(edit history, value)
+    _ = history.create([])
+    history.mark()
+  })
+
+  history.collect(marks)
+  hold(edit history, :link(history.create([:text("rope")])))
+  _ = history.mark()
+  for bookmark in marks[..2] { history.return_to(bookmark) }
+  history
+}
+
+// People keep their saves for years, so these bytes have to go on loading.
+const first_format = """
+  554e444f4845415001a2000000000000000302030405010001030101000007000001010100ffffffff0f00010101
+  0201fdffffffffffffffffffff1fffffffffffffffff80808020ffffffffffffff7f010000010000020102010100
+  0001000100000100010301000003020405040301000004c1b20b0301000104c1766b0001000204c1b20b03000309
+  c1b20b1c06000000010009c1d8f345746f7263680004c1b20b010308c1d8f344726f70650101010000c7a77dfb
+  """
+
+test "a save in the first format still loads" {
+  saved = codec.from_hex(first_format.replace("\n", "")) else panic("it's in hex")
+  expect save(load(saved)) == save(history_with_every_part())
 }
