@@ -24,4 +24,4 @@ None.
 - A collection gives back the memory of fields and log entries, though it may keep room for up to a quarter more than are left, for the next ones to use. A freed object's slot, of a few dozen bytes, is kept for the next object that's created, and a few bytes of each forgotten bookmark for the next ones.
 - Bytes that end inside a save's signature aren't a save. Those that end anywhere after it are damaged.
 - A later format is reported as such even if the rest is damaged, since only a later package could tell.
-- A save that claims to have handed out more than 2^56 bookmarks is damaged. No real history gets that far, and a forged one mustn't make `mark` overflow.
+- A forged save can claim that nearly all of the 2^63 bookmarks have been handed out. Once they have, `mark` is refused as full.

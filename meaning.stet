@@ -67,6 +67,9 @@ pub spec fn History.has_issued_bookmark(self, bookmark: Bookmark) -> Bool {
   bookmark.serial < @next_serial
 }
 
+// Only a history from a forged save can run out.
+pub spec fn History.has_serials_left(self) -> Bool { @next_serial < Int.max_value() }
+
 // It has issued every id and bookmark that the earlier history had.
 pub spec fn History.has_issued_all_of(self, earlier: History<V>) -> Bool {
   @next_serial >= earlier.next_serial and every id: ObjectId {

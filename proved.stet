@@ -121,7 +121,7 @@ fn make(edit history: History<Field>, call: Call) fails Problem {
 pub fn play_and_undo(edit history: History<Field>, calls: [Call]) fails Problem {
   spec before = old history
 
-  claim if before.is_sound() and before.present() < 4_000_000_000 {
+  claim if before.is_sound() and before.present() < 4_000_000_000 and before.has_serials_left() {
     succeeds and history.shows_all_alike(history.present(), before, before.present())
   }
 

@@ -55,7 +55,7 @@ pub fn History.load(saved: [u8], read_value: fn([u8]) -> V?) -> History<V> fails
 
   history = History {
     object_count: slots.slots.count(slot => slot.is_in_use()),
-    next_serial: fresh_serial + (fields.present() - first_fresh),
+    next_serial: fresh_serial.checked_add(fields.present() - first_fresh) else fail :damaged,
     slots,
     fields,
     support: Support.new(),  // With no base, the next collection reviews the whole history.
@@ -73,12 +73,12 @@ fn load_bookmarks(edit input: Reader) -> (List<Bookmark>, Int) fails LoadProblem
 
   var kept_marks = List<Bookmark>()
   count = input.count()
-  var serial = input.size()
+  var serial = input.number()
   for _ in 0..count {
     invariant are_ordered_before(kept_marks, serial)
 
     kept_marks.push(Bookmark { serial })
-    next = input.size()
+    next = input.number()
     if next <= serial { fail :damaged }
     serial = next
   }

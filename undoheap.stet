@@ -242,7 +242,7 @@ pub fn History.mark(edit self) -> Bookmark fails Problem {
   spec now = before.present()
 
   claim if fails { identical(self, old self) }
-  claim if now < max_count - 1 { succeeds } else { fails :full }
+  claim if now < max_count - 1 and before.has_serials_left() { succeeds } else { fails :full }
 
   // The bookmark is new, so one that was forgotten never comes to show some other moment.
   claim if succeeds {
@@ -259,6 +259,7 @@ pub fn History.mark(edit self) -> Bookmark fails Problem {
   }
 
   if @fields.present() >= max_count - 1 { fail :full }  // The present needs a number too.
+  if @next_serial == Int.max_value() { fail :full }     // A forged save can start this high.
 
   bookmark = Bookmark { serial: @next_serial }
   @next_serial += 1

@@ -1,6 +1,6 @@
 // These tests look inside a History. The ones in tests/ use it as a caller would.
 import random
-import ./tests/values { Value }
+import ./tests/values { Value, load, save }
 
 test "a steady turnover of objects needs no more memory" {
   var history = History<Value>.new([:number(0)])
@@ -65,4 +65,16 @@ test "a collection has the same result if the ranks ran out in the one before" (
 
     if rng.chance(0.5) { history = unranked }
   }
+}
+
+// Only a forged save gets this far. What's played on from it still has to be worth saving.
+test "a history that runs out of bookmarks refuses to mark, and can still be saved and loaded" {
+  var history = History<Value>.new([:number(0)])
+  history.next_serial = Int.max_value() - 1
+  history = load(save(history))
+  last = history.mark()
+  expect history.mark() fails :full
+  expect load(save(history)).bookmarks() == [last]
+  history.collect([last])
+  expect load(save(history)).bookmarks() == [last]
 }

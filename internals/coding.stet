@@ -27,8 +27,9 @@ pub type Reader { input: Cursor }
 pub fn Reader.new(body: [u8]) -> Reader { Reader { input: cursor.new(body) } }
 pub fn Reader.is_at_end(self) -> Bool { @input.is_at_end() }
 
-pub fn Reader.size(edit self) -> Size fails LoadProblem {
-  @input.varint_size() catch _ { fail :damaged }
+pub fn Reader.number(edit self) -> Int fails LoadProblem {
+  number = @input.varint() catch _ { fail :damaged }
+  Int.of(number) else fail :damaged
 }
 
 pub fn Reader.word(edit self) -> u64 fails LoadProblem {
@@ -42,7 +43,7 @@ pub fn Reader.bytes(edit self) -> [u8] fails LoadProblem {
 pub fn Reader.below(edit self, limit: Int) -> u32 fails LoadProblem {
   claim if succeeds { result < limit }
 
-  number = @size()
+  number = @number()
   if number >= min(limit, u32_end) { fail :damaged }
   u32(number)
 }

@@ -6,7 +6,7 @@ test "what's written reads back" (size: Size, word: u64, run: List<u8>, numbers:
   out.put_list(numbers)
 
   var input = Reader.new(out.written)
-  expect input.size() == size
+  expect input.number() == size
   expect input.word() == word
   expect input.bytes() == run
   expect input.list_below(u32_end) == numbers

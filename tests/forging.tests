@@ -3,7 +3,7 @@ import bytes
 import random
 import sim
 import ../internals/envelope
-import ../undoheap { Bookmark, History, Linked, ObjectId }
+import ../undoheap { Bookmark, History, Linked, ObjectId, Problem }
 import ./values { Value, load, save }
 
 data Game { history: History<Value>, ids: List<ObjectId> }
@@ -175,8 +175,8 @@ test "a huge number anywhere in a small save takes little memory" (seed: u64) {
   saved = save(game.history)
   body = envelope.unwrap(saved)
 
-  // These are about 2^28, 2^32, 2^56 and 2^63.
-  (byte_count, last_byte) = [(3, 127), (4, 15), (7, 127), (8, 127)][rng.below(4)]
+  // These are about 2^28, 2^32, 2^56, 2^63 and 2^64.
+  (byte_count, last_byte) = [(3, 127), (4, 15), (7, 127), (8, 127), (9, 1)][rng.below(5)]
   huge = List.filled(byte_count, u8(255)) + [u8(last_byte)]
   for at in 0..body.size {
     forged = envelope.wrap(concat([body[..at], huge, body[at + 1..]]))
@@ -186,6 +186,9 @@ test "a huge number anywhere in a small save takes little memory" (seed: u64) {
     }) < 100_000
 
     var accepted = Game { ..game, history: loaded else continue }
-    accepted.play_and_collect(edit rng)
+    accepted.play_and_collect(edit rng) catch Problem(problem) {
+      // Only the largest Int can use up the bookmarks.
+      expect problem == :full and byte_count == 8
+    }
   }
 }
