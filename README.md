@@ -1,5 +1,5 @@
 # undoheap
-A heap of linked objects with undo, and a collector for its history. It stores the present objects and a log of overwritten fields. You say which moments still matter, and it merges the changes between them and frees every object that none of them can reach.
+A heap of linked objects with undo, and a collector for its history. It stores the present objects and a log of overwritten fields. You say which moments still matter, and it merges the changes between them and frees every object that none of them can reach. A history can be saved as bytes, and loaded in a later run.
 
 To add it to a Stet program, run `stet add DIR local/undoheap`, where DIR is this folder. Then:
 
@@ -50,6 +50,7 @@ demo/main.stet is a slightly larger program to start from.
 | `return_to(bookmark)` | Makes the present what it was then. Later bookmarks stay valid, so this is redo too. Changes since the last `mark` are lost. |
 | `collect(bookmarks)` | Keeps the present and those moments, and forgets the other bookmarks. |
 | `bookmarks()`, `object_count`, `log_size()` | Says what's stored. The log's size includes the values that going back has overwritten. |
+| `save(write_value)`, `History.load(saved, read_value)` | Turns a history into bytes, and back. |
 
 A call fails with a `Problem` if it names an object, a field or a bookmark that isn't there, or would store a link to an object that isn't.
 
@@ -57,6 +58,73 @@ A call fails with a `Problem` if it names an object, a field or a bookmark that 
 - After a collection, an object exists only at the moments that could reach it. To bring back one from an old session, go there, read its fields, and create a copy.
 - Ids and bookmarks belong to the History that made them. Using them with another one isn't detected, and may give you a different object or moment. A copy of a History counts as another one for whatever is made after the copying.
 - A field's type has to be usable as a Map's key, so that merging equal values loses nothing. Store a float as its `bits()`.
+
+## Saving and loading
+You handle the disk, and say how a value becomes bytes and comes back. Ids and bookmarks are `Bytes`, so `bytes.encode` and `bytes.try_decode` work on them, alone or inside your own types. Each run of this program, which is demo/weekly.stet, carries on from the last:
+
+```stet
+import bytes { Bytes }
+import io
+import local/undoheap { Bookmark, History, Linked, ObjectId }
+
+type Field = nothing | text(Text) | link(ObjectId)
+Field is Bytes
+
+Field is Linked {
+  fn each_link(self, visit: fn(ObjectId)) {
+    if self is :link(target) { visit(target) }
+  }
+}
+
+// These share a file, so that a crash can't leave one of them newer than the other.
+data Campaign is Bytes { history: List<u8>, endings: List<Bookmark> }
+
+data NotACampaign {}
+
+fn save(history: History<Field>, endings: List<Bookmark>) {
+  campaign = Campaign { history: history.save(field => bytes.encode(field)), endings }
+  io.save("campaign.save", bytes.encode(campaign))
+}
+
+fn load_or_start() -> (History<Field>, List<Bookmark>) {
+  file = io.read("campaign.save") catch io.Error { reason: :missing, .. } {
+    return (History<Field>.new([:nothing]), [])
+  }
+
+  campaign = bytes.try_decode<Campaign>(file) else fail NotACampaign {}
+  history = History<Field>.load(campaign.history, written => bytes.try_decode<Field>(written))
+  (history, campaign.endings)
+}
+
+fn main() {
+  var (history, endings) = load_or_start()
+  hero = history.root()
+  history.set(hero, 0, :link(history.create([:text("treasure {endings.size + 1}")])))
+  endings.push(history.mark())
+  save(history, endings)
+
+  for ending in endings {
+    history.return_to(ending)
+    if history.get(hero, 0) is :link(item) { Console.print("{history.get(item, 0)}") }
+  }
+}
+```
+
+- You can save at any time, and saving changes nothing. The loaded history answers every call as the saved one would have.
+- **A loaded history is a copy made at the time of saving.** Ids and bookmarks from before the save work in it. Those that the original handed out after the save don't belong to it: it hands out the same ones again, for other objects and moments, and can't detect a mix-up. So store your ids and bookmarks together with the save that they go with.
+- A save has every stored value, even one that no moment shows, but none that a collection has dropped. To get rid of a secret, overwrite it, collect without the moments that show it, and then save.
+- An id or a bookmark from made-up bytes is refused as missing if it names nothing.
+
+`load` fails with the first `LoadProblem` that applies:
+
+| Problem | The bytes |
+|-|-|
+| `not_a_save` | don't begin as a save does. |
+| `later_format` | are in a later format than this package knows. |
+| `damaged` | were cut short, added to or changed, or are inconsistent. |
+| `rejected_value` | have a value for which your `read_value` returns none. |
+
+Bytes that were forged to pass the checksum are refused for one of the last two reasons, or else give a working history in which no link leads nowhere. That doesn't show who wrote them, and your `read_value` has to cope with any bytes.
 
 ## How it collects
 collecting.stet has these steps, and the modules that they name are in internals/.
@@ -73,7 +141,7 @@ bench/ plays a long campaign: a million moves among 300,000 objects, with undo, 
 - `return_to` only notes where you are. The next `set`, `create`, `mark` or `collect` reads the log back to the oldest bookmark that you've visited: once if you made one return, and at most four times however many you made. Coming back to a bookmark that's newer than the last collection cancels the visits to older ones.
 - Until then `get` looks in the log, which takes up to about half a microsecond, and each call of `log_size` reads the log back to the bookmark, even if you've come back. If you'll read the whole heap in the past, or read it over and over, call `mark` first.
 - `collect` takes time for the changes in its window, and for the objects that it traces. That's about 6 ms in the campaign. A first collection, or one that drops an early moment, has the whole log in its window. If the window would start while an object is away that later came back, it's widened to before that object left.
-- Two things make `collect` take time for the whole heap. Freeing an object moves the fields of all newer ones, which takes about 25 ms for a million, and more if they have log entries. And a collection that keeps no bookmark leaves the next one to trace everything.
+- Two things make `collect` take time for the whole heap. Freeing an object moves the fields of all newer ones, which takes about 25 ms for a million, and more if they have log entries. And loading, or a collection that keeps no bookmark, leaves the next collection to trace everything, with the whole log in its window.
 
 These times for a first `collect` are from test/large.stet:
 
@@ -91,20 +159,31 @@ The trace visits each object once if the links have no cycles, and usually a few
 
 An object that comes and goes at random needs a set of about two bits for each kept moment. The objects behind one link share a set. But if each has its own, memory grows with objects times moments: a singly linked list of 100,000 that the root enters anywhere, at each of 100,000 kept moments, takes 1.9 GB and 6 s.
 
+The whole campaign's save is 42 MB. Saving it takes about 0.2 s, loading it 0.9 s, and the first collection after that 0.8 s. test/campaign.stet prints the size and the first two times. The loaded history takes 193 MB, and either call needs about 85 MB more while it runs, the save included. test/large.stet's million moves with no collection at all make a save of 94 MB, which loads in 3.5 s.
+
+A save has each stored value once, and each shared set of moments once. Loading checks each link for its whole span of moments at a time (checking.stet). That takes a logarithmic number of steps, unless its objects come and go. Then a step may read their sets, 64 moments at a time, so at worst the time grows with links times kept moments, as a collection's does.
+
 ## What's proved and what's tested
-The claims are in undoheap.stet, in terms that meaning.stet defines. proved.stet has laws about many calls in a row. Every proof covers the calls that return, so none rules out a panic.
+The claims are in undoheap.stet and saving.stet, in terms that meaning.stet defines. proved.stet has laws about many calls in a row. Every proof covers the calls that return, so none rules out a panic.
 
 **Proved,** for the field types that the programs here use:
 - A call that's refused changes nothing.
 - `create`, `set`, `mark` and `return_to` never change what a bookmark shows. `return_to` makes the present show exactly those objects and values, however much you've browsed or written since.
 - `get` returns what the field holds. `set` changes that field and no other, and `create` adds one object with the values that you gave.
 - `create` never returns an id that it has returned before, nor `mark` a bookmark, even after a collection.
-- A call is refused for a missing object, field or bookmark exactly when that's missing, with a missing object reported first, then a missing field, then a dangling link. Otherwise it's accepted, unless it has a dangling link or would pass a limit of about four billion.
+- A call is refused for a missing object, field or bookmark exactly when that's missing, with a missing object reported first, then a missing field, then a dangling link. Otherwise it's accepted, unless it has a dangling link or would pass a limit of about four billion, or of 2^63 bookmarks ever handed out.
 - A collection leaves just the bookmarks that you listed. Each object that a kept moment or the present still has was there before, with the same values. At most one log entry is left for each field between neighboring kept moments.
 
 **Where those proofs stop.** From the first collection on, all but the first of them rest on one claim that's only tested, on `trace` in collecting.stet. It says that the trace keeps no object at a moment that didn't have it, and lists, once each, the objects that the later steps have to review. The claims on `collect` apply only if `was_traced_well` is true. `keep_versions` sets that to the tested condition, but no claim or test says that it must.
 
 **Proved for fields that hold a text, a link or a list of links:** a value is refused as dangling exactly when one of its links leads nowhere, and `create`, `set`, `mark` and `return_to` never make a link lead nowhere. Your own `each_link` isn't covered.
+
+**Proved of saving and loading:** a save that's cut short, added to or has one byte changed is always refused. Bytes with a wrong beginning, a later format, or a wrong size or checksum are refused for the first of those reasons, whatever your reader does. `save` can't change a history, since it only reads it. Whatever `load` returns, even for forged bytes, is covered by the first list above, given one more claim that's only tested: that each object has a value in each field whenever it exists.
+
+**The rest of saving and loading is only tested,** and the claims would allow a `load` that refused everything.
+- That a loaded history answers as the saved one would, and that a save has no dropped value: tests/model.tests saves and loads at random steps. tests/saving.tests has examples, and a save in the first format.
+- That forged bytes never crash loading or a later call, take much memory or leave a link leading nowhere: tests/forging.tests tampers with saves, plays on from those that load, and compares the check of links with a visit to every moment.
+- That ids and bookmarks read back, and made-up ones crash no call: tests/ids.tests.
 
 **Which objects a collection keeps is only tested,** though its middle step is proved. Given a graph of links, the tracer gives each object exactly the moments at which links that all existed then lead to it. The operations on sets of moments are proved too. But choosing the objects to trace, reading their links and building that graph are only tested. The claims would allow a collection that freed every object, or none. So these are only tested as well:
 - that a kept moment loses no object that it could reach, so that no link leads nowhere after a collection
@@ -112,8 +191,8 @@ The claims are in undoheap.stet, in terms that meaning.stet defines. proved.stet
 
 **Also only tested:** `object_count`, `log_size`, that equal values in a row are joined, that a forgotten bookmark stays refused through all later calls, and all that's said here of time and memory.
 - tests/model.tests runs random steps, long browsing among them, beside a model that copies the whole heap at each moment and traces each copy separately. It checks what every kept moment shows, which objects survive, every id, and the log's exact size after every step.
-- tests/large_heap.tests checks what 40,000 objects show and which of them survive, and test/campaign.stet checks the whole campaign's answers.
-- tests/costs.tests counts bytes, to check that a collection gives memory back, leaves old moments alone and keeps sets shared, and that long browsing doesn't hold up the next call.
+- tests/large_heap.tests checks what 40,000 objects show and which of them survive, and test/campaign.stet checks the whole campaign's answers, with and without saves.
+- tests/costs.tests counts bytes, to check that a collection gives memory back, leaves old moments alone and keeps sets shared, that they're still shared after saving and loading, and that long browsing doesn't hold up the next call.
 - internals/tracing.tests counts the trace's visits and bytes on hard shapes, including lists and maps that grow, are reordered or are entered anywhere. test/large.stet prints times, but doesn't check them.
 
 The limits of about four billion objects, fields and bookmarks aren't tested.
