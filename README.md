@@ -178,10 +178,10 @@ The claims are in undoheap.stet and saving.stet, in terms that meaning.stet defi
 
 **Proved for fields that hold a text, a link or a list of links:** a value is refused as dangling exactly when one of its links leads nowhere, and `create`, `set`, `mark` and `return_to` never make a link lead nowhere. Your own `each_link` isn't covered.
 
-**Proved of saving and loading:** a save that's cut short, added to or has one byte changed is always refused. Bytes with a wrong beginning, a later format, or a wrong size or checksum are refused for the first of those reasons, whatever your reader does. `save` can't change a history, since it only reads it. Whatever `load` returns, even for forged bytes, is covered by the first list above, given one more claim that's only tested: that each object has a value in each field whenever it exists.
+**Proved of saving and loading:** a save that's cut short, added to or has one byte changed is always refused. Bytes with a wrong beginning, a later format, or a wrong size or checksum are refused for the first of those reasons, whatever your reader does. `save` can't change a history, since it only reads it. The first list above covers the calls that you go on to make on a loaded history, even a forged one, given one more claim that's only tested: that each object has a value in each field whenever it exists.
 
 **The rest of saving and loading is only tested,** and the claims would allow a `load` that refused everything.
-- That a loaded history answers as the saved one would, and that a save has no dropped value: tests/model.tests saves and loads at random steps. tests/saving.tests has examples, and a save in the first format.
+- That a loaded history answers as the saved one would, old ids and bookmarks included, and that a save has no dropped value: tests/model.tests saves and loads at random steps. tests/saving.tests has examples, and a save in the first format.
 - That forged bytes never crash loading or a later call, take much memory or leave a link leading nowhere: tests/forging.tests tampers with saves, plays on from those that load, and compares the check of links with a visit to every moment.
 - That ids and bookmarks read back, and made-up ones crash no call: tests/ids.tests.
 
