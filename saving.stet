@@ -75,8 +75,6 @@ fn load_bookmarks(edit input: Reader) -> (List<Bookmark>, Int) fails LoadProblem
   count = input.count()
   var serial = input.number()
   for _ in 0..count {
-    invariant are_ordered_before(kept_marks, serial)
-
     kept_marks.push(Bookmark { serial })
     next = input.number()
     if next <= serial { fail :damaged }

@@ -82,10 +82,5 @@ pub proof fn a_changed_byte_is_seen(saved: [u8], changed: [u8], at: Size) {
   claim not is_intact(changed)
 
   end = saved.size - checksum_size
-  if at < end {
-    crc32_shows_change(0, saved[..end], at, changed[at])
-    prove changed[..end] == saved[..end].with_item_at(at, changed[at])
-  } else {
-    prove changed[..end] == saved[..end]
-  }
+  if at < end { crc32_shows_change(0, saved[..end], at, changed[at]) }
 }

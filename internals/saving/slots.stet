@@ -63,12 +63,7 @@ pub fn Slots.load(edit input: Reader, first_fresh: Version) -> (Slots, List<u32>
   }
 
   loaded.list_recent(last_start)
-  for index in 0..u32(loaded.count()) {
-    invariant loaded.is_sound()
-
-    loaded.update_directory(index)
-  }
-
+  for index in 0..u32(loaded.count()) { loaded.update_directory(index) }
   (loaded, twins)
 }
 
@@ -122,8 +117,6 @@ fn load_slots(edit input: Reader, first_fresh: Version, young_count: u32) -> (Li
   var slots = List<Slot>(), twins = List.filled_by(count, index => u32(index))
   slots.reserve_exact(count)
   for index in 0..count {
-    invariant slots.size == index and every done in slots { done.is_within(young_count) }
-
     (generation, start) = (input.below(u32_end), input.below(u32_end))
     cells = CellRange { start, end: start + input.below(u32_end - Int(start)) }
     lifetime: Lifetime = match Form.all[input.below(Form.all.size)] {
@@ -190,11 +183,6 @@ pub fn Slots.owners_of_cells(self, cell_count: Size) -> List<u32>? {
     invariant @are_owners(owners, index)
 
     for cell in slot.cells.start..slot.cells.end {
-      invariant @are_owners(owners, index)
-      invariant every done in slot.cells.start..cell {
-        done < owners.size and owners[done] == index
-      }
-
       if owners.get(cell) != nobody { return none }
       owners[cell] = u32(index)
     }

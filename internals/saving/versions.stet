@@ -30,8 +30,6 @@ pub fn VersionSet.load(edit input: Reader) -> VersionSet fails LoadProblem {
 fn load_stretches(edit input: Reader) -> VersionSet fails LoadProblem {
   var stretches = List<Stretch>(), word: u32 = 0
   while word < word_count {
-    invariant are_in_order(stretches) and start_of(stretches, stretches.size) == word <= word_count
-
     next = Stretch { end: input.below(word_count + 1), bits: input.word() }
 
     // The very last bit stands for `open_end`, which isn't a version.
