@@ -1,6 +1,7 @@
 # Notes
 ## Open questions
-None.
+- What should putting back do if, at the bookmark, the object links to one that doesn't exist at present? That happens if the target was created after the moment that I'm visiting, or a collection found that the present can't reach it. The ticket lists no such refusal, but the link would lead nowhere (rule 4). So the whole call is refused as a dangling link, as `set` would be. The other choice is to bring the target back too.
+- Does putting back have to be quick even as the first change after a return? Like `set`, it then carries out that return, which takes time for all that the return undid. That's counted as the return's cost.
 
 ## Rules that must always hold
 1. Returning to a kept moment shows exactly the objects and values that it had, however often I've collected or gone back since.
@@ -13,6 +14,8 @@ None.
 8. Any bytes are either refused or give a working history with no link that leads nowhere. A save that's cut short, added to or has one byte changed is always refused.
 9. An id or bookmark from before a save never shows me some other object or moment after loading.
 10. A save holds no value that a collection has dropped.
+11. Once an object has been put back, it reads exactly as it does at that bookmark, and no other object's field has changed.
+12. Putting back never changes what a bookmark shows.
 
 ## Other rules
 - A moment has what its root reaches. Until a collection, its other objects can still be used.
@@ -20,6 +23,8 @@ None.
 - An id prints as its slot and generation, as in `#3.0`.
 - The list that `collect` takes may be in any order and have repeats. If any bookmark in it was already forgotten, the whole call is refused.
 - If a call is wrong in several ways, a missing object is reported first, then a missing field, then a dangling link.
+- Putting back reports a missing bookmark first, then an object that's missing at present or at that bookmark, then a dangling link.
+- Putting back is an ordinary change, which counts as setting just the fields that differ. It makes no bookmark, and is quick for a small object, however many others have changed.
 - An object's number of fields is fixed when it's created.
 - A collection gives back the memory of fields and log entries, though it may keep room for up to a quarter more than are left, for the next ones to use. A freed object's slot, of a few dozen bytes, is kept for the next object that's created, and a few bytes of each forgotten bookmark for the next ones.
 - Bytes that end inside a save's signature aren't a save. Those that end anywhere after it are damaged.
