@@ -109,17 +109,34 @@ pub fn Lineage.return_to(edit self, tip: u32) {
     every number: u32 { @had(other, number) == (old self).had(other, number) }
   }
 
-  @tip = tip
-  @tip_branch = u32(@branches[1..].partition_point(branch => branch.start < tip))
+  (@tip, @tip_branch) = (tip, @branch_of(tip))
+}
+
+fn Lineage.branch_of(self, tip: u32) -> u32 {
+  u32(@branches[1..].partition_point(branch => branch.start < tip))
 }
 
 pub fn Lineage.has(self, number: u32) -> Bool {
   claim result == @had(@tip, number)
 
-  var at = @tip_branch
-  if number >= @branches[at].start { return number < @tip }
+  @search(@tip, @tip_branch, number)
+}
+
+// The same for the moment with this tip.
+pub fn Lineage.has_at(self, tip: u32, number: u32) -> Bool {
+  claim result == @had(tip, number)
+
+  @search(tip, @branch_of(tip), number)
+}
+
+inline fn Lineage.search(self, tip: u32, tip_branch: u32, number: u32) -> Bool {
+  proved require is_in_branch(@branches, tip, tip_branch)
+  claim result == @had(tip, number)
+
+  var at = tip_branch
+  if number >= @branches[at].start { return number < tip }
   while number < @branches[@branches[at].parent].start {
-    invariant inherits(@branches, at, number) == inherits(@branches, @tip_branch, number)
+    invariant inherits(@branches, at, number) == inherits(@branches, tip_branch, number)
 
     branch = @branches[at]
     at = if number < @branches[branch.jump].start { branch.jump } else { branch.parent }

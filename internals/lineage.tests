@@ -11,8 +11,10 @@ test "it agrees with a list of the objects that each tip has" (seed: u32) {
       by_tip.push(before + [lineage.add()])
     }
 
+    other_tip = u32(rng.below(by_tip.size))
     for number in 0..lineage.count {
       expect lineage.has(number) == by_tip[lineage.tip].has(number)
+      expect lineage.has_at(other_tip, number) == by_tip[other_tip].has(number)
     }
   }
 }

@@ -116,6 +116,22 @@ fn Slots.find_in_slot(self, index: u32, generation: u32) -> CellRange? {
   if exists { slot.cells } else { none }
 }
 
+// Whether the slot's object exists in a sealed version.
+pub fn Slots.has_at(self, index: u32, version: Version) -> Bool {
+  claim result == @exists_at(index, version)
+
+  moment = if version < @first_fresh {
+    FreshVersion { origin: version, tip: 0 }
+  } else {
+    @fresh_versions[version - @first_fresh]
+  }
+
+  match @slots[index].lifetime {
+    :young(number) => @lineage.has_at(moment.tip, number)
+    :traced(versions) => versions.has(moment.origin)
+  }
+}
+
 // The slot that `add` will use.
 pub fn Slots.next_index(self) -> u32 { @vacant.last() else u32(@slots.size) }
 

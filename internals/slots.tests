@@ -31,6 +31,16 @@ fn sample() -> Slots {
   slots
 }
 
+test "a version has the objects that restoring it would find" {
+  var slots = sample()
+  slots.seal()
+  (version, index) = (Version(each(0..5)), u32(each(0..5)))
+  var restored = copy slots
+  restored.restore(version)
+  found = restored.find(index, slots.generation_of(index))
+  expect slots.has_at(index, version) == (found is not none)
+}
+
 fn reload(slots: Slots) -> (Slots, List<u32>) {
   var out = Writer.new()
   slots.save(edit out)
