@@ -291,6 +291,20 @@ pub fn History.return_to(edit self, bookmark: Bookmark) fails Problem {
   @slots.restore(version)
 }
 
+// Gives each of the object's fields the value that it has at the bookmark, as if you had set those
+// that differ. The object has to exist both then and now, and so does all that it linked to then.
+pub fn History.put_back(edit self, id: ObjectId, bookmark: Bookmark) fails Problem {
+  version = @version_of(bookmark)
+  cells = @slots.find(id.slot, id.generation) else fail :no_such_object
+  if not @slots.has_at(id.slot, version) { fail :no_such_object }
+
+  for cell in cells.start..cells.end {
+    if @is_dangling(@fields.get_at(cell, version)) { fail :dangling_link }
+  }
+
+  for cell in cells.start..cells.end { @fields.put_back(cell, version) }
+}
+
 fn History.version_of(self, bookmark: Bookmark) -> Version fails Problem {
   claim if fails { fails :no_such_bookmark } else if @is_sound() { @is_marked(result, bookmark) }
   claim if @is_sound() {

@@ -109,6 +109,14 @@ pub inline fn Journal.get(self, cell: u32) -> read T {
   @cells[cell].value
 }
 
+// The cell has to have a value in this sealed version.
+pub fn Journal.get_at(self, cell: u32, version: Version) -> read T {
+  claim if @is_sound() and @value_at(cell, version) is some(value) { identical(result, value) }
+
+  if version < @cells[cell].since { return @log[@entry_for(cell, version)].value }
+  @cells[cell].value
+}
+
 // Most cells have only a few entries, and following this many is quicker than finding a landmark.
 const short_walk = 12
 
@@ -179,6 +187,12 @@ pub inline fn Journal.set(edit self, cell: u32, take value: T) {
 
   if not @postponed.is_empty() { @catch_up() }
   @write(cell, value)
+}
+
+// Gives the cell the value that it has in a sealed version, unless it shows that already.
+pub fn Journal.put_back(edit self, cell: u32, version: Version) {
+  value = @get_at(cell, version)
+  if value != @get(cell) { @set(cell, copy value) }
 }
 
 // Only a value that a sealed version held is logged, so a segment has each cell at most once.

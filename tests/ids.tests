@@ -27,6 +27,7 @@ test "a made-up id is refused as missing, even the next one of a freed slot" {
   expect not history.has(id)
   expect history.get(id, 0) fails :no_such_object
   expect history.set(id, 0, :number(2)) fails :no_such_object
+  expect history.put_back(id, history.bookmarks()[0]) fails :no_such_object
   expect history.create([:link(id)]) fails :dangling_link
 }
 
@@ -35,5 +36,6 @@ test "a made-up bookmark is refused as missing" {
   bookmark = Bookmark.from_stand_in(serial) else panic("any number is a bookmark")
   var history = collected_history()
   expect history.return_to(bookmark) fails :no_such_bookmark
+  expect history.put_back(history.root(), bookmark) fails :no_such_bookmark
   expect history.collect([bookmark]) fails :no_such_bookmark
 }
