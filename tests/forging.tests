@@ -28,7 +28,7 @@ fn Game.take_step(edit self, edit rng: random.Rng) {
   present = @ids.filter(id => @history.has(id))
   (source, target) = (present[rng.below(present.size)], present[rng.below(present.size)])
   var value: Value = if rng.chance(0.5) { :link(target) } else { :number(rng.below(number_count)) }
-  match rng.below(8) {
+  match rng.below(9) {
     0 => {
       id = @history.create(List.filled(rng.below(3), value))
       @ids.push_unique(id)
@@ -39,11 +39,34 @@ fn Game.take_step(edit self, edit rng: random.Rng) {
       _ = @history.mark()
       return
     }
+    5 => return @put_back(source, rng.choice(@history.bookmarks()) else return)
     else => {}
   }
 
   width = @history.field_count(source)
   if width > 0 { @history.set(source, rng.below(width), value) }
+}
+
+// Even a forged history has to agree with a visit to the bookmark.
+fn Game.put_back(edit self, id: ObjectId, bookmark: Bookmark) {
+  var visitor = copy @history
+  visitor.return_to(bookmark)
+  if not visitor.has(id) {
+    expect @history.put_back(id, bookmark) fails :no_such_object
+    return
+  }
+
+  fields = fields_of(visitor, id)
+  if fields.any(value => value is :link(target) and not @history.has(target)) {
+    expect @history.put_back(id, bookmark) fails :dangling_link
+  } else {
+    @history.put_back(id, bookmark)
+    expect fields_of(@history, id) == fields
+  }
+}
+
+fn fields_of(history: History<Value>, id: ObjectId) -> List<Value> {
+  List.filled_by(history.field_count(id), field => copy history.get(id, field))
 }
 
 type Snapshot = Map<ObjectId, List<Value>>
@@ -53,7 +76,7 @@ fn read_from(history: History<Value>, ids: [ObjectId]) -> Snapshot {
   var snapshot = Snapshot(), waiting = ids.filter(id => id == history.root() or history.has(id))
   while waiting.pop() is some(id) {
     if snapshot.has(id) { continue }
-    fields = List.filled_by(history.field_count(id), field => copy history.get(id, field))
+    fields = fields_of(history, id)
     for value in fields { value.each_link(target => waiting.push(target)) }
     snapshot[id] = fields
   }

@@ -135,6 +135,26 @@ fn Pair.return_to(edit self, bookmark: Bookmark) {
   }
 }
 
+fn Pair.put_back(edit self, id: ObjectId, bookmark: Bookmark) {
+  snapshot = @moments.get(bookmark) else {
+    expect @history.put_back(id, bookmark) fails :no_such_bookmark
+    return
+  }
+
+  if not @present.has(id) or not snapshot.has(id) {
+    expect @history.put_back(id, bookmark) fails :no_such_object
+  } else if snapshot[id].any(value => @is_dangling(value)) {
+    expect @history.put_back(id, bookmark) fails :dangling_link
+  } else {
+    @history.put_back(id, bookmark)
+    for field, value in snapshot[id] {
+      if value != @present[id][field] { @log.set(id, field, value) }
+    }
+
+    @present[id] = snapshot[id]
+  }
+}
+
 fn Pair.version_of(self, bookmark: Bookmark) -> Int {
   @moments.count((other, _) => other < bookmark)
 }
@@ -250,6 +270,10 @@ fn Pair.pick_values(self, edit rng: random.Rng) -> List<Value> {
   })
 }
 
+fn Pair.put_back_to_any(edit self, edit rng: random.Rng, id: ObjectId) {
+  if pick(edit rng, @moments.keys(), @marks) is some(bookmark) { @put_back(id, bookmark) }
+}
+
 fn Pair.take_step(edit self, edit rng: random.Rng, collect_chance: F64) {
   if rng.chance(collect_chance) {
     share = rng.float()
@@ -260,10 +284,11 @@ fn Pair.take_step(edit self, edit rng: random.Rng, collect_chance: F64) {
     return
   }
 
-  match rng.below(16) {
+  match rng.below(18) {
     0..=2 => @create(@pick_values(edit rng))
     3..=6 => @mark()
     7 => if pick(edit rng, @moments.keys(), @marks) is some(bookmark) { @return_to(bookmark) }
+    8 | 9 => @put_back_to_any(edit rng, @pick_id(edit rng))
     else => {
       id = @pick_id(edit rng)
       @set(id, @pick_field(edit rng, id), @pick_value(edit rng))
@@ -288,7 +313,7 @@ fn compare_any_steps(seed: u64, reloads: random.Rng? = none) {
 // A tracker's step. Unlike `take_step`, it keeps most objects reachable, and often goes back
 // several times in a row.
 fn Pair.play(edit self, edit rng: random.Rng) {
-  match rng.below(10) {
+  match rng.below(11) {
     0 => {
       holder = @pick_id(edit rng)
       @create([:link(holder), @pick_value(edit rng), :links([])])
@@ -301,6 +326,7 @@ fn Pair.play(edit self, edit rng: random.Rng) {
       choices = if rng.chance(0.7) { moments.last_items(3) } else { moments[..] }
       if rng.choice(choices) is some(bookmark) { @return_to(bookmark) }
     }
+    6 => @put_back_to_any(edit rng, @pick_id(edit rng))
     else => @mark()
   }
 }
@@ -370,12 +396,14 @@ fn compare_browsing(seed: u64, reloads: random.Rng? = none) {
 fn Pair.flicker(edit self, edit rng: random.Rng) {
   (holder, moments) = (rng.below(2), @moments.keys())
   held = @ids[rng.between(max(@ids.size - 2, 0), @ids.size - 1)]
-  match rng.below(12) {
+  match rng.below(14) {
     0 => if not @present.has(held) or @ids.size < 3 { @create([:number(0)]) }
     1 | 2 => @set(@ids[0], holder, :link(held))
     3 => @set(@ids[0], holder, :number(0))
     4 | 5 => @set(held, 0, :number(rng.below(3)))
     6..=8 => @mark()
+    9 => @put_back_to_any(edit rng, held)
+    10 => @put_back_to_any(edit rng, @ids[0])
     else => for _ in 0..rng.between(1, 4) {
       if rng.choice(moments) is some(bookmark) { @return_to(bookmark) }
     }
