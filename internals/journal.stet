@@ -191,8 +191,23 @@ pub inline fn Journal.set(edit self, cell: u32, take value: T) {
 
 // Gives the cell the value that it has in a sealed version, unless it shows that already.
 pub fn Journal.put_back(edit self, cell: u32, version: Version) {
+  // Sampling takes time for all the other cells' entries too, so only a busy cell asks for it.
+  if @is_busy_since(cell, version) { @extend_landmarks() }
   value = @get_at(cell, version)
   if value != @get(cell) { @set(cell, copy value) }
+}
+
+// A cell's landmarks are about this many of its entries apart, so a shorter walk needs none.
+const long_walk = 64
+
+fn Journal.is_busy_since(self, cell: u32, version: Version) -> Bool {
+  var at = @cells[cell].previous
+  for _ in 0..long_walk {
+    if at < @segment_starts[version] { return false }
+    at = @log[at].previous
+  }
+
+  true
 }
 
 // Only a value that a sealed version held is logged, so a segment has each cell at most once.

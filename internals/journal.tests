@@ -51,6 +51,24 @@ test "a cell with a long past is read correctly at every version, with nothing w
     and journal.canceled.size <= 2000
 }
 
+test "putting back finds each value of a long past, and samples the log only for a busy cell" {
+  var journal = journal_of([0, 0])
+  for value in 0..1000 {
+    journal.set(0, value)
+    journal.set(1, value / 500)
+    _ = journal.seal()
+  }
+
+  journal.put_back(1, 0)
+  expect journal.values() == [999, 0] and journal.landmarks.first_from(0, 0) is none
+  for step in 0..1000 {
+    version = step * 7 % 1000
+    journal.put_back(0, Version(version))
+    expect journal.values() == [version, 0] and journal.landmarks.first_from(0, 0) is not none
+    if step % 3 == 0 { _ = journal.seal() }
+  }
+}
+
 type Few = u8 where it < 3
 type Step = set(Few, Few) | seal | restore(u8)
 

@@ -44,4 +44,27 @@ fn crowd() {
   }
 }
 
-fn main() { crowd() }
+// The object itself has changed at each of a million moves.
+fn busy_hero() {
+  var history = History<Value>.new([:number(0)])
+  hero = history.root()
+  marks = List.filled_by(1_000_000, move => {
+    history.set(hero, 0, :number(move))
+    history.mark()
+  })
+
+  start = Clock.monotonic()
+  for step in 0..step_count {
+    move = step * (marks.size / step_count)
+    history.put_back(hero, marks[move])
+    _ = history.mark()
+    if history.get(hero, 0) != :number(move) { panic("the hero has the wrong number") }
+  }
+
+  check_time("busy hero", start)
+}
+
+fn main() {
+  crowd()
+  busy_hero()
+}
