@@ -35,6 +35,13 @@ pub spec fn History.field_at(self, moment: Int, id: ObjectId, field: Int) -> V? 
   }
 }
 
+// Whether what a field holds at a moment would be refused at present for its links.
+pub spec fn History.would_dangle(self, moment: Int, id: ObjectId, field: Int) -> Bool {
+  @field_at(moment, id, field) is some(value)
+    and @is_dangling(value) returns _
+    and @is_dangling(value)
+}
+
 // Whether an object is, at one moment, just as it is at a moment of another history.
 pub spec fn History.shows_alike(
   self,

@@ -83,6 +83,55 @@ pub fn add(edit history: History<Field>, values: List<Field>) -> ObjectId fails 
   history.create(values)
 }
 
+// An object that exists both then and now is put back unless one of its links would lead nowhere.
+pub fn put_back(edit history: History<Field>, id: ObjectId, bookmark: Bookmark) fails Problem {
+  spec before = old history
+  spec now = before.present()
+
+  claim if before.is_sound() {
+    every moment in 0..now {
+      if before.is_marked(moment, bookmark)
+          and before.has_at(moment, id)
+          and before.has_at(now, id) {
+        succeeds == every field: Int {
+          if before.field_at(moment, id, field) is some(value) { value.has_targets_at(before, now) }
+        }
+      }
+    }
+  }
+
+  check_links_at(history, id, bookmark) catch _ {}
+  history.put_back(id, bookmark)
+}
+
+// As in `add`, the proof has to see each check return.
+fn check_links_at(history: History<Field>, id: ObjectId, bookmark: Bookmark) fails Problem {
+  claim every moment in 0..history.present() {
+    if history.is_sound() and history.is_marked(moment, bookmark) {
+      every field: Int { was_checked(history, history.field_at(moment, id, field)) }
+    }
+  }
+
+  var visitor = copy history
+  visitor.return_to(bookmark)
+  for field in 0..visitor.field_count(id) {
+    invariant if history.is_sound() {
+      every earlier in 0..field {
+        was_checked(history, visitor.field_at(visitor.present(), id, earlier))
+      }
+    }
+
+    _ = is_dangling(history, visitor.get(id, field))
+  }
+}
+
+spec fn was_checked(history: History<Field>, field: Field?) -> Bool {
+  if field is some(value) {
+    history.is_dangling(value) returns _
+      and history.is_dangling(value) != value.has_targets_at(history, history.present())
+  }
+}
+
 fn is_dangling(history: History<Field>, value: Field) -> Bool {
   claim history.is_dangling(value) returns _ and result == history.is_dangling(value)
   claim if history.is_sound() { result != value.has_targets_at(history, history.present()) }
@@ -90,7 +139,12 @@ fn is_dangling(history: History<Field>, value: Field) -> Bool {
   history.is_dangling(value)
 }
 
-pub type Call = create(List<Field>) | set(ObjectId, Int, Field) | mark | return_to(Bookmark)
+pub type Call =
+  | create(List<Field>)
+  | set(ObjectId, Int, Field)
+  | mark
+  | return_to(Bookmark)
+  | put_back(ObjectId, Bookmark)
 
 // Whatever is called, and whether or not it's refused, no bookmark's moment changes, and no link
 // comes to lead nowhere.
@@ -114,6 +168,7 @@ fn make(edit history: History<Field>, call: Call) fails Problem {
     :set(id, field, value) => store(edit history, id, field, value)
     :mark => _ = history.mark()
     :return_to(bookmark) => history.return_to(bookmark)
+    :put_back(id, bookmark) => put_back(edit history, id, bookmark)
   }
 }
 

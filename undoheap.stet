@@ -294,15 +294,59 @@ pub fn History.return_to(edit self, bookmark: Bookmark) fails Problem {
 // Gives each of the object's fields the value that it has at the bookmark, as if you had set those
 // that differ. The object has to exist both then and now, and so does all that it linked to then.
 pub fn History.put_back(edit self, id: ObjectId, bookmark: Bookmark) fails Problem {
+  spec before = old self
+  spec now = before.present()
+
+  claim if fails { identical(self, old self) }
+  claim if before.is_sound() and not before.has_bookmark(bookmark) { fails :no_such_bookmark }
+  claim if before.is_sound() {
+    every moment in 0..now {
+      if before.is_marked(moment, bookmark) {
+        if not before.has_at(now, id) or not before.has_at(moment, id) {
+          fails :no_such_object
+        } else if any field: Int { before.would_dangle(moment, id, field) } {
+          fails :dangling_link
+        } else {
+          succeeds
+        }
+      }
+    }
+  }
+
+  // The object reads as it does at that moment. No other object changes, and no bookmark does.
+  claim if succeeds and before.is_sound() {
+    @carries_on(before)
+      and @present() == now
+      and (every other: ObjectId { other == id or @shows_alike(now, other, before, now) })
+      and every moment in 0..now {
+        if before.is_marked(moment, bookmark) { @shows_alike(now, id, before, moment) }
+      }
+  }
+
   version = @version_of(bookmark)
   cells = @slots.find(id.slot, id.generation) else fail :no_such_object
   if not @slots.has_at(id.slot, version) { fail :no_such_object }
 
   for cell in cells.start..cells.end {
-    if @is_dangling(@fields.get_at(cell, version)) { fail :dangling_link }
+    invariant if @is_sound() {
+      every field in 0..cell - cells.start { not @would_dangle(version, id, field) }
+    }
+
+    value = @fields.get_at(cell, version)
+    prove if @is_sound() {
+      identical(@field_at(version, id, cell - cells.start), some(value))
+    }
+
+    if @is_dangling(value) { fail :dangling_link }
   }
 
-  for cell in cells.start..cells.end { @fields.put_back(cell, version) }
+  for cell in cells.start..cells.end {
+    invariant if before.is_sound() {
+      @fields.has_put_back(before.fields, cells.start, cell, version)
+    }
+
+    @fields.put_back(cell, version)
+  }
 }
 
 fn History.version_of(self, bookmark: Bookmark) -> Version fails Problem {

@@ -76,6 +76,27 @@ pub spec fn Journal.still_shows(self, earlier: Journal<T>, cell: Int) -> Bool {
   earlier.shown(cell) is none or identical(@shown(cell), earlier.shown(cell))
 }
 
+// The cells from `start` up to `end` show a sealed version's values, and nothing else has changed.
+pub spec fn Journal.has_put_back(
+  self,
+  earlier: Journal<T>,
+  start: Int,
+  end: Int,
+  version: Int,
+) -> Bool {
+  @is_sound()
+    and @cells.size == earlier.cells.size
+    and @sealed_count() == earlier.sealed_count()
+    and @has_past_of(earlier)
+    and every cell in 0..@cells.size {
+      if start <= cell < end {
+        identical(@shown(cell), earlier.value_at(cell, version))
+      } else {
+        @still_shows(earlier, cell)
+      }
+    }
+}
+
 // Between one version and the next, the log has at most one entry for each cell.
 pub spec fn Journal.has_one_entry_per_step(self) -> Bool {
   every at, entry in @log {
@@ -191,6 +212,17 @@ pub inline fn Journal.set(edit self, cell: u32, take value: T) {
 
 // Gives the cell the value that it has in a sealed version, unless it shows that already.
 pub fn Journal.put_back(edit self, cell: u32, version: Version) {
+  claim @cells.size == old @cells.size and @segment_starts.size == old @segment_starts.size
+  claim if (old self).is_sound() {
+    @is_sound()
+      and @has_past_of(old self)
+      and (every other in 0..@cells.size { other == cell or @still_shows(old self, other) })
+      and if (old self).shown(cell) is not none
+          and (old self).value_at(cell, version) is some(value) {
+            identical(@shown(cell), some(value))
+          }
+  }
+
   // Sampling takes time for all the other cells' entries too, so only a busy cell asks for it.
   if @is_busy_since(cell, version) { @extend_landmarks() }
   value = @get_at(cell, version)
