@@ -48,6 +48,7 @@ demo/main.stet is a slightly larger program to start from.
 | `has(id)`, `field_count(id)` | Says whether an object exists at present, and how many fields it has. |
 | `mark()` | Gives the present a bookmark. It's cheap enough to call after every move. |
 | `return_to(bookmark)` | Makes the present what it was then. Later bookmarks stay valid, so this is redo too. Changes since the last `mark` are lost. |
+| `put_back(id, bookmark)` | Gives one object's fields the values that they have at that bookmark, which may be earlier or later. It's as if you had set just those that differ, so it makes no bookmark and changes no other object. |
 | `collect(bookmarks)` | Keeps the present and those moments, and forgets the other bookmarks. |
 | `bookmarks()`, `object_count`, `log_size()` | Says what's stored. The log's size includes the values that going back has overwritten. |
 | `save(write_value)`, `History.load(saved, read_value)` | Turns a history into bytes, and back. |
@@ -56,6 +57,7 @@ A call fails with a `Problem` if it names an object, a field or a bookmark that 
 
 - Only links keep an object alive. An id in a variable of yours doesn't, and nor does one that `each_link` leaves out.
 - After a collection, an object exists only at the moments that could reach it. To bring back one from an old session, go there, read its fields, and create a copy.
+- `put_back` reports a missing bookmark first, and then an object that's missing at present or at that bookmark. It fails with `dangling_link`, and changes no field, if the object then linked to one that doesn't exist at present, such as an item that was dropped before the last collection.
 - Ids and bookmarks belong to the History that made them. Using them with another one isn't detected, and may give you a different object or moment. A copy of a History counts as another one for whatever is made after the copying.
 - A field's type has to be usable as a Map's key, so that merging equal values loses nothing. Store a float as its `bits()`.
 
@@ -140,6 +142,8 @@ bench/ plays a long campaign: a million moves among 300,000 objects, with undo, 
 - `get` and `set` take constant time, apart from the size of the value and, for an object that came and went or is newer than the last collection, a short search.
 - `return_to` only notes where you are. The next `set`, `create`, `mark` or `collect` reads the log back to the oldest bookmark that you've visited: once if you made one return, and at most four times however many you made. Coming back to a bookmark that's newer than the last collection cancels the visits to older ones.
 - Until then `get` looks in the log, which takes up to about half a microsecond, and each call of `log_size` reads the log back to the bookmark, even if you've come back. If you'll read the whole heap in the past, or read it over and over, call `mark` first.
+- `put_back` searches only the object's own past. Putting back 10,000 of 500,000 changed objects, and marking after each, takes about 2 ms. A field with 64 or more changes since the bookmark uses an index of the log, as a visit to the past does. Bringing that up to date takes about 4 ms for each million new entries, once. A refused call doesn't do that, so it may read all of the field's newer changes.
+- If `put_back` changes a field right after a return, it first reads the log back, just as `set` would.
 - `collect` takes time for the changes in its window, and for the objects that it traces. That's about 6 ms in the campaign. A first collection, or one that drops an early moment, has the whole log in its window. If the window would start while an object is away that later came back, it's widened to before that object left.
 - Two things make `collect` take time for the whole heap. Freeing an object moves the fields of all newer ones, which takes about 25 ms for a million, and more if they have log entries. And loading, or a collection that keeps no bookmark, leaves the next collection to trace everything, with the whole log in its window.
 
@@ -168,15 +172,16 @@ The claims are in undoheap.stet and saving.stet, in terms that meaning.stet defi
 
 **Proved,** for the field types that the programs here use:
 - A call that's refused changes nothing.
-- `create`, `set`, `mark` and `return_to` never change what a bookmark shows. `return_to` makes the present show exactly those objects and values, however much you've browsed or written since.
+- `create`, `set`, `put_back`, `mark` and `return_to` never change what a bookmark shows. `return_to` makes the present show exactly those objects and values, however much you've browsed or written since.
 - `get` returns what the field holds. `set` changes that field and no other, and `create` adds one object with the values that you gave.
+- After `put_back`, the object reads exactly as it does at that bookmark. No other object has changed, and no bookmark has been made.
 - `create` never returns an id that it has returned before, nor `mark` a bookmark, even after a collection.
-- A call is refused for a missing object, field or bookmark exactly when that's missing, with a missing object reported first, then a missing field, then a dangling link. Otherwise it's accepted, unless it has a dangling link or would pass a limit of about four billion, or of 2^63 bookmarks ever handed out.
+- A call is refused for a missing object, field or bookmark exactly when that's missing, with a missing bookmark reported first, then a missing object, then a missing field, then a dangling link. Otherwise it's accepted, unless it has a dangling link or would pass a limit of about four billion, or of 2^63 bookmarks ever handed out.
 - A collection leaves just the bookmarks that you listed. Each object that a kept moment or the present still has was there before, with the same values. At most one log entry is left for each field between neighboring kept moments.
 
 **Where those proofs stop.** From the first collection on, all but the first of them rest on one claim that's only tested, on `trace` in collecting.stet. It says that the trace keeps no object at a moment that didn't have it, and lists, once each, the objects that the later steps have to review. The claims on `collect` apply only if `was_traced_well` is true. `keep_versions` sets that to the tested condition, but no claim or test says that it must.
 
-**Proved for fields that hold a text, a link or a list of links:** a value is refused as dangling exactly when one of its links leads nowhere, and `create`, `set`, `mark` and `return_to` never make a link lead nowhere. Your own `each_link` isn't covered.
+**Proved for fields that hold a text, a link or a list of links:** a value is refused as dangling exactly when one of its links leads nowhere, and `create`, `set`, `put_back`, `mark` and `return_to` never make a link lead nowhere. Your own `each_link` isn't covered.
 
 **Proved of saving and loading:** a save that's cut short, added to or has one byte changed is always refused. Bytes with a wrong beginning, a later format, or a wrong size or checksum are refused for the first of those reasons, whatever your reader does. `save` can't change a history, since it only reads it. The first list above covers the calls that you go on to make on a loaded history, even a forged one, given one more claim that's only tested: that each object has a value in each field whenever it exists.
 
@@ -189,9 +194,10 @@ The claims are in undoheap.stet and saving.stet, in terms that meaning.stet defi
 - that a kept moment loses no object that it could reach, so that no link leads nowhere after a collection
 - that every object which no kept moment reaches is freed.
 
-**Also only tested:** `object_count`, `log_size`, that equal values in a row are joined, that a forgotten bookmark stays refused through all later calls, and all that's said here of time and memory.
-- tests/model.tests runs random steps, long browsing among them, beside a model that copies the whole heap at each moment and traces each copy separately. It checks what every kept moment shows, which objects survive, every id, and the log's exact size after every step.
+**Also only tested:** `object_count`, `log_size`, that `put_back` logs only the fields that differ, that equal values in a row are joined, that a forgotten bookmark stays refused through all later calls, and all that's said here of time and memory.
+- tests/model.tests runs random steps, long browsing and putting back among them, beside a model that copies the whole heap at each moment and traces each copy separately. It checks what every kept moment shows, which objects survive, every id, and the log's exact size after every step.
 - tests/large_heap.tests checks what 40,000 objects show and which of them survive, and test/campaign.stet checks the whole campaign's answers, with and without saves.
+- tests/put_back.tests has examples of putting back, and test/put_back.stet checks its time among many changed objects, and for one with a million changes.
 - tests/costs.tests counts bytes, to check that a collection gives memory back, leaves old moments alone and keeps sets shared, that they're still shared after saving and loading, and that long browsing doesn't hold up the next call.
 - internals/tracing.tests counts the trace's visits and bytes on hard shapes, including lists and maps that grow, are reordered or are entered anywhere. test/large.stet prints times, but doesn't check them.
 

@@ -1,9 +1,9 @@
 // A heap of linked objects with undo, and a collector for its history.
 //
 // Each object has a fixed number of fields, whose values are of a type that you choose. `mark`
-// gives the present moment a bookmark, and `return_to` brings such a moment back. `collect` forgets
-// all but the moments that you list, and frees whatever none of those can show. `save` and `load`,
-// in saving.stet, turn a history into bytes and back.
+// gives the present moment a bookmark, and `return_to` brings such a moment back, as `put_back`
+// does for one object. `collect` forgets all but the moments that you list, and frees whatever none
+// of those can show. `save` and `load`, in saving.stet, turn a history into bytes and back.
 //
 // The claims' terms are defined in meaning.stet.
 
