@@ -170,20 +170,27 @@ A save has each stored value once, and each shared set of moments once. Loading 
 ## What's proved and what's tested
 The claims are in undoheap.stet and saving.stet, in terms that meaning.stet defines. proved.stet has laws about many calls in a row. Every proof covers the calls that return, so none rules out a panic.
 
-**Proved,** for the field types that the programs here use:
+**Proved,** for the field types that the programs here use, and not for every type that you could choose:
 - A call that's refused changes nothing.
 - `create`, `set`, `put_back`, `mark` and `return_to` never change what a bookmark shows. `return_to` makes the present show exactly those objects and values, however much you've browsed or written since.
 - `get` returns what the field holds. `set` changes that field and no other, and `create` adds one object with the values that you gave.
 - After `put_back`, the object reads exactly as it does at that bookmark. No other object has changed, and no bookmark has been made.
 - `create` never returns an id that it has returned before, nor `mark` a bookmark, even after a collection.
-- A call is refused for a missing object, field or bookmark exactly when that's missing, with a missing bookmark reported first, then a missing object, then a missing field, then a dangling link. Otherwise it's accepted, unless it has a dangling link or would pass a limit of about four billion, or of 2^63 bookmarks ever handed out.
+- A call is refused if it names a missing bookmark, object or field, and reports the first of those. Nothing that's there is reported as missing. A call can otherwise only be refused as dangling, or for passing a limit: about four billion objects, fields or bookmarks, or 2^63 bookmarks ever handed out.
 - A collection leaves just the bookmarks that you listed. Each object that a kept moment or the present still has was there before, with the same values. At most one log entry is left for each field between neighboring kept moments.
 
-**Where those proofs stop.** From the first collection on, all but the first of them rest on one claim that's only tested, on `trace` in collecting.stet. It says that the trace keeps no object at a moment that didn't have it, and lists, once each, the objects that the later steps have to review. The claims on `collect` apply only if `was_traced_well` is true. `keep_versions` sets that to the tested condition, but no claim or test says that it must.
+**Proved of links,** just for proved.stet's field type, which holds a text, a link or a list of links:
+- A value is refused as dangling exactly when one of its links leads nowhere. For any other type, the claims would let `create` and `set` refuse every value.
+- If every link leads somewhere, that's still so after `create`, `set`, `put_back`, `mark` and `return_to`.
 
-**Proved for fields that hold a text, a link or a list of links:** a value is refused as dangling exactly when one of its links leads nowhere, and `create`, `set`, `put_back`, `mark` and `return_to` never make a link lead nowhere. Your own `each_link` isn't covered.
+**Proved of saving and loading:**
+- The bytes that `save` returns are always refused if they're cut short, added to or have one byte changed. Nothing checks the ids and bookmarks that you store beside them, such as the example's `endings`. A damaged one may name some other object or moment.
+- Bytes with a wrong beginning, a later format, or a wrong size or checksum are refused for the first of those reasons, whatever your reader does.
+- `save` can't change a history, since it only reads it.
 
-**Proved of saving and loading:** a save that's cut short, added to or has one byte changed is always refused. Bytes with a wrong beginning, a later format, or a wrong size or checksum are refused for the first of those reasons, whatever your reader does. `save` can't change a history, since it only reads it. The first list above covers the calls that you go on to make on a loaded history, even a forged one, given one more claim that's only tested: that each object has a value in each field whenever it exists.
+**Where those proofs stop.** A refused call never changes anything. But once you've collected or loaded, the rest of the first two lists relies on two claims that are only tested:
+- A collection's trace adds no object to a moment that didn't have it, and lists each object that the later steps have to work on, just once (`trace` in collecting.stet). The claims on `collect` apply only if a flag, `was_traced_well`, says that this held. No claim or test checks that the flag is ever true.
+- In a loaded history, even a forged one, each object has a value in each field whenever it exists (`load` in saving.stet).
 
 **The rest of saving and loading is only tested,** and the claims would allow a `load` that refused everything.
 - That a loaded history answers as the saved one would, old ids and bookmarks included, and that a save has no dropped value: tests/model.tests saves and loads at random steps. tests/saving.tests has examples, and a save in the first format.
