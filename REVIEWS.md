@@ -24,3 +24,26 @@ I also saw two gaps that the owner has already accepted. An id handed out after 
 - Extreme ids, bookmarks and field numbers, a root with no fields, values written as no bytes, a save twice over, and a save inside a save.
 - Collecting, saving and loading maps with one-way streets or an object for each exit, random graphs, one-way rings, trees and queues. They had up to a million objects and a million kept moments, and no collection took over 4 s.
 - Both of README.md's programs, in a new project after `stet add`. The weekly demo refuses its file cut to any length, and saves through a symbolic link.
+
+## 2027-01-08, second review, at 7c18d2a
+I found no wrong answer or panic in the library, and one slow case that README.md rules out. The code hasn't changed since the review above, so its bug and questions still stand.
+
+### Bug
+**Adding one entry to the front of a list makes the next `collect` take time for the whole list.** It's minor, since it only hurts a program that collects often.
+- Input: the root's one field holds a singly linked list of 1,000,000 objects. Mark, and collect keeping that bookmark. Then 500 times: create an entry that links to the head, put it in the root's field, mark, and call `collect(bookmarks())`.
+- Right answer: a few milliseconds in all. Each round logs one change, frees nothing and drops no moment. README.md says that "two things make `collect` take time for the whole heap", and this is neither. The same rounds at the list's other end take 3 ms.
+- What it did: took 82 s, or 0.16 s for each collection. The counts of objects and log entries were right.
+
+### For the owner to decide
+README.md names the first two gaps, but its examples don't suggest these inputs.
+1. **Reordering a dungeon's levels makes one collection take about two minutes.** Make 3,000 levels of 100 rooms. Each room links to the next two in its level, each level's last room to the next level's first, and the root to the very first room. 15,000 times, move a random level to a random place in the order, and mark. Collecting with all those moments kept took 88 s and 126 s in two runs, for just 44,982 log entries. With 1,500 moves it took 10 s, so the time grows with objects times moments. If each room links to the next and to its level's first instead, the 15,000 take 0.25 s. Is that close enough to SPEC.md's "without rebuilding each version separately"?
+2. **A link to the selected item can make a collection take gigabytes.** A bag lists 100,000 items. At a random half of 100,000 kept moments, the root's first field holds the bag. Collecting that takes 0.05 s and 38 MB. Now, at just those moments, let the root's second field link to an item too: item i at moment i. All the items still exist at exactly the same moments, but it takes 3 s and 1.6 GB. With 200,000 of each it takes 11 s and 6.3 GB. With 300,000 items and only 20,000 moments it takes 115 MB.
+3. **Two runs of the weekly demo at once lose a session.** Both exit with 0, but only one of their sessions is saved. That happened in 91 of 100 tries. A short example may fairly leave this out, but README.md doesn't warn of it.
+
+### What else I tried
+- Repeated collections of larger heaps: 8,292 collections in 298 histories, of which 36 had 40,000 to 76,000 objects. They were rotating trees, reordered levels and random graphs, with returns, putting back and reloading in between. After each, I traced every kept moment of a copy from before it. The objects, values, log size and number of saved values all agreed.
+- The times of second and later collections, and of saving and loading, when up to 300,000 objects come and go together. None of those took much over a second, apart from the first collection after a load.
+- 45,000 collections of 100,000 links each, which is enough to use up the collector's 32-bit ranks.
+- A field type with nested lists, records, optional ids, Frozen lists, Decimals and a bookmark, in an outside project. Its `stet test`, `stet prove deps` and `stet release` pass, as does the package's own `stet release`. The compiler refuses a field type with its own `==`.
+- The package from before this ticket (7255d7b). Its weekly save still loads, and the benchmark prints the same answers now, and no slower.
+- The weekly demo with a folder or a broken link in place of its file. It refuses both.
