@@ -1,3 +1,4 @@
+import system { FakeDisk }
 import server/scenarios { CommandResult, read_file_bytes, run_command, write_file }
 
 // Runs the scene on a machine whose folder starts empty.
@@ -31,4 +32,48 @@ test "a file with a changed byte at offset 6 is refused, and left alone" with sc
     file[6] ^= 1
     expect_refused(file)
   })
+}
+
+// Each beginning of the file, the file with a byte added, and each change of one of its bytes.
+fn each_damaged(file: [u8], visit: fn([u8])) {
+  for size in 0..file.size { visit(file[..size]) }
+  for byte in 0..=u8(255) { visit(file + [byte]) }
+  for at in 0..file.size {
+    var changed = copy file
+    for flipped in 1..=u8(255) {
+      changed[at] = file[at] ^ flipped
+      visit(changed)
+    }
+  }
+}
+
+test "a file that's cut short, added to or changed anywhere is refused" with scenarios {
+  set_time_limit(120s)
+  in_empty_folder(() => {
+    file = play_sessions(3)
+    each_damaged(file, damaged => expect_refused(damaged))
+    write_file("campaign.save", file)
+    expect run_command("") == treasures(4)
+  })
+}
+
+// With only some of the bookmarks stored, a damaged one could pass for any of the others.
+test "whatever is stored beside the history comes back as it was, or the file is refused" (
+  are_stored: [Bool; 8],
+  flipped: u8,
+) with Fs, Disk, FileInfo, FileControl = FakeDisk.new() {
+  var history = History<Field>.new([:nothing]), stored = List<Bookmark>()
+  for is_stored in are_stored {
+    bookmark = history.mark()
+    if is_stored { stored.push(bookmark) }
+  }
+
+  save(history, stored)
+  file = io.read("campaign.save")
+  for at in 0..file.size {
+    var changed = copy file
+    changed[at] ^= flipped
+    io.save("campaign.save", changed)
+    if flipped == 0 { expect load_or_start().1 == stored } else { expect load_or_start() fails _ }
+  }
 }
