@@ -16,6 +16,7 @@
 10. A save holds no value that a collection has dropped.
 11. Once an object has been put back, it reads exactly as it does at that bookmark, and no other object's field has changed.
 12. Putting back never changes what a bookmark shows.
+13. The weekly example never shows a wrong session from a damaged file. It refuses one that's cut short, added to or has one byte changed, and leaves it alone.
 
 ## Other rules
 - A moment has what its root reaches. Until a collection, its other objects can still be used.

@@ -66,6 +66,7 @@ You handle the disk, and say how a value becomes bytes and comes back. Ids and b
 
 ```stet
 import bytes { Bytes }
+import crc { crc32 }
 import io
 import local/undoheap { Bookmark, History, Linked, ObjectId }
 
@@ -78,14 +79,21 @@ Field is Linked {
   }
 }
 
-// These share a file, so that a crash can't leave one of them newer than the other.
+// Put any ids and bookmarks that you store in here. The file's checksum then covers them, and a
+// crash can't leave them newer or older than the history.
 data Campaign is Bytes { history: List<u8>, endings: List<Bookmark> }
 
 data NotACampaign {}
 
+NotACampaign is Shown {
+  fn text(self) -> Text { "the file is damaged, or isn't a campaign" }
+}
+
 fn save(history: History<Field>, endings: List<Bookmark>) {
   campaign = Campaign { history: history.save(field => bytes.encode(field)), endings }
-  io.save("campaign.save", bytes.encode(campaign))
+  var file = bytes.encode(campaign)
+  file.put_le32(crc32(0, file))
+  io.save("campaign.save", file)
 }
 
 fn load_or_start() -> (History<Field>, List<Bookmark>) {
@@ -93,7 +101,10 @@ fn load_or_start() -> (History<Field>, List<Bookmark>) {
     return (History<Field>.new([:nothing]), [])
   }
 
-  campaign = bytes.try_decode<Campaign>(file) else fail NotACampaign {}
+  // The checksum shows a changed byte, and decoding refuses a Campaign that's too short or long.
+  end = file.size - 4
+  if end < 0 or file.le32(end) != crc32(0, file[..end]) { fail NotACampaign {} }
+  campaign = bytes.try_decode<Campaign>(file[..end]) else fail NotACampaign {}
   history = History<Field>.load(campaign.history, written => bytes.try_decode<Field>(written))
   (history, campaign.endings)
 }
@@ -112,6 +123,7 @@ fn main() {
 }
 ```
 
+- **A save's own checksum doesn't cover what you store beside it.** A damaged id or bookmark may name some other object or moment, so put one checksum around all of it, as the example does. It refuses a file that's cut short, added to or has a byte changed, and leaves it alone. That includes a file from before the example had a checksum.
 - You can save at any time, and saving changes nothing. The loaded history answers every call as the saved one would have.
 - **A loaded history is a copy made at the time of saving.** Ids and bookmarks from before the save work in it. Those that the original handed out after the save don't belong to it: it hands out the same ones again, for other objects and moments, and can't detect a mix-up. So store your ids and bookmarks together with the save that they go with.
 - A save has every stored value, even one that no moment shows, but none that a collection has dropped. To get rid of a secret, overwrite it, collect without the moments that show it, and then save.
@@ -184,7 +196,7 @@ The claims are in undoheap.stet and saving.stet, in terms that meaning.stet defi
 - If every link leads somewhere, that's still so after `create`, `set`, `put_back`, `mark` and `return_to`.
 
 **Proved of saving and loading:**
-- The bytes that `save` returns are always refused if they're cut short, added to or have one byte changed. Nothing checks the ids and bookmarks that you store beside them, such as the example's `endings`. A damaged one may name some other object or moment.
+- The bytes that `save` returns are always refused if they're cut short, added to or have one byte changed. That the weekly example refuses the same damage to its whole file is only tested, in demo/weekly.tests.
 - Bytes with a wrong beginning, a later format, or a wrong size or checksum are refused for the first of those reasons, whatever your reader does.
 - `save` can't change a history, since it only reads it.
 

@@ -1,5 +1,6 @@
 // Each run plays one session, and carries on from the file that the last run left.
 import bytes { Bytes }
+import crc { crc32 }
 import io
 import ../undoheap { Bookmark, History, Linked, ObjectId }
 
@@ -12,14 +13,21 @@ Field is Linked {
   }
 }
 
-// These share a file, so that a crash can't leave one of them newer than the other.
+// Put any ids and bookmarks that you store in here. The file's checksum then covers them, and a
+// crash can't leave them newer or older than the history.
 data Campaign is Bytes { history: List<u8>, endings: List<Bookmark> }
 
 data NotACampaign {}
 
+NotACampaign is Shown {
+  fn text(self) -> Text { "the file is damaged, or isn't a campaign" }
+}
+
 fn save(history: History<Field>, endings: List<Bookmark>) {
   campaign = Campaign { history: history.save(field => bytes.encode(field)), endings }
-  io.save("campaign.save", bytes.encode(campaign))
+  var file = bytes.encode(campaign)
+  file.put_le32(crc32(0, file))
+  io.save("campaign.save", file)
 }
 
 fn load_or_start() -> (History<Field>, List<Bookmark>) {
@@ -27,7 +35,10 @@ fn load_or_start() -> (History<Field>, List<Bookmark>) {
     return (History<Field>.new([:nothing]), [])
   }
 
-  campaign = bytes.try_decode<Campaign>(file) else fail NotACampaign {}
+  // The checksum shows a changed byte, and decoding refuses a Campaign that's too short or long.
+  end = file.size - 4
+  if end < 0 or file.le32(end) != crc32(0, file[..end]) { fail NotACampaign {} }
+  campaign = bytes.try_decode<Campaign>(file[..end]) else fail NotACampaign {}
   history = History<Field>.load(campaign.history, written => bytes.try_decode<Field>(written))
   (history, campaign.endings)
 }

@@ -1,4 +1,4 @@
-import system { FakeDisk }
+import system { FakeDisk, FakeLog, FakeStdout }
 import server/scenarios { CommandResult, read_file_bytes, run_command, write_file }
 
 // Runs the scene on a machine whose folder starts empty.
@@ -47,14 +47,25 @@ fn each_damaged(file: [u8], visit: fn([u8])) {
   }
 }
 
-test "a file that's cut short, added to or changed anywhere is refused" with scenarios {
-  set_time_limit(120s)
-  in_empty_folder(() => {
-    file = play_sessions(3)
-    each_damaged(file, damaged => expect_refused(damaged))
-    write_file("campaign.save", file)
-    expect run_command("") == treasures(4)
+// Calls main directly, since a simulated machine would take minutes for so many runs.
+fn run_here() -> CommandResult {
+  var stdout = FakeStdout.new()
+  code = with Console = edit stdout, Log = FakeLog.new() { main() }
+  CommandResult { exit_code: code, stdout: stdout.out.utf8_lossy() }
+}
+
+test "a file that's cut short, added to or changed anywhere is refused"
+    with Fs, Disk, FileInfo, FileControl = FakeDisk.new() {
+  for session in 1..=3 { expect run_here() == treasures(session) }
+  file = io.read("campaign.save")
+  each_damaged(file, damaged => {
+    Fs.files["campaign.save"] = damaged
+    expect run_here() == CommandResult { exit_code: 1 }
+    expect io.read("campaign.save") == damaged
   })
+
+  io.save("campaign.save", file)
+  expect run_here() == treasures(4)
 }
 
 // With only some of the bookmarks stored, a damaged one could pass for any of the others.
