@@ -1,5 +1,5 @@
 import system { FakeDisk, FakeLog, FakeStdout }
-import server/scenarios { CommandResult, read_file_bytes, run_command, write_file }
+import server/scenarios { CommandResult, read_file_bytes, run_command, start_command, write_file }
 
 // Runs the scene on a machine whose folder starts empty.
 fn in_empty_folder(scene: fn()) { scenarios.run(main, autostart: false, scene) }
@@ -87,4 +87,12 @@ test "whatever is stored beside the history comes back as it was, or the file is
     io.save("campaign.save", changed)
     if flipped == 0 { expect load_or_start().1 == stored } else { expect load_or_start() fails _ }
   }
+}
+
+test "two runs that start at once both keep their sessions" with scenarios {
+  in_empty_folder(() => {
+    (first, second) = (start_command(""), start_command(""))
+    expect first.wait_for_exit(1m) == 0 and second.wait_for_exit(1m) == 0
+    expect run_command("") == treasures(3)
+  })
 }
