@@ -1,5 +1,8 @@
 import system { FakeDisk, FakeLog, FakeStdout }
-import server/scenarios { CommandResult, read_file_bytes, run_command, start_command, write_file }
+import server/scenarios {
+  CommandResult, check_all_or_nothing, check_concurrent, read_file_bytes, run_command,
+  start_command, write_file,
+}
 
 // Runs the scene on a machine whose folder starts empty.
 fn in_empty_folder(scene: fn()) { scenarios.run(main, autostart: false, scene) }
@@ -94,5 +97,21 @@ test "two runs that start at once both keep their sessions" with scenarios {
     (first, second) = (start_command(""), start_command(""))
     expect first.wait_for_exit(1m) == 0 and second.wait_for_exit(1m) == 0
     expect run_command("") == treasures(3)
+  })
+}
+
+test "wherever two runs meet, it's as if one had waited for the other" with scenarios {
+  earlier_count = each(0, 1)
+  in_empty_folder(() => {
+    if earlier_count > 0 { _ = play_sessions(earlier_count) }
+    check_concurrent("", "")
+  })
+}
+
+test "a run that's killed or fails saves all or nothing, and blocks no other" with scenarios {
+  earlier_count = each(0, 1)
+  in_empty_folder(() => {
+    if earlier_count > 0 { _ = play_sessions(earlier_count) }
+    check_all_or_nothing("")
   })
 }
