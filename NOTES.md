@@ -17,6 +17,7 @@
 11. Once an object has been put back, it reads exactly as it does at that bookmark, and no other object's field has changed.
 12. Putting back never changes what a bookmark shows.
 13. The weekly example never shows a wrong session from a damaged file. It refuses one that's cut short, added to or has one byte changed, and leaves it alone.
+14. The weekly example never loses the session of a run that succeeded. Runs take turns, and one that was killed blocks no other.
 
 ## Other rules
 - A moment has what its root reaches. Until a collection, its other objects can still be used.

@@ -89,18 +89,16 @@ NotACampaign is Shown {
   fn text(self) -> Text { "the file is damaged, or isn't a campaign" }
 }
 
-fn save(history: History<Field>, endings: List<Bookmark>) {
+fn new_campaign() -> (History<Field>, List<Bookmark>) { (History<Field>.new([:nothing]), []) }
+
+fn encode(history: History<Field>, endings: List<Bookmark>) -> List<u8> {
   campaign = Campaign { history: history.save(field => bytes.encode(field)), endings }
   var file = bytes.encode(campaign)
   file.put_le32(crc32(0, file))
-  io.save("campaign.save", file)
+  file
 }
 
-fn load_or_start() -> (History<Field>, List<Bookmark>) {
-  file = io.read("campaign.save") catch io.Error { reason: :missing, .. } {
-    return (History<Field>.new([:nothing]), [])
-  }
-
+fn decode(file: [u8]) -> (History<Field>, List<Bookmark>) {
   // The checksum shows a changed byte, and decoding refuses a Campaign that's too short or long.
   end = file.size - 4
   if end < 0 or file.le32(end) != crc32(0, file[..end]) { fail NotACampaign {} }
@@ -110,11 +108,16 @@ fn load_or_start() -> (History<Field>, List<Bookmark>) {
 }
 
 fn main() {
-  var (history, endings) = load_or_start()
+  var (history, endings) = new_campaign()
   hero = history.root()
-  history.set(hero, 0, :link(history.create([:text("treasure {endings.size + 1}")])))
-  endings.push(history.mark())
-  save(history, endings)
+
+  // Other runs wait from the reading until the saving, so that none overwrites this session.
+  io.update("campaign.save", saved => {
+    (history, endings) = if saved is some(file) { decode(file) } else { new_campaign() }
+    history.set(hero, 0, :link(history.create([:text("treasure {endings.size + 1}")])))
+    endings.push(history.mark())
+    encode(history, endings)
+  })
 
   for ending in endings {
     history.return_to(ending)
@@ -124,6 +127,7 @@ fn main() {
 ```
 
 - **A save's own checksum doesn't cover what you store beside it.** A damaged id or bookmark may name some other object or moment, so put one checksum around all of it, as the example does. It refuses a file that's cut short, added to or has a byte changed, and leaves it alone. That includes a file from before the example had a checksum.
+- **Read, play and save in one turn,** or two runs at once can lose a session. `io.update` makes the second run wait, even if there's no file yet, and a run that's killed gives up its turn. Its closure can't write or print, so for a session that does, hold an `io.lock` on a separate file from before you read until you've saved.
 - You can save at any time, and saving changes nothing. The loaded history answers every call as the saved one would have.
 - **A loaded history is a copy made at the time of saving.** Ids and bookmarks from before the save work in it. Those that the original handed out after the save don't belong to it: it hands out the same ones again, for other objects and moments, and can't detect a mix-up. So store your ids and bookmarks together with the save that they go with.
 - A save has every stored value, even one that no moment shows, but none that a collection has dropped. To get rid of a secret, overwrite it, collect without the moments that show it, and then save.
@@ -216,6 +220,7 @@ The claims are in undoheap.stet and saving.stet, in terms that meaning.stet defi
 **Also only tested:** `object_count`, `log_size`, that `put_back` logs only the fields that differ, that equal values in a row are joined, that a forgotten bookmark stays refused through all later calls, and all that's said here of time and memory.
 - tests/model.tests runs random steps, long browsing and putting back among them, beside a model that copies the whole heap at each moment and traces each copy separately. It checks what every kept moment shows, which objects survive, every id, and the log's exact size after every step.
 - tests/large_heap.tests checks what 40,000 objects show and which of them survive, and test/campaign.stet checks the whole campaign's answers, with and without saves.
+- demo/weekly.tests pauses or kills the weekly example at each of its file operations, and test/weekly.sh runs real ones side by side.
 - tests/put_back.tests has examples of putting back, and test/put_back.stet checks its time among many changed objects, and for one with a million changes.
 - tests/costs.tests counts bytes, to check that a collection gives memory back, leaves old moments alone and keeps sets shared, that they're still shared after saving and loading, and that long browsing doesn't hold up the next call.
 - internals/tracing.tests counts the trace's visits and bytes on hard shapes, including lists and maps that grow, are reordered or are entered anywhere. test/large.stet prints times, but doesn't check them.

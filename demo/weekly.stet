@@ -23,18 +23,16 @@ NotACampaign is Shown {
   fn text(self) -> Text { "the file is damaged, or isn't a campaign" }
 }
 
-fn save(history: History<Field>, endings: List<Bookmark>) {
+fn new_campaign() -> (History<Field>, List<Bookmark>) { (History<Field>.new([:nothing]), []) }
+
+fn encode(history: History<Field>, endings: List<Bookmark>) -> List<u8> {
   campaign = Campaign { history: history.save(field => bytes.encode(field)), endings }
   var file = bytes.encode(campaign)
   file.put_le32(crc32(0, file))
-  io.save("campaign.save", file)
+  file
 }
 
-fn load_or_start() -> (History<Field>, List<Bookmark>) {
-  file = io.read("campaign.save") catch io.Error { reason: :missing, .. } {
-    return (History<Field>.new([:nothing]), [])
-  }
-
+fn decode(file: [u8]) -> (History<Field>, List<Bookmark>) {
   // The checksum shows a changed byte, and decoding refuses a Campaign that's too short or long.
   end = file.size - 4
   if end < 0 or file.le32(end) != crc32(0, file[..end]) { fail NotACampaign {} }
@@ -44,11 +42,16 @@ fn load_or_start() -> (History<Field>, List<Bookmark>) {
 }
 
 fn main() {
-  var (history, endings) = load_or_start()
+  var (history, endings) = new_campaign()
   hero = history.root()
-  history.set(hero, 0, :link(history.create([:text("treasure {endings.size + 1}")])))
-  endings.push(history.mark())
-  save(history, endings)
+
+  // Other runs wait from the reading until the saving, so that none overwrites this session.
+  io.update("campaign.save", saved => {
+    (history, endings) = if saved is some(file) { decode(file) } else { new_campaign() }
+    history.set(hero, 0, :link(history.create([:text("treasure {endings.size + 1}")])))
+    endings.push(history.mark())
+    encode(history, endings)
+  })
 
   for ending in endings {
     history.return_to(ending)

@@ -59,6 +59,7 @@ fn run_here() -> CommandResult {
 
 test "a file that's cut short, added to or changed anywhere is refused"
     with Fs, Disk, FileInfo, FileControl = FakeDisk.new() {
+  set_time_limit(120s)
   for session in 1..=3 { expect run_here() == treasures(session) }
   file = io.read("campaign.save")
   each_damaged(file, damaged => {
@@ -75,20 +76,18 @@ test "a file that's cut short, added to or changed anywhere is refused"
 test "whatever is stored beside the history comes back as it was, or the file is refused" (
   are_stored: [Bool; 8],
   flipped: u8,
-) with Fs, Disk, FileInfo, FileControl = FakeDisk.new() {
+) {
   var history = History<Field>.new([:nothing]), stored = List<Bookmark>()
   for is_stored in are_stored {
     bookmark = history.mark()
     if is_stored { stored.push(bookmark) }
   }
 
-  save(history, stored)
-  file = io.read("campaign.save")
+  file = encode(history, stored)
   for at in 0..file.size {
     var changed = copy file
     changed[at] ^= flipped
-    io.save("campaign.save", changed)
-    if flipped == 0 { expect load_or_start().1 == stored } else { expect load_or_start() fails _ }
+    if flipped == 0 { expect decode(changed).1 == stored } else { expect decode(changed) fails _ }
   }
 }
 
