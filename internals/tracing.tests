@@ -302,3 +302,70 @@ test "no list or map takes many bytes for each link, with any crowd or number of
     + crowd(rng.between(1, size), size + 1, crowd_size, version_count)
   expect bytes_per_link(size + 1 + crowd_size, links, version_count) <= max_bytes_per_link
 }
+
+// The lasting links of a level whose rooms are numbered from `first`, which leads to all the rest.
+fn any_level(edit rng: random.Rng, first: Int, size: Size, version_count: Size) -> List<Link> {
+  reach = rng.between(1, size)
+  var pairs = List.filled_by(size - 1, room => (max(room - rng.below(reach), 0), room + 1))
+  for _ in 0..rng.below(3 * size) {
+    room = rng.below(size)
+    pairs.push((room, (room + rng.between(-reach, reach)).floor_mod(size)))
+  }
+
+  pairs.map(((source, target)) => link(first + source, first + target, 0, version_count))
+}
+
+// Puts a level in place of each entry of a list, apart from the root. Any room may be its exit.
+fn with_levels(
+  edit rng: random.Rng,
+  list: [Link],
+  level_count: Size,
+  room_count: Size,
+  version_count: Size,
+) -> List<Link> {
+  var links = List<Link>(), entrances: List<Int> = [0], exits: List<Int> = [0]
+  for first in 1..=level_count * room_count by room_count {
+    links.append(any_level(edit rng, first, room_count, version_count))
+    entrances.push(first)
+    exits.push(first + rng.below(room_count))
+  }
+
+  links + list.map(between => Link {
+    ..between,
+    source: u32(exits[between.source]),
+    target: u32(entrances[between.target]),
+  })
+}
+
+test "a level with one entrance costs a few visits for each room, whatever its layout" (seed: u64) {
+  var rng = random.new(seed)
+  (level_count, room_count, version_count) = (rng.between(50, 150), rng.between(20, 60), 600)
+  list = reordered_list(level_count, 1, version_count, is_doubly_linked: rng.chance(0.3))
+  var links = with_levels(edit rng, list, level_count, room_count, version_count)
+  rng.shuffle(edit links)
+  object_count = 1 + level_count * room_count
+  traced = trace_versions(object_count, links, span(0, version_count))
+  expect traced.visit_count <= 8 * object_count + 30 * list.size
+  expect traced.reachable_in.all(versions => versions == VersionSet.of(span(0, version_count)))
+}
+
+test "folding levels changes no version's objects, even with cuts and other ways in" (seed: u64) {
+  var rng = random.new(seed)
+  (level_count, room_count, version_count) = (rng.between(2, 6), rng.between(1, 8), 12)
+  (object_count, period) = (1 + level_count * room_count, span(0, version_count))
+  list = reordered_list(level_count, 1, version_count, is_doubly_linked: false)
+  var links = with_levels(edit rng, list, level_count, room_count, version_count)
+  links.retain(_ => rng.chance(0.93))
+  for _ in 0..rng.below(4) {
+    end = if rng.chance(0.5) { version_count } else { rng.between(1, version_count) }
+    links.push(link(rng.below(object_count), rng.below(object_count), 0, end))
+  }
+
+  graph = Graph.new(object_count, visit => for each_link in links { visit(each_link) })
+  grouping = graph.group(period)
+  unfolded = grouping.unfold(graph.fold(grouping).trace(period).reachable_in)
+  for version in 0..u32(version_count) {
+    expected = reachable_at(links, version)
+    for object, versions in unfolded { expect versions.has(version) == expected.has(u32(object)) }
+  }
+}

@@ -1,4 +1,5 @@
 // Reorders the levels of a large dungeon at every kept moment, and times the collection.
+import random
 import ../undoheap { History, ObjectId }
 import ./timing { Value, check_time }
 
@@ -66,4 +67,7 @@ fn reorder(name: Str, second_field: fn(Level, Int) -> Value) {
 
 fn main() {
   reorder("corridors", (rooms, place) => link_to(rooms, place + 2))
+  reorder("grids", (rooms, place) => link_to(rooms, place + 10))
+  var rng = random.new(1)
+  reorder("mazes", (rooms, _) => :links(List.filled_by(2, _ => rooms[rng.below(room_count)])))
 }
