@@ -9,7 +9,7 @@
 3. Between neighboring kept moments, at most one log entry is left for each field.
 4. A link never leads nowhere, and an old reference never shows me some other object.
 5. A call that's refused changes nothing.
-6. Collecting never rebuilds the kept moments one by one: they share a trace, which may take them a period at a time. README.md gives its worst case. Saving and loading don't rebuild them either.
+6. Collecting never rebuilds the kept moments one by one: they share a trace, which may take them a period at a time. A level that's entered at one room, and whose inner links never change, doesn't cost time for each room at each moment. README.md gives the worst case that's left. Saving and loading don't rebuild them either.
 7. A loaded history can't be told from the one that was saved, by any calls, and saving changes nothing.
 8. Any bytes are either refused or give a working history with no link that leads nowhere. A save that's cut short, added to or has one byte changed is always refused.
 9. An id or bookmark from before a save never shows me some other object or moment after loading.

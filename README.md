@@ -175,7 +175,11 @@ These times for a first `collect` are from test/large.stet:
 | A smaller one, with a fixed entrance, reordered many times over | 5,001 | 178,736 | 1,500 | 0.12 s |
 | The same, with one entry moved at each moment | 2,001 | 119,880 | 20,000 | 0.07 s |
 
-The trace visits each object once if the links have no cycles, and usually a few times if they do. If it takes more work than that, it folds together the objects that come and go together (folding.stet), and starts over with half the moments at a time. The lists and maps that are tested then cost at most 30 visits for each link that they ever had. A singly linked list of 50,000 takes 0.4 s after 30,000 moves. Only some shapes fold, so at worst an object still gets a few visits for each kept moment in the window.
+The trace visits each object once if the links have no cycles, and usually a few times if they do. If it takes more work than that, it folds together the objects that come and go together (folding.stet), and starts over with half the moments at a time. The lists and maps that are tested then cost at most 30 visits for each link that they ever had. A singly linked list of 50,000 takes 0.4 s after 30,000 moves.
+
+A level that's entered at one room, and whose inner links never change, folds into one object, whatever its layout (entrances.stet). test/dungeon.stet moves one of 3,000 levels of 100 rooms at each of 15,000 kept moments, and collecting that takes about 0.4 s.
+
+**At worst, an object still gets a few visits for each kept moment in the window.** That takes a region of one-way links with several ways in, whose place in the heap keeps changing. In that dungeon, let each room link to the next two, and each level's last room to the next level's first two. No room then comes and goes with any other, as far as folding can tell, and the collection takes about 90 s.
 
 An object that comes and goes at random needs a set of about two bits for each kept moment. The objects behind one link share a set. But if each has its own, memory grows with objects times moments: a singly linked list of 100,000 that the root enters anywhere, at each of 100,000 kept moments, takes 1.9 GB and 6 s.
 
@@ -223,8 +227,8 @@ The claims are in undoheap.stet and saving.stet, in terms that meaning.stet defi
 - demo/weekly.tests pauses or kills the weekly example at each of its file operations, and test/weekly.sh runs real ones side by side.
 - tests/put_back.tests has examples of putting back, and test/put_back.stet checks its time among many changed objects, and for one with a million changes.
 - tests/costs.tests counts bytes, to check that a collection gives memory back, leaves old moments alone and keeps sets shared, that they're still shared after saving and loading, and that long browsing doesn't hold up the next call.
-- internals/tracing.tests counts the trace's visits and bytes on hard shapes, including lists and maps that grow, are reordered or are entered anywhere. test/large.stet prints times, but doesn't check them.
+- internals/tracing.tests counts the trace's visits and bytes on hard shapes, including lists and maps that grow, are reordered or are entered anywhere, and levels of any layout. test/dungeon.stet checks its times, and test/large.stet only prints them.
 
 The limits of about four billion objects, fields and bookmarks aren't tested.
 
-**Checked at run time,** where a bug would panic: that the tracer has passed on every moment before it stops, that folding has left out no linked object, that a freed field has no log entries left, and the package's own indexes and arithmetic.
+**Checked at run time,** where a bug would panic: that the tracer has passed on every moment before it stops, that folding has left out no linked object, that a level which it found has no second way in, that a freed field has no log entries left, and the package's own indexes and arithmetic.

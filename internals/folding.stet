@@ -1,7 +1,7 @@
 // Makes a period's graph smaller, by folding together objects that come and go together.
 //
-// In a short period most links last throughout, so a whole stretch of a list, or a region of a map,
-// is reachable in just the same versions. One object can then be traced in place of that group.
+// In a short period most links last throughout, so a whole stretch of a list, a region of a map or
+// a level is reachable in just the same versions. One object can be traced in place of that group.
 
 part of tracing
 
@@ -13,26 +13,26 @@ type Grouping { groups: List<u32?>, count: Size }
 fn Graph.group(self, period: Span) -> Grouping {
   claim @is_grouped_by(result, period)
 
-  sources = @sources()
+  entrances = @entrances(period)
   var grouping = Grouping { groups: List.filled(@object_count(), none), count: 1 }
   var waiting: List<u32> = [0]
   grouping.groups[0] = 0
   while waiting.pop() is some(source) {
-    group = grouping.groups[source]
+    group = grouping.groups[source] else panic("an object gets its group when it's found")
     for edge in @edges_from(source) {
-      invariant @is_grouped_by(grouping, period)
-        and (group is none or grouping.groups[source] == group)
+      invariant @is_grouped_by(grouping, period) and grouping.groups[source] == group
 
       if grouping.groups[edge.target] is not none { continue }
       waiting.push(edge.target)
       if edge.versions == period
           and (group == 0
-            or sources[edge.target] == :one(source)
+            or (entrances[edge.target] is some(entrance) and grouping.groups[entrance] == group)
             or @edges_from(edge.target).has(Edge { target: source, versions: period })) {
         prove every version in period.start..period.end {
           @reaches(version, source) == @reaches(version, edge.target)
         } by {
           root_is_reached(self)
+          entrance_is_reached(self, entrances, version, edge.target)
           link_ties_objects(self, version, source, edge.target)
         }
 
@@ -45,24 +45,6 @@ fn Graph.group(self, period: Span) -> Grouping {
   }
 
   grouping
-}
-
-type Sources = nothing | one(u32) | several
-
-// What links to each object.
-fn Graph.sources(self) -> List<Sources> {
-  claim @has_sources(result, @edge_starts.size - 1)
-
-  var sources = List.filled(@object_count(), Sources.nothing)
-  for source in 0..u32(@object_count()) {
-    edges = @edges_from(source)
-    for edge in edges {
-      edit known = sources[edge.target]
-      known = if known is :nothing or known == :one(source) { :one(source) } else { :several }
-    }
-  }
-
-  sources
 }
 
 // A graph with one object for each group, and the links that go from one group to another.

@@ -18,8 +18,9 @@
 //
 // Each visit gives an object at least one new version, so at worst it's visited once for each.
 
-part folding, proofs/folding, proofs/tracing
+part entrances, folding, proofs/folding, proofs/tracing
 
+import graph as graphs
 import ./sweeps { SweepQueue }
 import ./versions { Accumulator, Span, Version, VersionSet, open_end }
 

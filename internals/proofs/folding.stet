@@ -20,29 +20,71 @@ spec fn Graph.is_grouped_by(self, grouping: Grouping, period: Span) -> Bool {
     }
 }
 
-spec fn is_source(sources: [Sources], source: Int, target: Int) -> Bool {
-  0 <= target < sources.size
-    and (sources[target] is :several or (sources[target] is :one(only) and only == source))
+spec fn Graph.are_entrances(self, entrances: [u32?]) -> Bool {
+  entrances.size == @edge_starts.size - 1
+    and entrances.size > 0
+    and entrances[0] == 0
+    and @are_entered_only_at(entrances, entrances.size)
 }
 
-// The links of the first objects are accounted for.
-spec fn Graph.has_sources(self, sources: [Sources], count: Int) -> Bool {
-  every source in 0..count {
+// Each link of the first objects stays in its region, or leads to an entrance.
+spec fn Graph.are_entered_only_at(self, entrances: [u32?], count: Int) -> Bool {
+  every source, entrance in entrances {
     every version: Version {
       every target: u32 {
-        if @has_link(version, source, target) { is_source(sources, source, target) }
+        if source < count and entrance is not none and @has_link(version, source, target) {
+          target < entrances.size and (entrances[target] == entrance or entrances[target] == target)
+        }
       }
     }
   }
 }
 
-proof fn link_ties_objects(graph: Graph, version: Version, source: Int, target: Int) {
-  require graph.has_link(version, source, target) and target != 0
-  require graph.reaches(version, source)
-    or graph.has_link(version, target, source)
-    or every other in 0..graph.edge_starts.size - 1 {
-      other == source or not graph.has_link(version, other, target)
+proof fn entrance_is_reached(graph: Graph, entrances: [u32?], version: Version, object: u32) {
+  require graph.are_entrances(entrances) and object < entrances.size
+  claim if graph.reaches(version, object) {
+    entrances[object] is some(entrance) and graph.reaches(version, entrance)
+  }
+
+  prove every path: Route {
+    if graph.reaches_within(version, object, path.length) {
+      entrances[object] is some(entrance) and graph.reaches(version, entrance)
     }
+  } by {
+    path_passes_entrance(graph, entrances, version, object, path.length)
+  }
+}
+
+proof fn path_passes_entrance(
+  graph: Graph,
+  entrances: [u32?],
+  version: Version,
+  object: Int,
+  length: Int,
+) {
+  require graph.are_entrances(entrances) and 0 <= object < entrances.size
+  decreases length
+  claim if graph.reaches_within(version, object, length) {
+    entrances[object] is some(entrance) and graph.reaches(version, entrance)
+  }
+
+  path = Route { length }
+  prove if graph.reaches_within(version, object, path.length) { graph.reaches(version, object) }
+  if length > 0 {
+    prove every source in 0..entrances.size {
+      if graph.reaches_within(version, source, length - 1) {
+        entrances[source] is some(entrance) and graph.reaches(version, entrance)
+      }
+    } by {
+      path_passes_entrance(graph, entrances, version, source, length - 1)
+    }
+  }
+}
+
+proof fn link_ties_objects(graph: Graph, version: Version, source: Int, target: Int) {
+  require graph.has_link(version, source, target)
+  require graph.has_link(version, target, source)
+    or if graph.reaches(version, target) { graph.reaches(version, source) }
 
   claim graph.reaches(version, source) == graph.reaches(version, target)
 
