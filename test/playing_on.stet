@@ -1,5 +1,7 @@
 // Goes back and plays on, over and over with no collection, and checks that it stays quick.
-import ../undoheap { Bookmark, History }
+import bytes
+import random
+import ../undoheap { Bookmark, History, ObjectId }
 import ./timing { Value, check_time }
 
 fn check_field(history: History<Value>, number: Int) {
@@ -49,7 +51,85 @@ fn undo_every_move() {
   if history.log_size() != 200_000 { panic("the log has the wrong size") }
 }
 
+const move_count = 100_000
+
+// What each move changes, besides the root's count of the moves.
+type Change = nothing_else | another_object | a_new_object
+
+// A move writes its number. A new object is changed again by the next move.
+fn play(edit history: History<Value>, change: Change, crowd: [ObjectId], move: Int) -> Bookmark {
+  root = history.root()
+  history.set(root, 0, :number(move))
+  match change {
+    :nothing_else => {}
+    :another_object => history.set(crowd[move], 0, :number(move))
+    :a_new_object => {
+      last = copy history.get(root, 1)
+      if last is :link(object) { history.set(object, 0, :number(move)) }
+      history.set(root, 1, :link(history.create([:nothing, last])))
+    }
+  }
+
+  history.mark()
+}
+
+// Where each round goes back to. In all of them, a round changes only a few fields.
+type Route = retry | two_in_turn | retry_with_undo | undo | undo_five | redo | anywhere
+
+fn Route.move_of(self, round: Int, edit rng: random.Rng) -> Int {
+  match self {
+    :retry | :retry_with_undo => 7
+    :two_in_turn => 7 + round % 2 * 3
+    :undo | :undo_five => move_count - 1 - round
+    :redo => round
+    :anywhere => rng.below(move_count)
+  }
+}
+
+type Past = fresh | collected | loaded
+
+fn go_back_and_play(route: Route, change: Change, past: Past) {
+  var history = History<Value>.new([:nothing, :nothing, :nothing]), rng = random.new(1)
+  crowd = List.filled_by(move_count, _ => history.create([:nothing]))
+  history.set(history.root(), 2, :links(crowd))
+  marks = List.filled_by(move_count, move => play(edit history, change, crowd, move))
+  if past is not :fresh { history.collect(marks) }
+  if past is :loaded {
+    saved = history.save(value => bytes.encode(value))
+    history = History<Value>.load(saved, written => bytes.try_decode<Value>(written))
+  }
+
+  check_time(
+    "{route}, {change}, {past}",
+    2s,
+    () => for round in 0..move_count {
+      move = route.move_of(round, edit rng)
+      history.return_to(marks[move])
+      check_field(history, move)
+      if route is :undo_five and round % 5 < 4 { continue }
+      _ = history.log_size()
+      _ = history.mark()
+      check_field(history, move)
+
+      // With `anywhere`, a new move's object is the only one that differs from all the old moments.
+      next =
+        play(edit history, if route is :anywhere { :another_object } else { change }, crowd, round)
+      if route is :retry_with_undo {
+        _ = play(edit history, change, crowd, 0)
+        history.return_to(next)
+        _ = history.mark()
+      }
+    },
+  )
+}
+
 fn main() {
   retry_one_move()
   undo_every_move()
+  for route in Route.all {
+    for change in Change.all {
+      if route is :anywhere and change is not :nothing_else { continue }
+      for past in Past.all { go_back_and_play(route, change, past) }
+    }
+  }
 }

@@ -1,7 +1,10 @@
 // What the scripts that check times share.
+import bytes { Bytes }
 import ../undoheap { Linked, ObjectId }
 
 pub type Value = nothing | number(Int) | link(ObjectId) | links(List<ObjectId>)
+
+pub Value is Bytes
 
 pub Value is Linked {
   fn each_link(self, visit: fn(ObjectId)) {
