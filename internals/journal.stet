@@ -5,7 +5,7 @@
 // Restoring a version counts as writing its values, but that work waits for the next write or seal.
 // Until then, reads look in the log. So a visit to the past costs only what's read there.
 
-part merging, proofs/journal, proofs/merging, saving/journal
+part merging, outline, proofs/journal, proofs/merging, saving/journal
 
 import ./coding { Reader, Writer }
 import ./envelope { LoadProblem }
@@ -27,6 +27,7 @@ pub type Journal<T: Owned + Copy + Key> {
   log: List<Entry<T>> = [],
   segment_starts: List<Size> = [],
   landmarks: Landmarks = Landmarks.new(),
+  outline: List<Run> = [],
   // A collection can leave a cell with no value in some versions, but only ones before this.
   gaps_end: Version = 0,
   // The version that was the present at the last collection.
@@ -331,6 +332,7 @@ pub fn Journal.restore(edit self, version: Version) {
 
   add_version(edit @postponed, version, @present())
   @extend_landmarks()
+  @extend_outline()
 }
 
 // It leaves out the last segment, since sealing can still move those entries.
@@ -385,17 +387,9 @@ fn Journal.restore_now(edit self, version: Version) {
   }
 
   @earliest_restored = min(@earliest_restored, version)
-  spec end = @log.size
-  for at in @segment_starts[version]..@log.size {
-    invariant @cells.size == old @cells.size and end <= @log.size
-    invariant if (old self).is_sound() {
-      @is_sound()
-        and @has_past_of(old self)
-        and @has_written(version, at)
-        and every later in end..@log.size { @log[later].since > version }
-    }
-
-    @prefetch_restored(at + lookahead, version)
+  entries = @first_entries(@segment_starts[version], @log.size)
+  for place, at in entries {
+    @prefetch_restored(entries, place, version)
     entry = @log[at]
     if entry.since <= version and entry.value != @cells[entry.cell].value {
       cell = entry.cell
@@ -452,8 +446,9 @@ pub fn Journal.log_size(self) -> Size {
   var unwritten = List<u32>()
   for turn, version in versions {
     next = versions.get(turn + 1) else @present()
-    for at in @segment_starts[version]..@segment_start(next) {
-      @prefetch_restored(at + lookahead, version)
+    entries = @first_entries(@segment_starts[version], @segment_start(next))
+    for place, at in entries {
+      @prefetch_restored(entries, place, version)
       entry = @log[at]
       if entry.since > version or @cells[entry.cell].since == @present() { continue }
       if entry.value != @cells[entry.cell].value { unwritten.push(entry.cell) }
@@ -465,6 +460,8 @@ pub fn Journal.log_size(self) -> Size {
   @log.size + unwritten.size
 }
 
-fn Journal.prefetch_restored(self, at: Int, version: Version) {
-  if @log.get(at) is some(entry) and entry.since <= version { @cells.prefetch(entry.cell) }
+fn Journal.prefetch_restored(self, entries: [Size], place: Int, version: Version) {
+  if entries.get(place + lookahead) is some(at) and @log[at].since <= version {
+    @cells.prefetch(@log[at].cell)
+  }
 }

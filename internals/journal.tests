@@ -238,3 +238,51 @@ test "restoring versions together has the effect of restoring each in turn" (see
   expect together.values() == in_turn.values() and together.log_size() == in_turn.log_size()
   expect together.earliest_restored == in_turn.earliest_restored
 }
+
+// A step of a long game, in which a few cells are much busier than the rest.
+fn take_step(edit journal: Journal<Int>, edit rng: random.Rng) {
+  cell = u32(rng.below(if rng.chance(0.95) { 3 } else { journal.cell_count() }))
+  match rng.below(20) {
+    0 => journal.add_cell(0, owner: 0)
+    1..=12 => journal.set(cell, rng.below(4))
+    else => _ = journal.seal()
+  }
+}
+
+// Keeps most versions, and wants a few cells in only two spans of them.
+fn merge_with_gaps(edit journal: Journal<Int>, edit rng: random.Rng) {
+  start = if rng.chance(0.5) { 0 } else { rng.below(journal.present()) }
+  kept = List
+    .filled_by(journal.present(), at => Version(at))
+    .filter(at => at <= start or rng.chance(0.9))
+  var merge = journal.begin_merge(Window.new(Version(start), kept, journal.present()))
+  for cell in 0..u32(journal.cell_count()) {
+    var wanted = all_versions
+    if rng.chance(0.2) {
+      gap = Version(rng.between(start + 1, kept.size + 1))
+      wanted = wanted.without(VersionSet.of(Span { start: gap, end: gap + u32(rng.below(100)) }))
+    }
+
+    journal.merge_cell(edit merge, cell, wanted)
+  }
+
+  journal.finish_merge(merge)
+}
+
+test "the outline skips no entry that's its cell's first in a part of the log" (seed: u64) {
+  var rng = random.new(seed), journal = journal_of([0, 0, 0])
+  for _ in 0..3 {
+    for _ in 0..1500 { take_step(edit journal, edit rng) }
+    journal.restore(0)
+    for _ in 0..20 {
+      start = rng.below(journal.log.size)
+      end = rng.between(start, journal.log.size)
+      expect journal.first_entries(start, end)
+        == List
+          .filled_by(end - start, at => start + at)
+          .filter(at => journal.log[at].previous < start)
+    }
+
+    merge_with_gaps(edit journal, edit rng)
+  }
+}

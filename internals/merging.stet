@@ -53,6 +53,7 @@ pub fn Journal.begin_merge(edit self, take window: Window) -> Merge<T> {
   @gaps_end = min(@gaps_end, window.start)  // The merge finds the later ones again.
   first_entry = @segment_start(window.start)
   @landmarks.truncate(first_entry)
+  @outline.truncate(first_entry / block_size)
   changed_cells = @cells_changed_from(first_entry)
   has_long_chains = @log.size - first_entry > 2 * changed_cells.size
   prove if is_ready {
