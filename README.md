@@ -156,10 +156,11 @@ collecting.stet has these steps, and the modules that they name are in internals
 bench/ plays a long campaign: a million moves among 300,000 objects, with undo, 520 visits to the past and 40 collections. That takes about 0.9 s and 204 MB on one core, most of it waiting for memory. To time five campaigns, run `stet build bench/main.stet && tmp/main 5`.
 
 - `get` and `set` take constant time, apart from the size of the value and, for an object that came and went or is newer than the last collection, a short search.
-- `return_to` only notes where you are. The next `set`, `create`, `mark` or `collect` reads the log back to the oldest bookmark that you've visited: once if you made one return, and at most four times however many you made. Coming back to a bookmark that's newer than the last collection cancels the visits to older ones.
-- Until then `get` looks in the log, which takes up to about half a microsecond, and each call of `log_size` reads the log back to the bookmark, even if you've come back. If you'll read the whole heap in the past, or read it over and over, call `mark` first.
+- `return_to` only notes where you are. The next `set`, `create`, `mark` or `collect` carries the return out. Coming back to a bookmark that's newer than the last collection cancels the visits to older ones.
+- That takes time for the fields that have changed since the bookmark, however often each has (outline.stet). Or, if it's quicker, it takes time for those that were changed between this bookmark and that of your last far return, by that return, or since (shortcut.stet). So retrying, undoing or redoing a small move and marking takes a few microseconds, however many rounds came before. A jump past many different fields still pays for each, even if they were all changed back, as does the first far return after collecting or loading. Many returns in a row cost a few readings of the log at most.
+- Until then `get` looks in the log, which takes up to about half a microsecond, and each call of `log_size` does the same search as the return, even if you've come back. If you'll read the whole heap in the past, or read it over and over, call `mark` first.
 - `put_back` searches only the object's own past. Putting back 10,000 of 500,000 changed objects, and marking after each, takes about 2 ms. A field with 64 or more changes since the bookmark uses an index of the log, as a visit to the past does. Bringing that up to date takes about 4 ms for each million new entries, once. A refused call doesn't do that, so it may read all of the field's newer changes.
-- If `put_back` changes a field right after a return, it first reads the log back, just as `set` would.
+- If `put_back` changes a field right after a return, it first carries that return out, just as `set` would.
 - `collect` takes time for the changes in its window, and for the objects that it traces. That's about 6 ms in the campaign. A first collection, or one that drops an early moment, has the whole log in its window. If the window would start while an object is away that later came back, it's widened to before that object left.
 - Two things make `collect` take time for the whole heap. Freeing an object moves the fields of all newer ones, which takes about 25 ms for a million, and more if they have log entries. And loading, or a collection that keeps no bookmark, leaves the next collection to trace everything, with the whole log in its window.
 
@@ -226,6 +227,7 @@ The claims are in undoheap.stet and saving.stet, in terms that meaning.stet defi
 - tests/large_heap.tests checks what 40,000 objects show and which of them survive, and test/campaign.stet checks the whole campaign's answers, with and without saves.
 - demo/weekly.tests pauses or kills the weekly example at each of its file operations, and test/weekly.sh runs real ones side by side.
 - tests/put_back.tests has examples of putting back, and test/put_back.stet checks its time among many changed objects, and for one with a million changes.
+- test/playing_on.stet checks the time of going back and playing on, by many routes. internals/journal.tests compares what far returns write, and the log's size, with a reading of the whole log.
 - tests/costs.tests counts bytes, to check that a collection gives memory back, leaves old moments alone and keeps sets shared, that they're still shared after saving and loading, and that long browsing doesn't hold up the next call.
 - internals/tracing.tests counts the trace's visits and bytes on hard shapes, including lists and maps that grow, are reordered or are entered anywhere, and levels of any layout. test/dungeon.stet checks its times, and test/large.stet only prints them.
 

@@ -5,7 +5,7 @@
 // Restoring a version counts as writing its values, but that work waits for the next write or seal.
 // Until then, reads look in the log. So a visit to the past costs only what's read there.
 
-part merging, outline, proofs/journal, proofs/merging, saving/journal
+part merging, outline, proofs/journal, proofs/merging, proofs/shortcut, saving/journal, shortcut
 
 import ./coding { Reader, Writer }
 import ./envelope { LoadProblem }
@@ -28,6 +28,7 @@ pub type Journal<T: Owned + Copy + Key> {
   segment_starts: List<Size> = [],
   landmarks: Landmarks = Landmarks.new(),
   outline: List<Run> = [],
+  shortcut: Shortcut? = none,
   // A collection can leave a cell with no value in some versions, but only ones before this.
   gaps_end: Version = 0,
   // The version that was the present at the last collection.
@@ -142,21 +143,25 @@ pub fn Journal.get_at(self, cell: u32, version: Version) -> read T {
 // Most cells have only a few entries, and following this many is quicker than finding a landmark.
 const short_walk = 12
 
+// The cell's first entry since the version, which has its value there if it has one at all.
 fn Journal.entry_for(self, cell: u32, version: Version) -> Size {
   spec wanted = @entry_of(cell, version)
 
   claim if @is_sound() and wanted != no_entry { result == wanted }
+  claim if @is_sound() and @cells[cell].previous >= @start_of(version) {
+    @is_first(result, @start_of(version)) and @log[result].cell == cell
+  }
 
+  start = @segment_starts[version]
   var at = @cells[cell].previous, step_count = 0
-  while @log[at].since > version {
-    invariant if @is_sound() and wanted != no_entry {
-      wanted <= at < @log.size and @log[at].cell == cell
+  while @log[at].previous >= start {
+    invariant if @is_sound() and @cells[cell].previous >= start {
+      start <= at < @log.size and @log[at].cell == cell
     }
 
     at = @log[at].previous
     step_count += 1
-    if step_count == short_walk
-        and @landmarks.first_from(cell, @segment_starts[version]) is some(landmark) {
+    if step_count == short_walk and @landmarks.first_from(cell, start) is some(landmark) {
       at = min(at, landmark)
     }
   }
@@ -352,7 +357,7 @@ fn add_version(edit versions: List<Version>, version: Version, version_count: Si
   }
 }
 
-// For up to this many, it's quicker to read the log once for each.
+// For up to this many, it's always quicker to take them one at a time.
 const few_restores = 4
 
 // Carries out the postponed restores.
@@ -366,30 +371,69 @@ fn Journal.catch_up(edit self) {
 
   last = @postponed.last() else return
   earlier_count = @postponed.size - 1
-  if @postponed.size > few_restores {
-    @restore_together(copy @postponed[..earlier_count])
-  } else {
-    for turn in 0..earlier_count {
-      invariant if (old self).is_sound() { @is_sound() and @has_past_of(old self) }
 
-      @restore_now(@postponed[turn])
+  // They're taken one at a time, until that has cost as much as reading the log would.
+  var allowance: Int = @distance_to(@postponed.min() else last)
+  for turn in 0..earlier_count {
+    invariant if (old self).is_sound() { @is_sound() and @has_past_of(old self) }
+
+    if allowance <= 0 and @postponed.size - turn > few_restores {
+      @restore_together(copy @postponed[turn..earlier_count])
+      break
     }
+
+    allowance -= @restore_now(@postponed[turn])
   }
 
-  @restore_now(last)
+  _ = @restore_now(last)
   @postponed.clear()
 }
 
-fn Journal.restore_now(edit self, version: Version) {
+// Returns about how much work it took, as a number of entries read in a row.
+fn Journal.restore_now(edit self, version: Version) -> Int {
   claim @cells.size == old @cells.size
   claim if (old self).is_sound() {
-    @is_sound() and @has_past_of(old self) and @has_written(version, @log.size)
+    @is_sound()
+      and @has_past_of(old self)
+      and every cell in 0..@cells.size { @is_back(cell, version) }
   }
 
   @earliest_restored = min(@earliest_restored, version)
-  entries = @first_entries(@segment_starts[version], @log.size)
-  for place, at in entries {
-    @prefetch_restored(entries, place, version)
+  route = @route_to(version)
+  if @distance_to(version) > near_distance { @leave_shortcut(version, route) }
+  for done, part in route.parts {
+    invariant @cells.size == old @cells.size
+    invariant if (old self).is_sound() {
+      @is_restoring(old self, version) and every at in 0..old @log.size {
+        if is_in(route.parts[..done], at) { @has_written(at, version) }
+      }
+    }
+
+    @restore_part(version, part)
+  }
+
+  route.parts.sum(part => lookup_cost + part.end - part.start)
+}
+
+fn Journal.restore_part(edit self, version: Version, part: Part) {
+  spec is_ready = (old self).is_sound()
+    and version < (old self).sealed_count()
+    and (old self).start_of(version) <= part.start
+
+  claim @cells.size == old @cells.size
+  claim if is_ready {
+    @is_restoring(old self, version)
+      and every at in part.start..part.end { @has_written(at, version) }
+  }
+
+  for at in part.start..part.end {
+    invariant @cells.size == old @cells.size
+    invariant if is_ready {
+      @is_restoring(old self, version)
+        and every done in part.start..at { @has_written(done, version) }
+    }
+
+    @prefetch_restored(at + lookahead, version)
     entry = @log[at]
     if entry.since <= version and entry.value != @cells[entry.cell].value {
       cell = entry.cell
@@ -445,13 +489,19 @@ pub fn Journal.log_size(self) -> Size {
   // An entry that covers any of the versions covers the last one that isn't after its segment.
   var unwritten = List<u32>()
   for turn, version in versions {
-    next = versions.get(turn + 1) else @present()
-    entries = @first_entries(@segment_starts[version], @segment_start(next))
-    for place, at in entries {
-      @prefetch_restored(entries, place, version)
-      entry = @log[at]
-      if entry.since > version or @cells[entry.cell].since == @present() { continue }
-      if entry.value != @cells[entry.cell].value { unwritten.push(entry.cell) }
+    parts = if versions.get(turn + 1) is some(next) {
+      @parts_to_read(@segment_starts[version], @segment_starts[next])
+    } else {
+      @route_to(version).parts
+    }
+
+    for part in parts {
+      for at in part.start..part.end {
+        @prefetch_restored(at + lookahead, version)
+        entry = @log[at]
+        if entry.since > version or @cells[entry.cell].since == @present() { continue }
+        if entry.value != @cells[entry.cell].value { unwritten.push(entry.cell) }
+      }
     }
   }
 
@@ -460,8 +510,6 @@ pub fn Journal.log_size(self) -> Size {
   @log.size + unwritten.size
 }
 
-fn Journal.prefetch_restored(self, entries: [Size], place: Int, version: Version) {
-  if entries.get(place + lookahead) is some(at) and @log[at].since <= version {
-    @cells.prefetch(@log[at].cell)
-  }
+fn Journal.prefetch_restored(self, at: Int, version: Version) {
+  if @log.get(at) is some(entry) and entry.since <= version { @cells.prefetch(entry.cell) }
 }

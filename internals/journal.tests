@@ -239,9 +239,15 @@ test "restoring versions together has the effect of restoring each in turn" (see
   expect together.earliest_restored == in_turn.earliest_restored
 }
 
-// A step of a long game, in which a few cells are much busier than the rest.
+// A step of a long game, in which the first and the newest cells are the busiest.
 fn take_step(edit journal: Journal<Int>, edit rng: random.Rng) {
-  cell = u32(rng.below(if rng.chance(0.95) { 3 } else { journal.cell_count() }))
+  count = journal.cell_count()
+  cell = u32(match rng.below(10) {
+    0 => rng.below(count)
+    1 => rng.between(count - 3, count - 1)
+    else => rng.below(3)
+  })
+
   match rng.below(20) {
     0 => journal.add_cell(0, owner: 0)
     1..=12 => journal.set(cell, rng.below(4))
@@ -285,4 +291,55 @@ test "the outline skips no entry that's its cell's first in a part of the log" (
 
     merge_with_gaps(edit journal, edit rng)
   }
+}
+
+// The plain way to restore a version, which reads every entry since.
+fn restore_plainly(edit journal: Journal<Int>, version: Version) {
+  for at in journal.segment_starts[version]..journal.log.size {
+    entry = copy journal.log[at]
+    if entry.since <= version and entry.value != journal.cells[entry.cell].value {
+      journal.write(entry.cell, entry.value)
+    }
+  }
+}
+
+// Returns wander among old versions, with some far jumps, so that most can take the shortcut.
+test "any far returns write just what reading the whole log would" (seed: u64) {
+  _ = compare_far_returns(seed)
+}
+
+test "many of those returns take the shortcut" { expect compare_far_returns(1) >= 30 }
+
+// Returns how many took the shortcut.
+fn compare_far_returns(seed: u64) -> Int {
+  var rng = random.new(seed), journal = journal_of(List.filled(600, 0))
+  var version = 0, shortcut_count = 0
+  for _ in 0..2 {
+    for _ in 0..3000 { take_step(edit journal, edit rng) }
+    if rng.chance(0.7) { merge_with_gaps(edit journal, edit rng) }
+    var plain = copy journal
+    (stride, last_old) = (rng.between(1, 40), Int(journal.present()) - 1)
+    for _ in 0..60 {
+      for _ in 0..if rng.chance(0.9) { 1 } else { rng.between(2, 9) } {
+        version = (version + rng.between(-stride, stride)).clamp(0, last_old)
+        if rng.chance(0.05) { version = rng.below(journal.present()) }
+        journal.restore(Version(version))
+        restore_plainly(edit plain, Version(version))
+      }
+
+      expect journal.log_size() == plain.log_size()
+      shortcut_count += Int(journal.route_to(Version(version)).is_shortcut)
+      journal.catch_up()
+      expect journal.values() == plain.values()
+      for _ in 0..rng.below(6) {
+        var twin = copy rng
+        take_step(edit journal, edit rng)
+        take_step(edit plain, edit twin)
+      }
+    }
+
+    expect journal.seal() == plain.seal() and journal.log_size() == plain.log_size()
+  }
+
+  shortcut_count
 }

@@ -49,6 +49,7 @@ pub fn Journal.begin_merge(edit self, take window: Window) -> Merge<T> {
   }
 
   @catch_up()
+  @shortcut = none
   @canceled.sort()
   @gaps_end = min(@gaps_end, window.start)  // The merge finds the later ones again.
   first_entry = @segment_start(window.start)
@@ -124,6 +125,8 @@ fn Journal.thin(edit self, window: Window) {
   claim if is_ready {
     @is_ready_for(window) and @has_kept_values_of(before, window)
   }
+
+  claim if is_ready { @start_of(window.start) == before.start_of(window.start) }
 
   var needed = window.kept + @canceled
   if @first_fresh > 0 { needed.push(@first_fresh - 1) }
@@ -478,6 +481,7 @@ pub fn Journal.move_cell(edit self, from: u32, to: u32) {
     }
   }
 
+  @shortcut = none
   var at = @cells[from].previous
   @cells.swap(from, to)
   if at != no_entry { @landmarks.move_cell(from, to) }

@@ -1,48 +1,99 @@
 // Finds each cell's first entry in a part of the log, without reading its later ones. So a return
-// past a million changes to one field reads little more than one of them.
+// past a million changes to one field reads only a few hundred of them.
 
 part of journal
 
 const block_size = 32
 
-// The outline has a run for each block of the log, which ends with that block. No entry in it
-// follows one before `least_previous`. Runs are 1, 2, 1, 4, 1, 2, 1, 8 … blocks long, as in a
-// Fenwick tree, so a few of them make up any part of the log.
-type Run { start: Size, least_previous: Int }
+// The outline has a run of blocks for each block of the log, which ends with that block. Runs are
+// 1, 2, 1, 4, 1, 2, 1, 8 … blocks long, as in a Fenwick tree, so a few of them span any part of the
+// log. One that only has entries whose `previous` is in the part can be skipped.
+type Run { first_block: Size, least_previous: Int }
 
 // It leaves out the last segment, since sealing can still move those entries.
 fn Journal.extend_outline(edit self) {
+  claim if (old self).is_sound() { @is_sound() }
+
   while @outline.size < @segment_starts[@present() - 1] / block_size {
-    end = (@outline.size + 1) * block_size
-    var run = Run { start: end - block_size, least_previous: Int.max_value() }
-    for entry in @log[run.start..end] {
-      run.least_previous = min(run.least_previous, entry.previous)
-    }
+    invariant if (old self).is_sound() { @is_sound() }
 
-    while run.start > 0 {
-      earlier = @outline[run.start / block_size - 1]
-      if run.start - earlier.start != end - run.start { break }
-      run = Run { ..earlier, least_previous: min(earlier.least_previous, run.least_previous) }
-    }
-
-    @outline.push(run)
+    @outline.push(@next_run())
   }
+}
+
+fn Journal.next_run(self) -> Run {
+  claim if @is_sound() { is_run(@log, result, @outline.size) }
+
+  (block, start) = (@outline.size, @outline.size * block_size)
+  var run = Run { first_block: block, least_previous: @log[start + block_size - 1].previous }
+  for at in start..start + block_size {
+    run.least_previous = min(run.least_previous, @log[at].previous)
+  }
+
+  while run.first_block > 0 {
+    invariant if @is_sound() { is_run(@log, run, block) }
+
+    earlier = @outline[run.first_block - 1]
+    if run.first_block - earlier.first_block != block + 1 - run.first_block { break }
+    run = Run { ..earlier, least_previous: min(earlier.least_previous, run.least_previous) }
+  }
+
+  run
+}
+
+// The entries from start up to, but not including, end.
+data Part { start: Size, end: Size }
+
+// Lists parts that have each cell's first entry from `start` up to `end`, in order.
+fn Journal.parts_to_read(self, start: Size, end: Size) -> List<Part> {
+  claim if @is_sound() {
+    are_within(result, start, end) and @has_firsts(result, start, start, end)
+  }
+
+  var parts = List<Part>(), at = end, part_end = end
+  while at > start {
+    invariant if @is_sound() {
+      at <= part_end <= end
+        and are_within(parts, start, end)
+        and @has_firsts(parts, start, part_end, end)
+    }
+
+    block = (at - 1) / block_size
+    if @outline.get(block) is some(run) and run.least_previous >= start {
+      if at < part_end { parts.push(Part { start: at, end: part_end }) }
+      at = run.first_block * block_size
+      part_end = at
+    } else {
+      at = block * block_size
+    }
+  }
+
+  if start < part_end { parts.push(Part { start, end: part_end }) }
+  parts.reverse()
+  parts
 }
 
 // Lists each cell's first entry from `start` up to `end`, in order.
 fn Journal.first_entries(self, start: Size, end: Size) -> List<Size> {
-  var entries = List<Size>(), at = end
-  while at > start {
-    if at % block_size == 0
-        and @outline.get(at / block_size - 1) is some(run)
-        and run.least_previous >= start {
-      at = run.start
-    } else {
-      at -= 1
+  claim if @is_sound() {
+    (every at in result { start <= at < @log.size }) and every at in start..end {
+      if @is_first(at, start) { result.has(at) }
+    }
+  }
+
+  var entries = List<Size>()
+  parts = @parts_to_read(start, end)
+  for done, part in parts {
+    invariant if @is_sound() {
+      (every at in entries { start <= at < @log.size }) and every at in start..end {
+        if @is_first(at, start) and is_in(parts[..done], at) { entries.has(at) }
+      }
+    }
+
+    for at in part.start..part.end {
       if @log[at].previous < start { entries.push(at) }
     }
   }
 
-  entries.reverse()
   entries
 }

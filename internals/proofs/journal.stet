@@ -7,6 +7,8 @@ pub spec fn Journal.is_sound(self) -> Bool {
     and @has_whole_chains()
     and @has_separate_spans()
     and @has_landmarks_before(@segment_starts.last() else 0)
+    and @has_outline_before(@segment_starts.last() else 0)
+    and @has_true_shortcut()
     and every version in @postponed { version < @segment_starts.size }
 }
 
@@ -89,13 +91,26 @@ spec fn find_entry<T: Owned>(log: [Entry<T>], start: Int, cell: Int, version: In
     else no_entry
 }
 
-// The version's values that are in the log before this position are back in their cells.
-spec fn Journal.has_written(self, version: Int, end: Int) -> Bool {
-  every at, entry in @log {
-    if at < end and @covers(at, entry.cell, version) {
-      entry.cell < @cells.size and identical(@cells[entry.cell].value, entry.value)
+// If the cell has a value in the version, it holds that one now.
+spec fn Journal.is_back(self, cell: Int, version: Int) -> Bool {
+  0 <= cell < @cells.size
+    and if @value_at(cell, version) is some(value) { identical(@cells[cell].value, value) }
+}
+
+spec fn Journal.has_written(self, at: Int, version: Int) -> Bool {
+  0 <= at < @log.size and if @log[at].since <= version { @is_back(@log[at].cell, version) }
+}
+
+// It has only added to the earlier journal's log, and no cell has lost the version's value.
+spec fn Journal.is_restoring(self, earlier: Journal<T>, version: Int) -> Bool {
+  @is_sound()
+    and @has_past_of(earlier)
+    and @segment_starts == earlier.segment_starts
+    and @log.size >= earlier.log.size
+    and (every at, entry in earlier.log { identical(@log[at], entry) })
+    and every cell in 0..earlier.cells.size {
+      if earlier.is_back(cell, version) { @is_back(cell, version) }
     }
-  }
 }
 
 // Partway through `drop_reverted_entries`: of the last segment's entries before `at`, those that

@@ -7,6 +7,12 @@ spec fn Journal.is_ready_for(self, window: Window) -> Bool {
     and @postponed.is_empty()
     and window.old_present() == @sealed_count()
     and @has_landmarks_before(@start_of(window.start))
+    and @has_outline_before(@start_of(window.start))
+    and @shortcut is none
+}
+
+spec fn Journal.has_indexes_of(self, other: Journal<T>) -> Bool {
+  identical(@landmarks, other.landmarks) and @outline == other.outline and @shortcut is none
 }
 
 spec fn Merge.is_sound(self) -> Bool {
@@ -151,7 +157,7 @@ proof fn thinning_is_sound<T: Owned + Copy + Key>(
 ) {
   require before.is_ready_for(window)
     and after.is_thinning(before, window, sources, before.sealed_count(), before.log.size)
-  require after.postponed.is_empty() and identical(after.landmarks, before.landmarks)
+  require after.postponed.is_empty() and after.has_indexes_of(before)
 
   spec thinned = Journal { ..after, log: after.log[..sources.size] }
   claim thinned.is_ready_for(window) and thinned.has_kept_values_of(before, window)
@@ -379,7 +385,7 @@ pub spec fn Journal.is_merging(self, merge: Merge<T>) -> Bool {
   merge.describes(@log, @cells)
     and @segment_starts == merge.original.segment_starts
     and @postponed.is_empty()
-    and identical(@landmarks, merge.original.landmarks)
+    and @has_indexes_of(merge.original)
 }
 
 pub spec fn Merge.goes_on_from(self, earlier: Merge<T>) -> Bool {
@@ -554,7 +560,7 @@ proof fn finishing_is_sound<T: Owned + Copy + Key>(
     and merge.are_sources(sources, end)
   require journal.has_new_segments(merge, sources, end)
     and journal.sealed_count() == merge.window.kept_count()
-  require journal.postponed.is_empty() and identical(journal.landmarks, merge.original.landmarks)
+  require journal.postponed.is_empty() and journal.has_indexes_of(merge.original)
 
   claim journal.is_result_of(merge)
 
