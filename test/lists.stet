@@ -22,8 +22,7 @@ fn add_at_front() {
     "adding at the front",
     2s,
     () => for _ in 0..round_count {
-      head = :link(history.create([head]))
-      history.set(root, 0, head)
+      history.set(root, 0, :link(history.create([copy history.get(root, 0)])))
       marks.push(history.mark())
       history.collect(marks)
     },

@@ -1,7 +1,7 @@
 // What a collection costs, and what it gives back. Bytes are counted since time would be noisy.
 import random
 import sim
-import ../undoheap { History }
+import ../undoheap { History, ObjectId }
 import ./values { Value, load, save }
 
 const item_count = 4000
@@ -202,4 +202,56 @@ test "objects that come and go together share their moments in a save, and after
   (saved, size) = (save(history), history.object_count + history.log_size())
   expect saved.size <= 20 * size
   expect sim.bytes_allocated(() => _ = load(saved)) <= 250 * size
+}
+
+// A singly or doubly linked list that one of the root's fields holds. An entry has the next one,
+// the one before and an item.
+type Chain { field: Int, entries: List<ObjectId>, is_doubly_linked: Bool }
+
+// Links the entry at this place to what's before it.
+fn Chain.join(self, edit history: History<Value>, place: Int) {
+  later: Value = if @entries.get(place) is some(entry) { :link(entry) } else { :number(0) }
+  (holder, field) = if place == 0 { (history.root(), @field) } else { (@entries[place - 1], 0) }
+  history.set(holder, field, later)
+  if @is_doubly_linked and later is :link(entry) { history.set(entry, 1, :link(holder)) }
+}
+
+fn Chain.add(edit self, edit history: History<Value>, place: Int) {
+  item = history.create([:number(0)])
+  @entries.insert(place, history.create([:number(0), :number(0), :link(item)]))
+  for joined in [place, place + 1] { @join(edit history, joined) }
+}
+
+fn Chain.change(edit self, edit history: History<Value>, edit rng: random.Rng) {
+  place = if rng.chance(0.5) { 0 } else { rng.below(@entries.size) }
+  if rng.chance(0.7) {
+    @add(edit history, place)
+  } else {
+    @entries.remove(place)
+    @join(edit history, place)
+  }
+}
+
+// Tracing one of the lists would take several times the bytes that are allowed here.
+test "collecting after adding or removing entries anywhere in long lists stays cheap" (seed: u64) {
+  var rng = random.new(seed), history = history_of_width(2), chains = List<Chain>()
+  for field in 0..2 {
+    chains.push(Chain { field, entries: [], is_doubly_linked: rng.chance(0.5) })
+    for place in 0..10_000 { chains[field].add(edit history, place) }
+    _ = history.mark()
+    history.collect(history.bookmarks())
+  }
+
+  var bytes = 0
+  for _ in 0..20 {
+    for _ in 0..rng.between(1, 3) {
+      chains[rng.below(2)].change(edit history, edit rng)
+      _ = history.mark()
+    }
+
+    keep = history.bookmarks()
+    bytes += sim.bytes_allocated(() => history.collect(keep))
+  }
+
+  expect bytes <= 20 * 400_000
 }
