@@ -22,6 +22,7 @@
 ## Other rules
 - A moment has what its root reaches. Until a collection, its other objects can still be used.
 - Going back and playing on doesn't get slower with the rounds before it, if each round changes only a few fields. README.md says which jumps cost more.
+- Collecting after an entry is added to a long list is quick at both ends. README.md says what does take time for the whole heap.
 - `log_size` counts as if each return had been carried out at once, even one that a later return canceled.
 - An id prints as its slot and generation, as in `#3.0`.
 - The list that `collect` takes may be in any order and have repeats. If any bookmark in it was already forgotten, the whole call is refused.

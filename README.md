@@ -148,12 +148,12 @@ Bytes that were forged to pass the checksum are refused for one of the last two 
 collecting.stet has these steps, and the modules that they name are in internals/.
 
 1. The oldest moments, as far as this collection keeps all that the last one did, are left alone. The rest are its window (window.stet).
-2. Each object counts the links that hold it to the root. Only new objects, and those that lost all such links in the window, need a trace (support.stet).
+2. Each object counts the links that hold it to the root. Only new objects, and those that lost all such links in the window, need a trace (support.stet). It doesn't go on past objects that new links have held all along (clearing.stet).
 3. One trace finds the set of kept moments at which each of those is reachable. A link passes on only the moments at which it existed (tracing.stet).
 4. Values that no kept moment shows are dropped, equal neighbors are joined, and objects with an empty set are freed (merging.stet).
 
 ## Speed
-bench/ plays a long campaign: a million moves among 300,000 objects, with undo, 520 visits to the past and 40 collections. That takes about 0.9 s and 204 MB on one core, most of it waiting for memory. To time five campaigns, run `stet build bench/main.stet && tmp/main 5`.
+bench/ plays a long campaign: a million moves among 300,000 objects, with undo, 520 visits to the past and 40 collections. That takes about 0.9 s and 208 MB on one core, most of it waiting for memory. To time five campaigns, run `stet build bench/main.stet && tmp/main 5`.
 
 - `get` and `set` take constant time, apart from the size of the value and, for an object that came and went or is newer than the last collection, a short search.
 - `return_to` only notes where you are. The next `set`, `create`, `mark` or `collect` carries the return out. Coming back to a bookmark that's newer than the last collection cancels the visits to older ones.
@@ -162,7 +162,9 @@ bench/ plays a long campaign: a million moves among 300,000 objects, with undo, 
 - `put_back` searches only the object's own past. Putting back 10,000 of 500,000 changed objects, and marking after each, takes about 2 ms. A field with 64 or more changes since the bookmark uses an index of the log, as a visit to the past does. Bringing that up to date takes about 4 ms for each million new entries, once. A refused call doesn't do that, so it may read all of the field's newer changes.
 - If `put_back` changes a field right after a return, it first carries that return out, just as `set` would.
 - `collect` takes time for the changes in its window, and for the objects that it traces. That's about 6 ms in the campaign. A first collection, or one that drops an early moment, has the whole log in its window. If the window would start while an object is away that later came back, it's widened to before that object left.
-- Two things make `collect` take time for the whole heap. Freeing an object moves the fields of all newer ones, which takes about 25 ms for a million, and more if they have log entries. And loading, or a collection that keeps no bookmark, leaves the next collection to trace everything, with the whole log in its window.
+- Adding an entry to a linked list, at either end or in the middle, only traces the entries near it. So does taking one out. With a list of a million, 500 rounds of adding at the front, marking and collecting take about 15 ms. Many additions at one place now and then trace a longer stretch, which averages out.
+- But `collect` traces all that only a changed link held, if that's out of reach at some moment in the window, or is now held by an object that the collector found later, which usually means one further from the root. Taking that list away for one kept moment costs about 0.3 s, once. Moving its middle entry to the front costs about 0.2 s.
+- Two other things make `collect` take time for the whole heap. Freeing an object moves the fields of all newer ones, which takes about 25 ms for a million, and more if they have log entries. And loading, or a collection that keeps no bookmark, leaves the next collection to trace everything, with the whole log in its window.
 
 These times for a first `collect` are from test/large.stet:
 
@@ -228,7 +230,8 @@ The claims are in undoheap.stet and saving.stet, in terms that meaning.stet defi
 - demo/weekly.tests pauses or kills the weekly example at each of its file operations, and test/weekly.sh runs real ones side by side.
 - tests/put_back.tests has examples of putting back, and test/put_back.stet checks its time among many changed objects, and for one with a million changes.
 - test/playing_on.stet checks the time of going back and playing on, by many routes. internals/journal.tests compares what far returns write, and the log's size, with a reading of the whole log.
-- tests/costs.tests counts bytes, to check that a collection gives memory back, leaves old moments alone and keeps sets shared, that they're still shared after saving and loading, and that long browsing doesn't hold up the next call.
+- undoheap.tests compares a trace that stops early with one of the whole heap, and test/lists.stet checks the time of adding to a list of a million.
+- tests/costs.tests counts bytes, to check that a collection gives memory back, leaves old moments and the rest of a changed list alone, and keeps sets shared, that they're still shared after saving and loading, and that long browsing doesn't hold up the next call.
 - internals/tracing.tests counts the trace's visits and bytes on hard shapes, including lists and maps that grow, are reordered or are entered anywhere, and levels of any layout. test/dungeon.stet checks its times, and test/large.stet only prints them.
 
 The limits of about four billion objects, fields and bookmarks aren't tested.

@@ -221,6 +221,7 @@ fn History.trace(edit self, merge: Merge<V>) -> Findings {
 
   while @scan_objects(merge, edit scanner) {
     @support.add_suspects_links(scanner.links, merge.window)
+    @support.try_to_clear_waiting(scanner.scanned_count, merge.window)
   }
 
   // Even an object that's been gone for a long time can be written to, by going back to it.

@@ -78,3 +78,51 @@ test "a history that runs out of bookmarks refuses to mark, and can still be sav
   history.collect([last])
   expect load(save(history)).bookmarks() == [last]
 }
+
+// Changes a heap that's mostly one long chain through the first fields. The new link may skip some
+// objects, close a cycle or hang the chain from its own tail, and it may be there for just a
+// moment.
+fn splice(edit history: History<Value>, edit rng: random.Rng, edit ids: List<ObjectId>) {
+  present = ids.filter(id => history.has(id))
+  (holder, other) = (present[rng.below(present.size)], present[rng.below(present.size)])
+  rest = copy history.get(holder, 0)
+  match rng.below(10) {
+    0..=3 => {
+      ids.push(history.create([rest, if rng.chance(0.2) { :link(other) } else { :number(0) }]))
+      history.set(holder, 0, :link(ids[ids.size - 1]))
+    }
+    4 => if rest is :link(next) { history.set(holder, 0, copy history.get(next, 0)) }
+    5 => history.set(holder, 1, if rng.chance(0.5) { :link(other) } else { :number(0) })
+    6 => if rng.choice(history.bookmarks()) is some(bookmark) { history.return_to(bookmark) }
+    else => {
+      history.set(holder, 0, :number(0))
+      if rng.chance(0.5) { history.set(other, 1, rest) }
+      if rng.chance(0.7) { _ = history.mark() }
+      if rng.chance(0.9) { history.set(holder, 0, rest) }
+    }
+  }
+}
+
+// The model's heaps are too small for a trace to stop partway along a chain.
+test "a trace that stops early has the same result as one of the whole heap" (seed: u64) {
+  var rng = random.new(seed), history = History<Value>.new([:number(0), :number(0)])
+  var ids: List<ObjectId> = [history.root()]
+  for _ in 0..600 {
+    ids.push(history.create([copy history.get(ids[0], 0), :number(0)]))
+    history.set(ids[0], 0, :link(ids[ids.size - 1]))
+  }
+
+  for _ in 0..20 {
+    for _ in 0..rng.between(1, 3) { splice(edit history, edit rng, edit ids) }
+    last = history.mark()
+    share = [0.0, 0.8, 1.0][rng.below(3)]
+    keep = history.bookmarks().filter(_ => rng.chance(share)) + [last]
+    var whole = History { ..copy history, support: Support.new() }
+    history.collect(keep)
+    whole.collect(keep)
+    expect whole.object_count == history.object_count and whole.log_size() == history.log_size()
+    for id in ids {
+      expect whole.slots.versions_of(id.slot) == history.slots.versions_of(id.slot)
+    }
+  }
+}

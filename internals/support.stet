@@ -8,33 +8,46 @@
 // left with no support is a suspect, and its own links are taken back too. Every other ranked
 // object still has a path from the root in all the window's versions, and is never looked at. The
 // suspects, and the unranked objects that are linked to, are traced and then ranked again.
+// clearing.stet keeps that from going on through objects that the root still reaches throughout.
 //
 // With no base, whatever the root reaches by links that last throughout is ranked as it's found.
 
+part clearing
+
+import graph as graphs
 import ./journal { lookahead }
 import ./tracing { Graph, Link }
 import ./versions { Span, Version, VersionSet, open_end }
 import ./window { Window }
 
-const unranked: u32 = 0
+type Rank = Int
+
+const unranked: Rank = 0
+
+// Ranks are handed out as multiples of the gap, which leaves room to put objects in between.
+const rank_gap = 1 << 30
 const max_rank = 0xffff_ffff
 
 // In the graph that's traced, this one node stands for all the objects that aren't suspects.
 const steady: u32 = 0
 
-// The counts are of links to the object, at the base and from ranked objects.
-type Standing { rank: u32 = unranked, supports: u32 = 0, other_links: u32 = 0, node: u32 = steady }
+// The counts are of links to the object, at the base and from ranked objects. If it was ranked in a
+// gap, some links that support it may be among the others.
+type Standing { rank: Rank = unranked, supports: u32 = 0, other_links: u32 = 0, node: u32 = steady }
 
 pub type Support {
   standings: List<Standing> = [],
   base: Version? = none,
-  // This goes up for each link that's counted too, so that no count can overflow before it does.
+  // In gaps. It goes up for each link that's counted too, so no count can overflow before it does.
   last_rank: Int = 0,
   // During a collection, the objects whose links are needed, in the order that they were found.
   pub readonly to_scan: List<u32> = [],
   // The suspects among those, in the order of their nodes, and the links that may reach them.
   suspects: List<u32> = [],
   links: List<Link> = [],
+  // How many links there have to be to try clearing, and the ranks that were found if that worked.
+  next_try: Int = 0,
+  low_ranks: List<NewRank> = [],
 }
 
 pub fn Support.new() -> Support { Support {} }
@@ -62,18 +75,18 @@ pub fn Support.rank_by_lasting_links(edit self, links: [Link], edit others: List
   }
 }
 
-fn Support.count_lasting_link(edit self, source_rank: u32, object: u32) {
+fn Support.count_lasting_link(edit self, source_rank: Rank, object: u32) {
   @last_rank += 1
   edit target = @standings[object]
   if target.rank == unranked {
-    target.rank = u32(@last_rank)
+    target.rank = @last_rank * rank_gap
     @to_scan.push(object)
   }
 
   target.count_link(source_rank)
 }
 
-fn Standing.count_link(edit self, source_rank: u32) {
+fn Standing.count_link(edit self, source_rank: Rank) {
   @supports += u32(source_rank < @rank)
   @other_links += u32(source_rank >= @rank)
 }
@@ -89,6 +102,8 @@ pub fn Support.add_changed_links(edit self, links: [Link], window: Window) {
   for link in links {
     if @is_ranked(link.source) { @add_link(link, window) }
   }
+
+  @next_try = first_try_factor * @links.size + few_links
 }
 
 // Takes all the links of some suspects, and passes over those that it has had already.
@@ -107,7 +122,8 @@ inline fn Support.add_link(edit self, link: Link, window: Window) {
   source_rank = @standings[link.source].rank
   edit target = @standings[link.target]
   if source_rank != unranked and @base is some(base) and link.versions.has(base) {
-    if source_rank < target.rank { target.supports -= 1 } else { target.other_links -= 1 }
+    is_support = source_rank < target.rank and target.supports > 0
+    if is_support { target.supports -= 1 } else { target.other_links -= 1 }
   }
 
   versions = window.kept_part(link.versions)
@@ -187,7 +203,13 @@ fn Support.move_base(edit self, base: Version, graph: Graph, suspects: [u32]) {
   for node in graph.breadth_first(base)[1..] {
     @last_rank += 1
     edit standing = @standings[suspects[node - 1]]
-    standing = Standing { rank: u32(@last_rank), supports: standing.other_links }
+    standing = Standing { rank: @last_rank * rank_gap, supports: standing.other_links }
+  }
+
+  // A steady object may be ranked above one of these, so its link can't be counted as a support.
+  for low in @low_ranks.take() {
+    edit standing = @standings[low.object]
+    standing = Standing { rank: low.rank, other_links: standing.supports }
   }
 
   @last_rank += @links.size

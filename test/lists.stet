@@ -1,28 +1,36 @@
 // Makes small changes to a list of a million, and checks that collecting after each is quick.
-import ../undoheap { Bookmark, History }
+import ../undoheap { Bookmark, History, ObjectId }
 import ./timing { Value, check_time }
 
 const list_size = 1_000_000
-const round_count = 500
 
-fn length_of(history: History<Value>, head: Value) -> Int {
-  var length = 0, rest = head
-  while rest is :link(entry) { (length, rest) = (length + 1, copy history.get(entry, 0)) }
-  length
+// The root's field holds the list, and each entry's holds the rest.
+fn add_after(edit history: History<Value>, holder: ObjectId) {
+  history.set(holder, 0, :link(history.create([copy history.get(holder, 0)])))
 }
 
-fn add_at_front() {
-  var history = History<Value>.new([:nothing]), head = Value.nothing
-  root = history.root()
-  for _ in 0..list_size { head = :link(history.create([head])) }
-  history.set(root, 0, head)
+fn long_list() -> History<Value> {
+  var history = History<Value>.new([:nothing])
+  for _ in 0..list_size { add_after(edit history, history.root()) }
+  history
+}
+
+// The root, and then the entries.
+fn holders_in(history: History<Value>) -> List<ObjectId> {
+  var holders: List<ObjectId> = [history.root()]
+  while history.get(holders[holders.size - 1], 0) is :link(entry) { holders.push(entry) }
+  holders
+}
+
+fn keep_every_moment() {
+  var history = long_list()
   var marks: List<Bookmark> = [history.mark()]
   history.collect(marks)
   check_time(
-    "adding at the front",
+    "500 at the front",
     2s,
-    () => for _ in 0..round_count {
-      history.set(root, 0, :link(history.create([copy history.get(root, 0)])))
+    () => for _ in 0..500 {
+      add_after(edit history, history.root())
       marks.push(history.mark())
       history.collect(marks)
     },
@@ -31,7 +39,27 @@ fn add_at_front() {
   counts = (history.object_count, history.log_size(), history.bookmarks().size)
   if counts != (1_000_501, 500, 501) { panic("a count is wrong") }
   history.return_to(marks[0])
-  if length_of(history, history.get(root, 0)) != list_size { panic("the first moment changed") }
+  if holders_in(history).size != 1 + list_size { panic("the first moment changed") }
 }
 
-fn main() { add_at_front() }
+// So many additions at one place use up the room between its ranks, over and over.
+fn keep_adding(place: Size) {
+  var history = long_list()
+  history.collect([history.mark()])
+  holder = holders_in(history)[place]
+  check_time(
+    "30,000 at place {place}",
+    10s,
+    () => for _ in 0..30_000 {
+      add_after(edit history, holder)
+      history.collect([history.mark()])
+    },
+  )
+
+  if holders_in(history).size != 1 + list_size + 30_000 { panic("an entry was lost") }
+}
+
+fn main() {
+  keep_every_moment()
+  for place in [0, list_size / 2, list_size] { keep_adding(place) }
+}
