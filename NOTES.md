@@ -1,7 +1,6 @@
 # Notes
 ## Open questions
-- What should putting back do if, at the bookmark, the object links to one that doesn't exist at present? That happens if the target was created after the moment that I'm visiting, or a collection found that the present can't reach it. The ticket lists no such refusal, but the link would lead nowhere (rule 4). So the whole call is refused as a dangling link, as `set` would be. The other choice is to bring the target back too.
-- Does putting back have to be quick even as the first change after a return? Like `set`, it then carries out that return, which takes time for all that the return undid. That's counted as the return's cost.
+None.
 
 ## Rules that must always hold
 1. Returning to a kept moment shows exactly the objects and values that it had, however often I've collected or gone back since.
@@ -28,9 +27,12 @@
 - The list that `collect` takes may be in any order and have repeats. If any bookmark in it was already forgotten, the whole call is refused.
 - If a call is wrong in several ways, a missing object is reported first, then a missing field, then a dangling link.
 - Putting back reports a missing bookmark first, then an object that's missing at present or at that bookmark, then a dangling link.
+- Putting back is refused as a dangling link if the present lacks one of the targets. It never brings a target back.
+- As the first change after a return, putting back may pay for that return. A refused one may be as slow as README.md says.
 - Putting back is an ordinary change, which counts as setting just the fields that differ. It makes no bookmark, and is quick for a small object, however many others have changed.
 - An object's number of fields is fixed when it's created.
 - A collection gives back the memory of fields and log entries, though it may keep room for up to a quarter more than are left, for the next ones to use. A freed object's slot, of a few dozen bytes, is kept for the next object that's created, and a few bytes of each forgotten bookmark for the next ones.
+- A collection's memory may grow with objects times kept moments. README.md names the shapes.
 - Bytes that end inside a save's signature aren't a save. Those that end anywhere after it are damaged.
 - A later format is reported as such even if the rest is damaged, since only a later package could tell.
-- A forged save can claim that nearly all of the 2^63 bookmarks have been handed out. Once they have, `mark` is refused as full.
+- A forged save can claim that nearly all of the 2^63 bookmarks have been handed out. Once they have, `mark` is refused as full. That still counts as a working history (rule 8).

@@ -184,7 +184,7 @@ A level that's entered at one room, and whose inner links never change, folds in
 
 **At worst, an object still gets a few visits for each kept moment in the window.** That takes a region of one-way links with several ways in, whose place in the heap keeps changing. In that dungeon, let each room link to the next two, and each level's last room to the next level's first two. No room then comes and goes with any other, as far as folding can tell, and the collection takes about 90 s.
 
-An object that comes and goes at random needs a set of about two bits for each kept moment. The objects behind one link share a set. But if each has its own, memory grows with objects times moments: a singly linked list of 100,000 that the root enters anywhere, at each of 100,000 kept moments, takes 1.9 GB and 6 s.
+An object that comes and goes at random needs a set of about two bits for each kept moment. The objects behind one link share a set. But if each has its own, memory grows with objects times moments: a singly linked list of 100,000 that the root enters anywhere, at each of 100,000 kept moments, takes 1.9 GB and 6 s. The same can happen when the root links to a different item of a list at each moment, even if all the items exist at the same moments. A bag of 100,000 items that the root holds at a random half of 100,000 kept moments takes 35 MB. With a link to another selected item at each of those, it takes 1.6 GB and 2 s.
 
 The whole campaign's save is 42 MB. Saving it takes about 0.2 s, loading it 0.9 s, and the first collection after that 0.8 s. test/campaign.stet prints the size and the first two times. The loaded history takes 193 MB, and either call needs about 85 MB more while it runs, the save included. test/large.stet's million moves with no collection at all make a save of 94 MB, which loads in 3.5 s.
 
