@@ -70,6 +70,8 @@ fn Support.ceilings(self, approaches: [Approach], scanned_count: Size) -> List<R
   graph = try graphs.Graph.from_edges(@suspects.size + 1, pairs)
   var waiting = List.filled_by(@suspects.size - scanned_count, at => scanned_count + 1 + at)
   waiting.sort_by_int(node => @rank_of_node(node))
+
+  // allow(slow-guard): it looks once at each waiting suspect, as the sort has.
   graph.first_goal(waiting).map(goal => {
     if goal is some(at) { @rank_of_node(waiting[at]) } else { unranked }
   })

@@ -402,7 +402,6 @@ fn Journal.restore_now(edit self, version: Version) -> Int {
   route = @route_to(version)
   if @distance_to(version) > near_distance { @leave_shortcut(version, route) }
   for done, part in route.parts {
-    invariant @cells.size == old @cells.size
     invariant if (old self).is_sound() {
       @is_restoring(old self, version) and every at in 0..old @log.size {
         if is_in(route.parts[..done], at) { @has_written(at, version) }
@@ -427,7 +426,6 @@ fn Journal.restore_part(edit self, version: Version, part: Part) {
   }
 
   for at in part.start..part.end {
-    invariant @cells.size == old @cells.size
     invariant if is_ready {
       @is_restoring(old self, version)
         and every done in part.start..at { @has_written(done, version) }

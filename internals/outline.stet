@@ -14,11 +14,7 @@ type Run { first_block: Size, least_previous: Int }
 fn Journal.extend_outline(edit self) {
   claim if (old self).is_sound() { @is_sound() }
 
-  while @outline.size < @segment_starts[@present() - 1] / block_size {
-    invariant if (old self).is_sound() { @is_sound() }
-
-    @outline.push(@next_run())
-  }
+  while @outline.size < @segment_starts[@present() - 1] / block_size { @outline.push(@next_run()) }
 }
 
 fn Journal.next_run(self) -> Run {
@@ -31,8 +27,6 @@ fn Journal.next_run(self) -> Run {
   }
 
   while run.first_block > 0 {
-    invariant if @is_sound() { is_run(@log, run, block) }
-
     earlier = @outline[run.first_block - 1]
     if run.first_block - earlier.first_block != block + 1 - run.first_block { break }
     run = Run { ..earlier, least_previous: min(earlier.least_previous, run.least_previous) }

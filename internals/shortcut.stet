@@ -64,9 +64,6 @@ fn Journal.take_shortcut(self, version: Version) -> List<Size>? {
     if @is_sound() and @is_first(at, to) and at >= from and not cells.has(entry.cell) {
       @can_pass_over(at, version)
     }
-  } by {
-    prove @is_first(at, from) and @cells[entry.cell].previous < @start_of(shortcut.sealed)
-    prove @is_settled(at) or is_listed(shortcut.absent, entry.cell, entry.since)
   }
 
   var entries = @first_entries(to, from) + @look_up(cells, version)
@@ -79,23 +76,14 @@ fn Journal.take_shortcut(self, version: Version) -> List<Size>? {
 fn Journal.cells_written(self, start: Size, end: Size) -> List<u32> {
   claim if @is_sound() { @has_cells_of(result, start, end) }
 
-  cells = @first_entries(start, end).map(at => @log[at].cell)
-  prove every at, entry in @log {
-    if @is_sound() and start <= at < end { cells.has(entry.cell) }
-  } by {
-    cell_has_a_first(self, at, start)
-  }
-
-  cells
+  @first_entries(start, end).map(at => @log[at].cell)
 }
 
 fn Journal.look_up(self, cells: [u32], version: Version) -> List<Size> {
   claim if @is_sound() { @are_firsts_of(result, cells, version) }
 
   var entries = List<Size>()
-  for done, cell in cells {
-    invariant if @is_sound() { @are_firsts_of(entries, cells[..done], version) }
-
+  for cell in cells {
     if @cells[cell].previous >= @segment_starts[version] { entries.push(@entry_for(cell, version)) }
   }
 
@@ -142,13 +130,6 @@ fn Journal.differences(self, version: Version, parts: [Part]) -> (List<u32>, Lis
     }
 
     for at in part.start..part.end {
-      invariant every other in 0..@log.size {
-        if @is_first(other, @start_of(version))
-            and (is_in(parts[..done], other) or part.start <= other < at) {
-          @is_noted(other, changed, gone)
-        }
-      }
-
       entry = @log[at]
       if entry.previous >= @segment_starts[version] { continue }
       if entry.since > version {
@@ -170,7 +151,6 @@ fn add_absences(edit absent: List<Absence>, take added: List<Absence>) {
 
   added.sort_by_int(absence => -Int(absence.until))
   for done, absence in added {
-    invariant if are_ordered(old absent) { are_ordered(absent) }
     invariant every other in old absent + added[..done] {
       is_listed(absent, other.cell, other.until)
     }

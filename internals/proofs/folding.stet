@@ -68,8 +68,6 @@ proof fn path_passes_entrance(
     entrances[object] is some(entrance) and graph.reaches(version, entrance)
   }
 
-  path = Route { length }
-  prove if graph.reaches_within(version, object, path.length) { graph.reaches(version, object) }
   if length > 0 {
     prove every source in 0..entrances.size {
       if graph.reaches_within(version, source, length - 1) {

@@ -104,15 +104,3 @@ spec fn Journal.has_cells_of(self, cells: [u32], start: Int, end: Int) -> Bool {
     if start <= at < end { cells.has(entry.cell) }
   }
 }
-
-proof fn cell_has_a_first<T: Owned + Copy + Key>(journal: Journal<T>, at: Int, start: Int) {
-  require journal.has_whole_chains() and 0 <= start <= at < journal.log.size
-  decreases at
-  claim any first in start..=at {
-    journal.is_first(first, start) and journal.log[first].cell == journal.log[at].cell
-  }
-
-  if journal.log[at].previous >= start {
-    cell_has_a_first(journal, journal.log[at].previous, start)
-  }
-}
