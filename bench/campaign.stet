@@ -1,7 +1,7 @@
 // The load that the package was tuned for: a campaign tracker's years of weekly play.
-import bytes { Bytes }
 import random
-import ../undoheap { Bookmark, History, Linked, ObjectId }
+import ../tests/values { Value }
+import ../undoheap { Bookmark, History, ObjectId }
 
 // The defaults are the numbers that it was tuned for.
 pub data Plan {
@@ -16,26 +16,6 @@ pub data Plan {
 
 // The checksum covers all that was read in the past, and the history's size after each session.
 pub data Outcome { object_count: Int, log_size: Int, checksum: Int }
-
-pub type Field = nothing | number(Int) | text(Text) | link(ObjectId) | links(List<ObjectId>)
-
-Field is Bytes
-
-pub Field is Linked {
-  fn each_link(self, visit: fn(ObjectId)) {
-    match self {
-      :nothing | :number(_) | :text(_) => {}
-      :link(target) => visit(target)
-      :links(targets) => for target in targets { visit(target) }
-    }
-  }
-}
-
-pub fn save(history: History<Field>) -> List<u8> { history.save(field => bytes.encode(field)) }
-
-pub fn load(saved: [u8]) -> History<Field> {
-  History<Field>.load(saved, written => bytes.try_decode<Field>(written))
-}
 
 // A holder is a character or a place. It has a name, and then these fields.
 const holder_note = 1
@@ -58,7 +38,7 @@ const quest_after = 2
 
 type Tracker {
   plan: Plan,
-  history: History<Field>,
+  history: History<Value>,
   rng: random.Rng,
   holders: List<ObjectId> = [],
   tiles: List<ObjectId> = [],
@@ -76,9 +56,9 @@ pub fn play(plan: Plan) -> Outcome {
 // Calls `take_break` after each session. They're numbered from 1.
 pub fn play_with_breaks<E>(
   plan: Plan,
-  take_break: fn(Int, edit History<Field>) fails E,
+  take_break: fn(Int, edit History<Value>) fails E,
 ) -> Outcome {
-  history = History<Field>.new([:nothing, :nothing, :nothing])
+  history = History<Value>.new([:nothing, :nothing, :nothing])
   var tracker = Tracker { plan, history, rng: random.new(1) }
   tracker.build_world()
   for session in 1..=plan.session_count {
@@ -108,7 +88,7 @@ fn Tracker.build_world(edit self) {
 }
 
 fn Tracker.add_holder(edit self, index: Int) {
-  var fields: List<Field> = [:text("Character {index}"), :text(""), :links([])]
+  var fields: List<Value> = [:text("Character {index}"), :text(""), :links([])]
   for _ in 0..number_count { fields.push(:number(@rng.below(100))) }
   holder = @history.create(fields)
   @holders.push(holder)

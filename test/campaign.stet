@@ -1,6 +1,7 @@
 // Plays the ticket's whole campaign, and checks that it ends as it did before the package was
 // tuned. Then it does so again, going on twice from a save.
-import ../bench/campaign { Outcome, Plan, load, play, play_with_breaks, save }
+import ../bench/campaign { Outcome, Plan, play, play_with_breaks }
+import ./timing { timed_reload }
 
 const expected = Outcome {
   object_count: 375_792,
@@ -14,13 +15,7 @@ fn main() {
   if outcome != expected { panic("the campaign ended differently") }
 
   resumed = play_with_breaks(Plan {}, (session, edit history) => if session is 260 | 265 | 520 {
-    start = Clock.monotonic()
-    saved = save(history)
-    middle = Clock.monotonic()
-    loaded = load(saved)
-    times = "saved in {middle - start}, loaded in {Clock.monotonic() - middle}"
-    Console.print("session {session}: {saved.size.with_commas()} bytes, {times}")
-    history = loaded
+    history = timed_reload("session {session}", history)
   })
 
   if resumed != expected { panic("the campaign ended differently after loading") }

@@ -1,7 +1,8 @@
 // Reorders the levels of a large dungeon at every kept moment, and times the collection.
 import random
+import ../tests/values { Value }
 import ../undoheap { History, ObjectId }
-import ./timing { Value, check_time }
+import ./timing { check_time }
 
 const level_count = 3000
 const room_count = 100

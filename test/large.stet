@@ -1,19 +1,10 @@
 // Collects histories of the size that years of play would make, and of shapes that are hard for a
 // tracer. It saves and loads each before and after, checks what's left, and prints how long each
 // part took.
-import bytes { Bytes }
 import random
-import ../undoheap { Bookmark, History, Linked, ObjectId }
-
-type Value = number(Int) | link(ObjectId)
-
-Value is Bytes
-
-Value is Linked {
-  fn each_link(self, visit: fn(ObjectId)) {
-    if self is :link(target) { visit(target) }
-  }
-}
+import ../tests/values { Value }
+import ../undoheap { Bookmark, History, ObjectId }
+import ./timing { timed_reload }
 
 // All that a moment shows, found by an ordinary trace.
 data View { object_count: Int, checksum: Int }
@@ -31,6 +22,7 @@ fn view_of(history: History<Value>) -> View {
           if number == count { waiting.push(target) }
           ~number
         }
+        :nothing | :text(_) | :links(_) => panic("these histories hold only numbers and links")
       }
 
       checksum = checksum *% 1_000_003 +% shown
@@ -38,16 +30,6 @@ fn view_of(history: History<Value>) -> View {
   }
 
   View { object_count: numbers.size, checksum }
-}
-
-fn reload(history: History<Value>) -> History<Value> {
-  start = Clock.monotonic()
-  saved = history.save(value => bytes.encode(value))
-  middle = Clock.monotonic()
-  loaded = History<Value>.load(saved, written => bytes.try_decode<Value>(written))
-  times = "saved in {middle - start}, loaded in {Clock.monotonic() - middle}"
-  Console.print("  {saved.size.with_commas()} bytes, {times}")
-  loaded
 }
 
 // Collects, and checks that the first, middle and last of the kept moments are as they were.
@@ -59,7 +41,7 @@ fn collect_and_check(name: Str, edit history: History<Value>, keep: [Bookmark]) 
   Console.print("  objects: {before.object_count} -> {history.object_count}")
   Console.print("  log entries: {before.log_size()} -> {history.log_size()}")
 
-  var others = [copy history, reload(before), reload(history)]
+  var others = [copy history, timed_reload("  before", before), timed_reload("  after", history)]
   for bookmark in [keep[0], keep[keep.size / 2], keep[keep.size - 1]] {
     before.return_to(bookmark)
     expected = view_of(before)
@@ -119,7 +101,7 @@ fn campaign() {
 fn diary() {
   var history = History<Value>.new([:number(0)]), head = Value.number(0)
   keep = List.filled_by(1_000_000, day => {
-    head = :link(history.create([head, :number(day)]))
+    head = :link(history.create([copy head, :number(day)]))
     history.set(history.root(), 0, head)
     history.mark()
   })
@@ -261,14 +243,14 @@ fn linked_regions() {
   var history = History<Value>.new([:number(0)]), rng = random.new(6)
   var cellar = Value.number(0), tower = Value.number(0)
   rooms = List.filled_by(100_000, _ => {
-    cellar = :link(history.create([cellar]))
-    room = history.create([tower, cellar, :number(0)])
+    cellar = :link(history.create([copy cellar]))
+    room = history.create([copy tower, copy cellar, :number(0)])
     tower = :link(room)
     room
   })
 
   keep = List.filled_by(50_000, _ => {
-    history.set(history.root(), 0, [tower, cellar, :number(0)][rng.below(3)])
+    history.set(history.root(), 0, [copy tower, copy cellar, :number(0)][rng.below(3)])
     history.mark()
   })
 
@@ -284,7 +266,8 @@ fn linked_regions() {
     if not history.has(rooms[0]) { _ = history.mark() }
   }
 
-  if reload(history).log_size() != history.log_size() { panic("the log changed") }
+  loaded = timed_reload("  after playing on", history)
+  if loaded.log_size() != history.log_size() { panic("the log changed") }
 }
 
 fn main() {

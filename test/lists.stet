@@ -1,6 +1,7 @@
 // Makes small changes to a list of a million, and checks that collecting after each is quick.
+import ../tests/values { Value }
 import ../undoheap { Bookmark, History, ObjectId }
-import ./timing { Value, check_time }
+import ./timing { check_time }
 
 const list_size = 1_000_000
 

@@ -1,8 +1,8 @@
 // Goes back and plays on, over and over with no collection, and checks that it stays quick.
-import bytes
 import random
+import ../tests/values { Value, load, save }
 import ../undoheap { Bookmark, History, ObjectId }
-import ./timing { Value, check_time }
+import ./timing { check_time }
 
 fn check_field(history: History<Value>, number: Int) {
   if history.get(history.root(), 0) != :number(number) { panic("the field has the wrong number") }
@@ -94,10 +94,7 @@ fn go_back_and_play(route: Route, change: Change, past: Past) {
   history.set(history.root(), 2, :links(crowd))
   marks = List.filled_by(move_count, move => play(edit history, change, crowd, move))
   if past is not :fresh { history.collect(marks) }
-  if past is :loaded {
-    saved = history.save(value => bytes.encode(value))
-    history = History<Value>.load(saved, written => bytes.try_decode<Value>(written))
-  }
+  if past is :loaded { history = load(save(history)) }
 
   check_time(
     "{route}, {change}, {past}",

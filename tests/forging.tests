@@ -4,7 +4,7 @@ import random
 import sim
 import ../internals/envelope
 import ../undoheap { Bookmark, History, Linked, ObjectId, Problem }
-import ./values { Value, load, save }
+import ./values { Value, fields_of, load, save }
 
 data Game { history: History<Value>, ids: List<ObjectId> }
 
@@ -63,10 +63,6 @@ fn Game.put_back(edit self, id: ObjectId, bookmark: Bookmark) {
     @history.put_back(id, bookmark)
     expect fields_of(@history, id) == fields
   }
-}
-
-fn fields_of(history: History<Value>, id: ObjectId) -> List<Value> {
-  List.filled_by(history.field_count(id), field => copy history.get(id, field))
 }
 
 type Snapshot = Map<ObjectId, List<Value>>

@@ -3,13 +3,13 @@
 import random
 import ../undoheap { Bookmark, History, ObjectId, Problem }
 import ./plain_log { PlainLog }
-import ./values { Value, load, save }
+import ./values { Value, fields_of, load, save }
 
 type Snapshot = Map<ObjectId, List<Value>>
 
 fn targets_of(value: Value) -> List<ObjectId> {
   match value {
-    :number(_) | :text(_) => []
+    :nothing | :number(_) | :text(_) => []
     :link(target) => [target]
     :links(targets) => targets
   }
@@ -221,8 +221,7 @@ fn Pair.expect_every_moment(self) {
 fn shown_by(history: History<Value>, ids: [ObjectId]) -> Snapshot {
   var shown = Snapshot()
   for id in ids {
-    if not history.has(id) { continue }
-    shown[id] = List.filled_by(history.field_count(id), field => copy history.get(id, field))
+    if history.has(id) { shown[id] = fields_of(history, id) }
   }
 
   shown

@@ -1,6 +1,6 @@
 // Putting one object back as it was.
 import ../undoheap { Bookmark, History, ObjectId }
-import ./values { Value, load, save }
+import ./values { Value, fields_of, load, save }
 
 data Game { history: History<Value>, hero: ObjectId, goblin: ObjectId, a: Bookmark }
 
@@ -14,10 +14,6 @@ fn Game.new() -> Game {
   history.set(history.root(), 1, :link(goblin))
   a = history.mark()
   Game { history, hero, goblin, a }
-}
-
-fn Game.fields_of(self, id: ObjectId) -> List<Value> {
-  List.filled_by(@history.field_count(id), field => copy @history.get(id, field))
 }
 
 // Both are hurt at B, which it returns. Then the goblin flees, and the hero is put back to A.
@@ -37,8 +33,8 @@ fn Game.fight_and_put_back(edit self, reloads: Bool = false) -> Bookmark {
 test "putting back changes just that object, and makes no bookmark" (reloads: Bool) {
   var game = Game.new()
   b = game.fight_and_put_back(reloads)
-  expect game.fields_of(game.hero) == sheet(10, "rested")
-  expect game.fields_of(game.goblin) == sheet(2, "fleeing")
+  expect fields_of(game.history, game.hero) == sheet(10, "rested")
+  expect fields_of(game.history, game.goblin) == sheet(2, "fleeing")
   expect game.history.object_count == 3 and game.history.log_size() == 6
   expect game.history.bookmarks() == [game.a, b]
 }
@@ -48,9 +44,9 @@ test "marking keeps it, and earlier bookmarks show what they did" (reloads: Bool
   b = game.fight_and_put_back(reloads)
   c = game.history.mark()
   game.history.return_to(b)
-  expect game.fields_of(game.hero) == sheet(3, "poisoned")
+  expect fields_of(game.history, game.hero) == sheet(3, "poisoned")
   game.history.return_to(c)
-  expect game.fields_of(game.hero) == sheet(10, "rested")
+  expect fields_of(game.history, game.hero) == sheet(10, "rested")
   game.history.collect([game.a, c])
   expect game.history.object_count == 3 and game.history.log_size() == 2
 }
@@ -59,12 +55,12 @@ test "a return loses it, and a visit to the past can take an object from a later
   var game = Game.new()
   b = game.fight_and_put_back()
   game.history.return_to(b)
-  expect game.fields_of(game.hero) == sheet(3, "poisoned")
+  expect fields_of(game.history, game.hero) == sheet(3, "poisoned")
 
   game.history.return_to(game.a)
   game.history.put_back(game.goblin, b)
-  expect game.fields_of(game.goblin) == sheet(2, "angry")
-  expect game.fields_of(game.hero) == sheet(10, "rested")
+  expect fields_of(game.history, game.goblin) == sheet(2, "angry")
+  expect fields_of(game.history, game.hero) == sheet(10, "rested")
 }
 
 test "only the fields that differ are logged" {
@@ -85,8 +81,8 @@ test "a link comes back, and its target stays as it is" {
   game.history.set(game.hero, 1, :text("alone"))
   game.history.set(game.goblin, 0, :number(0))
   game.history.put_back(game.hero, b)
-  expect game.fields_of(game.hero) == [:number(10), :link(game.goblin)]
-  expect game.fields_of(game.goblin) == sheet(0, "angry")
+  expect fields_of(game.history, game.hero) == [:number(10), :link(game.goblin)]
+  expect fields_of(game.history, game.goblin) == sheet(0, "angry")
 }
 
 test "a missing bookmark is reported first, then an object that's missing then or now" {
@@ -131,6 +127,6 @@ test "until a collection, it can link again to an object that was dropped" {
   (rope, b) = game.find_and_drop_rope()
   game.history.put_back(game.hero, b)
   game.history.collect([])
-  expect game.fields_of(game.hero) == [:number(3), :link(rope)]
-  expect game.fields_of(rope) == [:text("rope")]
+  expect fields_of(game.history, game.hero) == [:number(3), :link(rope)]
+  expect fields_of(game.history, rope) == [:text("rope")]
 }

@@ -2,25 +2,23 @@
 import bytes
 import codec
 import ../undoheap { Bookmark, History, ObjectId }
-import ./values { Value, load, save }
+import ./values { Value, held, hold, load, save }
 
-const nothing = Value.number(0)
-
-fn hold(edit history: History<Value>, value: Value) { history.set(history.root(), 0, value) }
-fn held(history: History<Value>) -> Value { history.get(history.root(), 0) }
+// The save in `first_format` has this in its empty fields.
+const blank = Value.number(0)
 
 data Game { history: History<Value>, torch: ObjectId, potion: ObjectId, a: Bookmark, b: Bookmark }
 
 // The root holds a torch at A, a potion at B, and nothing now.
 fn Game.new() -> Game {
-  var history = History<Value>.new([nothing])
+  var history = History<Value>.new([blank])
   torch = history.create([:text("torch")])
   hold(edit history, :link(torch))
   a = history.mark()
   potion = history.create([:text("potion")])
   hold(edit history, :link(potion))
   b = history.mark()
-  hold(edit history, nothing)
+  hold(edit history, blank)
   Game { history, torch, potion, a, b }
 }
 
@@ -31,7 +29,7 @@ test "a history, its ids and its bookmarks all come back from bytes" {
     else panic("they were just written")
 
   var loaded = load(save(game.history))
-  expect loaded.object_count == 3 and loaded.bookmarks() == [a, b] and held(loaded) == nothing
+  expect loaded.object_count == 3 and loaded.bookmarks() == [a, b] and held(loaded) == blank
   loaded.return_to(b)
   expect held(loaded) == :link(potion) and loaded.get(potion, 0) == :text("potion")
   loaded.return_to(a)
@@ -50,13 +48,13 @@ test "what a collection dropped isn't in the save, and stays refused" {
   for _ in 0..2 {
     expect loaded.return_to(game.b) fails :no_such_bookmark
     expect loaded.get(game.potion, 0) fails :no_such_object
-    expect loaded.create([nothing]) == game.history.create([nothing])
+    expect loaded.create([blank]) == game.history.create([blank])
     expect loaded.mark() == game.history.mark()
   }
 }
 
 test "a history can be saved during a visit to the past" {
-  var original = History<Value>.new([nothing])
+  var original = History<Value>.new([blank])
   marks = List.filled_by(3, moment => {
     hold(edit original, :number(moment + 1))
     original.mark()
@@ -83,7 +81,7 @@ test "an object with no fields that was created during a visit is saved too" {
 }
 
 test "an unlinked object is saved, and two loads go their own ways" {
-  var original = History<Value>.new([nothing])
+  var original = History<Value>.new([blank])
   rope = original.create([:text("rope")])
   saved = save(original)
   var first = load(saved), second = load(saved)
@@ -97,9 +95,9 @@ test "an unlinked object is saved, and two loads go their own ways" {
 }
 
 test "an object that went away and came back still does after loading" {
-  var original = History<Value>.new([nothing])
+  var original = History<Value>.new([blank])
   torch = original.create([:text("torch")])
-  marks = [Value.link(torch), nothing, :link(torch)].map(value => {
+  marks = [Value.link(torch), blank, :link(torch)].map(value => {
     hold(edit original, value)
     original.mark()
   })
@@ -154,7 +152,7 @@ test "the first reason that applies is the one that's reported" {
 }
 
 test "a save's size follows what's stored, and not objects times moments" {
-  var history = History<Value>.new([nothing])
+  var history = History<Value>.new([blank])
   items = List.filled_by(10_000, _ => history.create([:number(Int.min_value())]))
   hold(edit history, :links(items))
   for item in items {
@@ -176,7 +174,7 @@ fn history_with_every_part() -> History<Value> {
   var game = Game.new()
   edit history = game.history
   bag = history.create([:link(game.torch)])
-  marks = [Value.link(bag), nothing, :link(bag)].map(value => {
+  marks = [Value.link(bag), blank, :link(bag)].map(value => {
     hold(edit history, value)
     _ = history.create([])
     history.mark()

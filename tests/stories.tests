@@ -1,17 +1,12 @@
 // Short games that mix marking, going back and collecting, with exact counts along the way.
 import ../undoheap { History, ObjectId }
-import ./values { Value, load, save }
-
-const nothing = Value.number(0)
-
-fn hold(edit history: History<Value>, value: Value) { history.set(history.root(), 0, value) }
-fn held(history: History<Value>) -> Value { history.get(history.root(), 0) }
+import ./values { Value, held, hold, load, save }
 
 // The numbers of objects and of log entries.
 fn counts(history: History<Value>) -> (Int, Int) { (history.object_count, history.log_size()) }
 
 test "a visit to the past counts in the log until the next mark" {
-  var history = History<Value>.new([nothing])
+  var history = History<Value>.new([:nothing])
   hold(edit history, :number(1))
   a = history.mark()
   hold(edit history, :number(2))
@@ -43,7 +38,7 @@ test "an object whose creation was undone is stored until a collection, and its 
 }
 
 test "collecting in the past keeps the present, even if its bookmark is forgotten" {
-  var history = History<Value>.new([nothing])
+  var history = History<Value>.new([:nothing])
   torch = history.create([:text("torch")])
   hold(edit history, :link(torch))
   a = history.mark()
@@ -63,14 +58,14 @@ test "collecting in the past keeps the present, even if its bookmark is forgotte
 }
 
 test "rooms that link to each other are freed with the last moment that reaches them" {
-  var history = History<Value>.new([nothing])
-  (x, y, z) = (history.create([nothing]), history.create([nothing]), history.create([nothing]))
+  var history = History<Value>.new([:nothing])
+  (x, y, z) = (history.create([:nothing]), history.create([:nothing]), history.create([:nothing]))
   for (room, next) in [(x, y), (y, z), (z, y)] { history.set(room, 0, :link(next)) }
   hold(edit history, :link(x))
   a = history.mark()
   hold(edit history, :link(z))
   b = history.mark()
-  hold(edit history, nothing)
+  hold(edit history, :nothing)
   c = history.mark()
 
   history.collect([a, b, c])
@@ -86,10 +81,10 @@ test "rooms that link to each other are freed with the last moment that reaches 
 }
 
 test "a list that's added to and then cut keeps its tail only at the moments before the cut" {
-  var history = History<Value>.new([nothing])
+  var history = History<Value>.new([:nothing])
   var entries: List<ObjectId> = [history.root()]  // So the head is entry 1.
   for holder in 0..1000 {
-    entries.push(history.create([nothing]))
+    entries.push(history.create([:nothing]))
     history.set(entries[holder], 0, :link(entries[holder + 1]))
   }
 
@@ -98,7 +93,7 @@ test "a list that's added to and then cut keeps its tail only at the moments bef
   front = history.create([held(history)])
   hold(edit history, :link(front))
   b = history.mark()
-  history.set(entries[500], 0, nothing)
+  history.set(entries[500], 0, :nothing)
   c = history.mark()
 
   history.collect([a, b, c])
@@ -112,7 +107,7 @@ test "a list that's added to and then cut keeps its tail only at the moments bef
 }
 
 test "far returns log just the fields that differ, before and after loading" {
-  var history = History<Value>.new([nothing])
+  var history = History<Value>.new([:nothing])
   objects = List.filled_by(1000, _ => history.create([:number(0)]))
   hold(edit history, :links(objects))
   a = history.mark()

@@ -1,5 +1,5 @@
 import ../undoheap { History, ObjectId }
-import ./values { Value }
+import ./values { Value, fields_of }
 
 test "going back restores the values, and later bookmarks still work" {
   var history = History<Value>.new([:text("inn"), :number(10)])
@@ -72,10 +72,6 @@ test "a missing object is reported first, then a missing field, then a dangling 
   expect history.set(absent, 0, :link(absent)) fails :no_such_object
   expect history.set(history.root(), bad_field, :link(absent)) fails :no_such_field
   expect history.set(history.root(), 0, :link(absent)) fails :dangling_link
-}
-
-fn fields_of(history: History<Value>, id: ObjectId) -> List<Value> {
-  List.filled_by(history.field_count(id), field => copy history.get(id, field))
 }
 
 // The widths are on both sides of what the directory can hold, and of 8 and 16 bits.
