@@ -44,6 +44,25 @@ fn take_step(edit history: History<Value>, edit rng: random.Rng, edit ids: List<
   }
 }
 
+// Collects the history, and also a copy with no ranks, which has to trace the whole heap. They have
+// to agree. Returns the copy.
+fn collect_beside_whole_trace(
+  edit history: History<Value>,
+  keep: [Bookmark],
+  ids: [ObjectId],
+) -> History<Value> {
+  var whole = History { ..copy history, support: Support.new() }
+  history.collect(keep)
+  whole.collect(keep)
+  expect whole.slots.last_start == 0
+  expect whole.object_count == history.object_count and whole.log_size() == history.log_size()
+  for id in ids {
+    expect whole.slots.versions_of(id.slot) == history.slots.versions_of(id.slot)
+  }
+
+  whole
+}
+
 // Ranks run out after four billion links have been traced in all, which a long-lived history can
 // reach.
 test "a collection has the same result if the ranks ran out in the one before" (seed: u64) {
@@ -53,16 +72,7 @@ test "a collection has the same result if the ranks ran out in the one before" (
     for _ in 0..rng.below(20) { take_step(edit history, edit rng, edit ids) }
     share = [0.3, 0.9][rng.below(2)]
     keep = history.bookmarks().filter(_ => rng.chance(share))
-    var unranked = History { ..copy history, support: Support.new() }
-    history.collect(keep)
-    unranked.collect(keep)
-    expect unranked.slots.last_start == 0
-    expect unranked.object_count == history.object_count
-      and unranked.log_size() == history.log_size()
-    for id in ids {
-      expect unranked.slots.versions_of(id.slot) == history.slots.versions_of(id.slot)
-    }
-
+    unranked = collect_beside_whole_trace(edit history, keep, ids)
     if rng.chance(0.5) { history = unranked }
   }
 }
@@ -117,12 +127,6 @@ test "a trace that stops early has the same result as one of the whole heap" (se
     last = history.mark()
     share = [0.0, 0.8, 1.0][rng.below(3)]
     keep = history.bookmarks().filter(_ => rng.chance(share)) + [last]
-    var whole = History { ..copy history, support: Support.new() }
-    history.collect(keep)
-    whole.collect(keep)
-    expect whole.object_count == history.object_count and whole.log_size() == history.log_size()
-    for id in ids {
-      expect whole.slots.versions_of(id.slot) == history.slots.versions_of(id.slot)
-    }
+    _ = collect_beside_whole_trace(edit history, keep, ids)
   }
 }

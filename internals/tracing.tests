@@ -7,8 +7,12 @@ fn link(source: Int, target: Int, start: Int, end: Int) -> Link {
   Link { source: u32(source), target: u32(target), versions: span(start, end) }
 }
 
+fn graph_of(object_count: Size, links: [Link]) -> Graph {
+  Graph.new(object_count, visit => for each_link in links { visit(each_link) })
+}
+
 fn trace_versions(object_count: Size, links: [Link], all_versions: Span) -> Trace {
-  Graph.new(object_count, visit => for each_link in links { visit(each_link) }).trace(all_versions)
+  graph_of(object_count, links).trace(all_versions)
 }
 
 test "links that never existed together don't make a path" {
@@ -31,6 +35,15 @@ fn reachable_at(links: [Link], version: u32) -> Set<u32> {
   found
 }
 
+fn expect_same_as_searches(reachable_in: [VersionSet], links: [Link], version_count: Size) {
+  for version in 0..u32(version_count) {
+    expected = reachable_at(links, version)
+    for object, versions in reachable_in {
+      expect versions.has(version) == expected.has(u32(object))
+    }
+  }
+}
+
 test "it agrees with a separate search of each version" (seed: u32) {
   var rng = random.new(seed)
   object_count = rng.between(1, 20)
@@ -43,12 +56,7 @@ test "it agrees with a separate search of each version" (seed: u32) {
   })
 
   traced = trace_versions(object_count, links, span(0, version_count))
-  for version in 0..u32(version_count) {
-    expected = reachable_at(links, version)
-    for object, versions in traced.reachable_in {
-      expect versions.has(version) == expected.has(u32(object))
-    }
-  }
+  expect_same_as_searches(traced.reachable_in, links, version_count)
 }
 
 // Each version enters a chain of objects at a different one. With a plain stack or queue as the
@@ -176,13 +184,10 @@ test "a tangled list that's cut here and there agrees with a search of each vers
   var rng = random.new(seed)
   (size, version_count) = (rng.between(5, 25), rng.between(30, 100))
   links = reordered_list(size, 1, version_count, rng.chance(0.5)).filter(_ => rng.chance(0.95))
-  graph = Graph.new(size + 1, visit => for each_link in links { visit(each_link) })
+  graph = graph_of(size + 1, links)
   by_periods = graph.trace_by_periods(span(0, version_count)).reachable_in
   expect graph.trace(span(0, version_count)).reachable_in == by_periods
-  for version in 0..u32(version_count) {
-    expected = reachable_at(links, version)
-    for object, versions in by_periods { expect versions.has(version) == expected.has(u32(object)) }
-  }
+  expect_same_as_searches(by_periods, links, version_count)
 }
 
 test "objects that have equal sets in each period share a single set for both" {
@@ -259,7 +264,7 @@ test "a lasting link folds two objects together if it's from the root, the only 
   lasting = [(0, 1), (2, 1), (2, 3), (2, 4), (4, 2), (3, 5), (4, 5), (6, 0)]
   links = lasting.map(((source, target)) => link(source, target, 0, 2))
     + [link(1, 2, 0, 1), link(5, 4, 1, 2)]
-  graph = Graph.new(7, visit => for each_link in links { visit(each_link) })
+  graph = graph_of(7, links)
   grouping = graph.group(span(0, 2))
   expect grouping.groups == [0, 0, 1, 1, 1, 2, none]
   expect graph.fold(grouping).edges.size == 4
@@ -361,11 +366,8 @@ test "folding levels changes no version's objects, even with cuts and other ways
     links.push(link(rng.below(object_count), rng.below(object_count), 0, end))
   }
 
-  graph = Graph.new(object_count, visit => for each_link in links { visit(each_link) })
+  graph = graph_of(object_count, links)
   grouping = graph.group(period)
   unfolded = grouping.unfold(graph.fold(grouping).trace(period).reachable_in)
-  for version in 0..u32(version_count) {
-    expected = reachable_at(links, version)
-    for object, versions in unfolded { expect versions.has(version) == expected.has(u32(object)) }
-  }
+  expect_same_as_searches(unfolded, links, version_count)
 }
