@@ -14,8 +14,9 @@ part checking, collecting, meaning, saving, proofs/collecting
 import bytes { Bytes }
 import ./internals/coding { Reader, Writer }
 import ./internals/envelope
-import ./internals/journal { CellRange, Journal, Merge, batch_size, entries_are_apart, lookahead }
+import ./internals/journal { CellRange, Journal, Merge, entries_are_apart }
 import ./internals/links { LinkJoiner }
+import ./internals/prefetching { batch_size, lookahead }
 import ./internals/slots { Presence, Slots, are_distinct }
 import ./internals/support { Findings, Support, lasts_throughout }
 import ./internals/tracing { Link }

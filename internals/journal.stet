@@ -5,11 +5,13 @@
 // Restoring a version counts as writing its values, but that work waits for the next write or seal.
 // Until then, reads look in the log. So a visit to the past costs only what's read there.
 
-part merging, outline, proofs/journal, proofs/merging, proofs/shortcut, saving/journal, shortcut
+part merging, outline, proofs/journal, proofs/merging, proofs/shortcut
+part restoring, saving/journal, shortcut
 
 import ./coding { Reader, Writer }
 import ./envelope { LoadProblem }
 import ./landmarks { Landmarks }
+import ./prefetching { batch_size, lookahead }
 import ./versions { Span, Version, VersionSet, open_end }
 import ./window { Window }
 
@@ -19,6 +21,9 @@ const no_entry = -1
 // cell's value before it is. `owner` is the object that the cell is a field of.
 type Cell<T: Owned> { value: T, since: Version, previous: Int, owner: u32 }
 type Entry<T: Owned> { value: T, since: Version, previous: Int, cell: u32 }
+
+// The cells from start up to, but not including, end.
+pub data CellRange { start: u32, end: u32 }
 
 // The log has one segment for each sealed version, which holds the values that this version was
 // the last to have. So an entry's place in the log says where its span of versions ends.
@@ -120,6 +125,11 @@ pub fn Journal.present(self) -> Version { Version(@segment_starts.size) }
 pub fn Journal.cell_count(self) -> Size { @cells.size }
 pub fn Journal.owner_of(self, cell: u32) -> u32 { @cells[cell].owner }
 pub fn Journal.prefetch(self, cell: u32) { @cells.prefetch(cell) }
+
+// The present has no entries, so its segment is an empty one at the end of the log.
+fn Journal.segment_start(self, version: Version) -> Size {
+  if version == @present() { @log.size } else { @segment_starts[version] }
+}
 
 // The cell has to have a value in the version that was restored.
 pub inline fn Journal.get(self, cell: u32) -> read T {
@@ -316,198 +326,4 @@ fn Journal.drop_reverted_entries(edit self) {
 
   @log_peak = max(@log_peak, @log.size)
   @log.truncate(end)
-}
-
-// Gives the present a sealed version's values. They're logged like any other writes, so the
-// versions in between can still be restored.
-pub fn Journal.restore(edit self, version: Version) {
-  claim @has_past_of(old self)
-    and every cell in 0..@cells.size { identical(@shown(cell), @value_at(cell, version)) }
-  claim if (old self).is_sound() and version < @segment_starts.size { @is_sound() }
-
-  // A version that's in no gap has a value for every cell that an earlier one has.
-  if version >= @gaps_end {
-    while @postponed.last() is some(earlier) and earlier <= version {
-      invariant @postponed.is_prefix_of(old @postponed)
-
-      add_version(edit @canceled, earlier, @present())
-      @postponed.pop()
-    }
-  }
-
-  add_version(edit @postponed, version, @present())
-  @extend_landmarks()
-  @extend_outline()
-}
-
-// It leaves out the last segment, since sealing can still move those entries.
-inline fn Journal.extend_landmarks(edit self) {
-  @landmarks.extend_to(@segment_starts[@present() - 1], at => @log[at].cell)
-}
-
-// Only a version's last place in the list matters, so endless browsing needn't fill the memory.
-fn add_version(edit versions: List<Version>, version: Version, version_count: Size) {
-  claim versions.last() == version
-  claim every kept in versions { kept == version or (old versions).has(kept) }
-
-  versions.push(version)
-  if versions.size > 2 * version_count {
-    versions = Set.of(versions.reversed()).keys()
-    versions.reverse()
-  }
-}
-
-// For up to this many, it's always quicker to take them one at a time.
-const few_restores = 4
-
-// Carries out the postponed restores.
-fn Journal.catch_up(edit self) {
-  claim @postponed.is_empty() and @cells.size == old @cells.size
-  claim if (old self).is_sound() {
-    @is_sound()
-      and @has_past_of(old self)
-      and every cell in 0..@cells.size { @still_shows(old self, cell) }
-  }
-
-  last = @postponed.last() else return
-  earlier_count = @postponed.size - 1
-
-  // They're taken one at a time, until that has cost as much as reading the log would.
-  var allowance: Int = @distance_to(@postponed.min() else last)
-  for turn in 0..earlier_count {
-    invariant if (old self).is_sound() { @is_sound() and @has_past_of(old self) }
-
-    if allowance <= 0 and @postponed.size - turn > few_restores {
-      @restore_together(copy @postponed[turn..earlier_count])
-      break
-    }
-
-    allowance -= @restore_now(@postponed[turn])
-  }
-
-  _ = @restore_now(last)
-  @postponed.clear()
-}
-
-// Returns about how much work it took, as a number of entries read in a row.
-fn Journal.restore_now(edit self, version: Version) -> Int {
-  claim @cells.size == old @cells.size
-  claim if (old self).is_sound() {
-    @is_sound()
-      and @has_past_of(old self)
-      and every cell in 0..@cells.size { @is_back(cell, version) }
-  }
-
-  @earliest_restored = min(@earliest_restored, version)
-  route = @route_to(version)
-  if @distance_to(version) > near_distance { @leave_shortcut(version, route) }
-  for done, part in route.parts {
-    invariant if (old self).is_sound() {
-      @is_restoring(old self, version) and every at in 0..old @log.size {
-        if is_in(route.parts[..done], at) { @has_written(at, version) }
-      }
-    }
-
-    @restore_part(version, part)
-  }
-
-  route.parts.sum(part => lookup_cost + part.end - part.start)
-}
-
-fn Journal.restore_part(edit self, version: Version, part: Part) {
-  spec is_ready = (old self).is_sound()
-    and version < (old self).sealed_count()
-    and (old self).start_of(version) <= part.start
-
-  claim @cells.size == old @cells.size
-  claim if is_ready {
-    @is_restoring(old self, version)
-      and every at in part.start..part.end { @has_written(at, version) }
-  }
-
-  for at in part.start..part.end {
-    invariant if is_ready {
-      @is_restoring(old self, version)
-        and every done in part.start..at { @has_written(done, version) }
-    }
-
-    @prefetch_restored(at + lookahead, version)
-    entry = @log[at]
-    if entry.since <= version and entry.value != @cells[entry.cell].value {
-      cell = entry.cell
-      value = copy entry.value
-      @write(cell, value)
-    }
-  }
-}
-
-// Has the effect of restoring these versions in turn, but reads the log only twice. The first round
-// logs the values that get overwritten, so that the second can bring those back too.
-fn Journal.restore_together(edit self, versions: [Version]) {
-  claim @cells.size == old @cells.size
-  claim if (old self).is_sound() { @is_sound() and @has_past_of(old self) }
-
-  @earliest_restored = min(@earliest_restored, versions.min() else return)
-  for _ in 0..2 {
-    for (_, at) in @entries_by_turn(versions) {
-      entry = @log[at]
-      if entry.value != @cells[entry.cell].value { @write(entry.cell, copy entry.value) }
-    }
-  }
-}
-
-type Restore { version: Version, turn: Int }
-
-// Lists each entry that covers any of the versions, by the turn of the last one that it covers.
-fn Journal.entries_by_turn(self, versions: [Version]) -> List<(Int, Size)> {
-  var restores = List.filled_by(versions.size, turn => Restore { version: versions[turn], turn })
-  restores.sort_by_int(restore => restore.version)
-
-  // Of the restores so far, `latest` has each one whose turn is after those of all newer versions.
-  var latest = List<Restore>(), entries = List<(Int, Size)>()
-  for position, restore in restores {
-    while latest.last() is some(older) and older.turn < restore.turn { latest.pop() }
-    latest.push(restore)
-    next = restores.get(position + 1)?.version else @present()
-    for at in @segment_starts[restore.version]..@segment_start(next) {
-      first = latest.partition_point(other => other.version < @log[at].since)
-      if latest.get(first) is some(covered) { entries.push((covered.turn, at)) }
-    }
-  }
-
-  entries.sort_by_int(((turn, _)) => turn)
-  entries
-}
-
-// The number of entries that there would be if each restore had been carried out at once.
-pub fn Journal.log_size(self) -> Size {
-  versions = (@postponed + @canceled).sorted()
-  if versions.is_empty() { return @log.size }
-
-  // An entry that covers any of the versions covers the last one that isn't after its segment.
-  var unwritten = List<u32>()
-  for turn, version in versions {
-    parts = if versions.get(turn + 1) is some(next) {
-      @parts_to_read(@segment_starts[version], @segment_starts[next])
-    } else {
-      @route_to(version).parts
-    }
-
-    for part in parts {
-      for at in part.start..part.end {
-        @prefetch_restored(at + lookahead, version)
-        entry = @log[at]
-        if entry.since > version or @cells[entry.cell].since == @present() { continue }
-        if entry.value != @cells[entry.cell].value { unwritten.push(entry.cell) }
-      }
-    }
-  }
-
-  unwritten.sort_by_int(cell => cell)
-  unwritten.dedup()
-  @log.size + unwritten.size
-}
-
-fn Journal.prefetch_restored(self, at: Int, version: Version) {
-  if @log.get(at) is some(entry) and entry.since <= version { @cells.prefetch(entry.cell) }
 }

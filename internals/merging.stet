@@ -31,13 +31,6 @@ fn Merge.may_repeat(self, since: Version) -> Bool {
 const dropped: Version = 0
 const all_versions = VersionSet.of(Span { start: 0, end: open_end })
 
-// A collection jumps about in memory, so its loops ask for what they'll need this many passes
-// early.
-pub const lookahead = 64
-
-// It takes this many cells or objects at a time, which is few enough to stay in the cache.
-pub const batch_size = 512
-
 pub fn Journal.begin_merge(edit self, take window: Window) -> Merge<T> {
   spec is_ready =
     (old self).is_sound() and (old window).old_present() == (old self).sealed_count() < open_end
@@ -173,11 +166,6 @@ fn Journal.thin(edit self, window: Window) {
   @log.truncate(size)
 }
 
-// The present has no entries, so its segment is an empty one at the end of the log.
-fn Journal.segment_start(self, version: Version) -> Size {
-  if version == @present() { @log.size } else { @segment_starts[version] }
-}
-
 pub fn Journal.prefetch_entry(self, merge: Merge<T>, cell: u32) {
   @log.prefetch(max(@cells[cell].previous, merge.first_entry))
 }
@@ -198,9 +186,6 @@ pub fn Journal.prefetch_chains(self, merge: Merge<T>, cells: [u32]) {
 
 // Much more than this for each cell of a batch would push the first entries out of the cache again.
 const max_prefetch_depth = 64
-
-// Whether a restore of a version before this one has been carried out since the last collection.
-pub fn Journal.has_rewritten_before(self, version: Version) -> Bool { @earliest_restored < version }
 
 // Visits the values that a cell has in the window's kept versions, or in the last version that the
 // previous collection kept. They come newest first, each with the old number of its first version.
@@ -275,24 +260,6 @@ pub fn Journal.merge_cell(edit self, edit merge: Merge<T>, cell: u32, wanted: Ve
 fn Merge.note(edit self, cell: u32, wanted: VersionSet) {
   @wanted =
     proof_only(if cell < @wanted.size { @wanted.with_item_at(cell, some(wanted)) } else { @wanted })
-}
-
-// Whether restoring these versions, which have to be sorted, would add an entry for the cell.
-fn Journal.would_log(self, cell: u32, versions: [Version]) -> Bool {
-  if @cells[cell].since == @present() { return false }
-  var at = @cells[cell].previous
-  while at >= @segment_starts[versions[0]] {
-    entry = @log[at]
-    if versions.get(versions.partition_point(version => version < entry.since)) is some(version)
-        and @segment_starts[version] <= at
-        and entry.value != @cells[cell].value {
-      return true
-    }
-
-    at = entry.previous
-  }
-
-  false
 }
 
 // This leaves the cell linked to its last entry before the window, and `finish_merge` links the
@@ -441,9 +408,6 @@ pub fn Journal.finish_merge(edit self, take merge: Merge<T>) {
   proof if is_ready { finishing_is_sound(self, merge, staged) }
   Merge { .. } = take merge
 }
-
-// The cells from start up to, but not including, end.
-pub data CellRange { start: u32, end: u32 }
 
 // Removes the cells from this one on, which mustn't have any entries.
 pub fn Journal.truncate_cells(edit self, size: Size) {

@@ -16,30 +16,9 @@ type Shortcut {
 // The cell has no value again before this version.
 type Absence { until: Version, cell: u32 }
 
-// A return over this few entries just reads them, and leaves the shortcut for the next far one.
-const near_distance = 256
-
-// Finding one cell's entry takes about as long as reading this many in a row.
-const lookup_cost = 16
-
-fn Journal.distance_to(self, version: Version) -> Size { @log.size - @segment_starts[version] }
-
 // Without a shortcut, a return reads at most its distance, and the outline skips a cell's repeats.
 fn Journal.is_worth_looking_up(self, cell_count: Int, version: Version) -> Bool {
   lookup_cost * cell_count <= min(@distance_to(version), near_distance + @cells.size)
-}
-
-// The parts of the log that have all that restoring a version writes.
-type Route { parts: List<Part>, is_shortcut: Bool }
-
-fn Journal.route_to(self, version: Version) -> Route {
-  claim if @is_sound() { @is_route(result, version) }
-
-  if @distance_to(version) > near_distance and @take_shortcut(version) is some(entries) {
-    return Route { parts: entries.map(at => Part { start: at, end: at + 1 }), is_shortcut: true }
-  }
-
-  Route { parts: @parts_to_read(@segment_starts[version], @log.size), is_shortcut: false }
 }
 
 // Lists the first entries since the version of the cells that may differ from it. Returns none if

@@ -5,8 +5,9 @@ part proofs/slots, saving/presence, saving/slots
 import ./coding { Reader, Writer, u32_end }
 import ./directory { Directory }
 import ./envelope { LoadProblem }
-import ./journal { CellRange, lookahead }
+import ./journal { CellRange }
 import ./lineage { Lineage, only_older_objects_exist }
+import ./prefetching { lookahead }
 import ./timeline { Timeline }
 import ./versions { FirstHolders, Span, Splicer, Version, VersionSet, open_end }
 

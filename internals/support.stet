@@ -15,7 +15,7 @@
 part clearing
 
 import graph as graphs
-import ./journal { lookahead }
+import ./prefetching { lookahead }
 import ./tracing { Graph, Link }
 import ./versions { Span, Version, VersionSet, open_end }
 import ./window { Window }

@@ -104,9 +104,6 @@ fn Journal.load_since(self, edit input: Reader, previous: Int, latest: Version) 
   since
 }
 
-// The version whose values the present shows.
-pub fn Journal.shown_version(self) -> Version { @postponed.last() else @present() }
-
 // Visits all of a cell's values, in the way that `each_value` visits some.
 pub fn Journal.each_stored_value(self, cell: u32, visit: fn(T, Version)) {
   var at = @cells[cell].previous
