@@ -1,11 +1,9 @@
 // An array of cells, with a log of the values that were overwritten in them.
 //
 // Writes go to the present version. Sealing it fixes its values, and starts the next version.
-//
-// Restoring a version counts as writing its values, but that work waits for the next write or seal.
-// Until then, reads look in the log. So a visit to the past costs only what's read there.
+// restoring.stet brings a sealed version back, and merging.stet drops those that aren't kept.
 
-part merging, outline, proofs/journal, proofs/merging, proofs/shortcut
+part indexes, merging, outline, proofs/journal, proofs/merging, proofs/shortcut
 part restoring, saving/journal, shortcut
 
 import ./coding { Reader, Writer }
@@ -31,9 +29,7 @@ pub type Journal<T: Owned + Copy + Key> {
   cells: List<Cell<T>> = [],
   log: List<Entry<T>> = [],
   segment_starts: List<Size> = [],
-  landmarks: Landmarks = Landmarks.new(),
-  outline: List<Run> = [],
-  shortcut: Shortcut? = none,
+  indexes: Indexes = Indexes {},
   // A collection can leave a cell with no value in some versions, but only ones before this.
   gaps_end: Version = 0,
   // The version that was the present at the last collection.
@@ -42,6 +38,8 @@ pub type Journal<T: Owned + Copy + Key> {
   postponed: List<Version> = [],
   // Restores since the last seal that never will be, because a later one undid all their writes.
   canceled: List<Version> = [],
+  // The oldest version whose restore has been carried out since the last collection, if any has.
+  // That may have written to objects which no later version has, so the next one has to check.
   earliest_restored: Version = open_end,
   // The largest sizes that the two lists have had since they last gave memory back.
   cells_peak: Size = 0,
@@ -171,7 +169,7 @@ fn Journal.entry_for(self, cell: u32, version: Version) -> Size {
 
     at = @log[at].previous
     step_count += 1
-    if step_count == short_walk and @landmarks.first_from(cell, start) is some(landmark) {
+    if step_count == short_walk and @indexes.landmarks.first_from(cell, start) is some(landmark) {
       at = min(at, landmark)
     }
   }
@@ -240,7 +238,7 @@ pub fn Journal.put_back(edit self, cell: u32, version: Version) {
   }
 
   // Sampling takes time for all the other cells' entries too, so only a busy cell asks for it.
-  if @is_busy_since(cell, version) { @extend_landmarks() }
+  if @is_busy_since(cell, version) { @index_for_reading() }
   value = @get_at(cell, version)
   if value != @get(cell) { @set(cell, copy value) }
 }

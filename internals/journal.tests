@@ -60,11 +60,12 @@ test "putting back finds each value of a long past, and samples the log only for
   }
 
   journal.put_back(1, 0)
-  expect journal.values() == [999, 0] and journal.landmarks.first_from(0, 0) is none
+  expect journal.values() == [999, 0] and journal.indexes.landmarks.first_from(0, 0) is none
   for step in 0..1000 {
     version = step * 7 % 1000
     journal.put_back(0, Version(version))
-    expect journal.values() == [version, 0] and journal.landmarks.first_from(0, 0) is not none
+    expect journal.values() == [version, 0]
+      and journal.indexes.landmarks.first_from(0, 0) is not none
     if step % 3 == 0 { _ = journal.seal() }
   }
 }

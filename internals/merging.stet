@@ -42,12 +42,10 @@ pub fn Journal.begin_merge(edit self, take window: Window) -> Merge<T> {
   }
 
   @catch_up()
-  @shortcut = none
   @canceled.sort()
   @gaps_end = min(@gaps_end, window.start)  // The merge finds the later ones again.
   first_entry = @segment_start(window.start)
-  @landmarks.truncate(first_entry)
-  @outline.truncate(first_entry / block_size)
+  @indexes.forget_from(first_entry)
   changed_cells = @cells_changed_from(first_entry)
   has_long_chains = @log.size - first_entry > 2 * changed_cells.size
   prove if is_ready {
@@ -445,10 +443,9 @@ pub fn Journal.move_cell(edit self, from: u32, to: u32) {
     }
   }
 
-  @shortcut = none
   var at = @cells[from].previous
   @cells.swap(from, to)
-  if at != no_entry { @landmarks.move_cell(from, to) }
+  @indexes.move_cell(from, to, has_entries: at != no_entry)
   while at != no_entry {
     invariant if (old self).is_sound() { @is_relabeling(old self, from, to, at) }
 

@@ -10,24 +10,25 @@ const block_size = 32
 // log. One that only has entries whose `previous` is in the part can be skipped.
 type Run { first_block: Size, least_previous: Int }
 
-// It leaves out the last segment, since sealing can still move those entries.
 fn Journal.extend_outline(edit self) {
   claim if (old self).is_sound() { @is_sound() }
 
-  while @outline.size < @segment_starts[@present() - 1] / block_size { @outline.push(@next_run()) }
+  while @indexes.outline.size < @indexable_size() / block_size {
+    @indexes.outline.push(@next_run())
+  }
 }
 
 fn Journal.next_run(self) -> Run {
-  claim if @is_sound() { is_run(@log, result, @outline.size) }
+  claim if @is_sound() { is_run(@log, result, @indexes.outline.size) }
 
-  (block, start) = (@outline.size, @outline.size * block_size)
+  (block, start) = (@indexes.outline.size, @indexes.outline.size * block_size)
   var run = Run { first_block: block, least_previous: @log[start + block_size - 1].previous }
   for at in start..start + block_size {
     run.least_previous = min(run.least_previous, @log[at].previous)
   }
 
   while run.first_block > 0 {
-    earlier = @outline[run.first_block - 1]
+    earlier = @indexes.outline[run.first_block - 1]
     if run.first_block - earlier.first_block != block + 1 - run.first_block { break }
     run = Run { ..earlier, least_previous: min(earlier.least_previous, run.least_previous) }
   }
@@ -53,7 +54,7 @@ fn Journal.parts_to_read(self, start: Size, end: Size) -> List<Part> {
     }
 
     block = (at - 1) / block_size
-    if @outline.get(block) is some(run) and run.least_previous >= start {
+    if @indexes.outline.get(block) is some(run) and run.least_previous >= start {
       if at < part_end { parts.push(Part { start: at, end: part_end }) }
       at = run.first_block * block_size
       part_end = at

@@ -1,4 +1,15 @@
 // Restoring a version, which is the journal's share of a return.
+//
+// A restore counts as writing the version's values, but that work waits for the next write, seal or
+// merge. So a visit to the past costs only what's read there.
+//
+// 1. `restore` postpones it, and cancels any earlier ones whose writes it would undo. Until it's
+//    carried out, `get` looks in the log, and `log_size` counts the entries that it would add.
+// 2. `catch_up` carries out the postponed ones in turn, by `restore_now`. If that's taking longer
+//    than reading the log would, `restore_together` does the rest, apart from the last.
+// 3. `route_to` chooses which entries to read for one restore, and `log_size` asks it too.
+//
+// indexes.stet says which index of the log serves each of these.
 
 part of journal
 
@@ -20,13 +31,7 @@ pub fn Journal.restore(edit self, version: Version) {
   }
 
   add_version(edit @postponed, version, @present())
-  @extend_landmarks()
-  @extend_outline()
-}
-
-// It leaves out the last segment, since sealing can still move those entries.
-inline fn Journal.extend_landmarks(edit self) {
-  @landmarks.extend_to(@segment_starts[@present() - 1], at => @log[at].cell)
+  @index_for_restoring()
 }
 
 // Only a version's last place in the list matters, so endless browsing needn't fill the memory.

@@ -30,7 +30,7 @@ fn Journal.take_shortcut(self, version: Version) -> List<Size>? {
     }
   }
 
-  shortcut = try @shortcut
+  shortcut = try @indexes.shortcut
   if shortcut.absent.size > @log.size { return none }
   (from, to) = (@segment_starts[shortcut.version], @segment_starts[version])
   arrived = shortcut.absent[shortcut.count_absent_in(version)..].map(absence => absence.cell)
@@ -77,7 +77,7 @@ fn Shortcut.count_absent_in(self, version: Version) -> Size {
 fn Journal.leave_shortcut(edit self, version: Version, route: Route) {
   claim if (old self).is_sound() and (old self).is_route(route, version) { @is_sound() }
 
-  var last = @shortcut.take()
+  var last = @indexes.shortcut.take()
   var (changed, gone) = @differences(version, route.parts) else return
   var absent = List<Absence>()
   if route.is_shortcut and edit last is some(taken) {
@@ -87,7 +87,7 @@ fn Journal.leave_shortcut(edit self, version: Version, route: Route) {
   }
 
   add_absences(edit absent, gone)
-  @shortcut = Shortcut { version, sealed: @present() - 1, changed, absent }
+  @indexes.shortcut = Shortcut { version, sealed: @present() - 1, changed, absent }
 }
 
 // Of the cells with a first entry in these parts, lists those that may not have that value in the

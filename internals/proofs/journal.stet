@@ -54,7 +54,7 @@ spec fn Journal.has_separate_spans(self) -> Bool {
 spec fn Journal.has_landmarks_before(self, end: Int) -> Bool {
   every cell: u32 {
     every at: Size {
-      if @landmarks.has(cell, at) { at < min(end, @log.size) and @log[at].cell == cell }
+      if @indexes.landmarks.has(cell, at) { at < min(end, @log.size) and @log[at].cell == cell }
     }
   }
 }

@@ -8,11 +8,13 @@ spec fn Journal.is_ready_for(self, window: Window) -> Bool {
     and window.old_present() == @sealed_count()
     and @has_landmarks_before(@start_of(window.start))
     and @has_outline_before(@start_of(window.start))
-    and @shortcut is none
+    and @indexes.shortcut is none
 }
 
 spec fn Journal.has_indexes_of(self, other: Journal<T>) -> Bool {
-  identical(@landmarks, other.landmarks) and @outline == other.outline and @shortcut is none
+  identical(@indexes.landmarks, other.indexes.landmarks)
+    and @indexes.outline == other.indexes.outline
+    and @indexes.shortcut is none
 }
 
 spec fn Merge.is_sound(self) -> Bool {

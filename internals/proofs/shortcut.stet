@@ -8,7 +8,8 @@ spec fn Journal.is_first(self, at: Int, start: Int) -> Bool {
 }
 
 spec fn Journal.has_outline_before(self, end: Int) -> Bool {
-  @outline.size * block_size <= end and every block, run in @outline { is_run(@log, run, block) }
+  @indexes.outline.size * block_size <= end
+    and every block, run in @indexes.outline { is_run(@log, run, block) }
 }
 
 spec fn is_run<T: Owned>(log: [Entry<T>], run: Run, last_block: Int) -> Bool {
@@ -53,7 +54,7 @@ spec fn is_listed(absent: [Absence], cell: Int, version: Int) -> Bool {
 // Each cell's first value since the shortcut's version is also its value in the sealed one, unless
 // the shortcut lists the cell.
 spec fn Journal.has_true_shortcut(self) -> Bool {
-  if @shortcut is some(shortcut) {
+  if @indexes.shortcut is some(shortcut) {
     shortcut.version <= shortcut.sealed < @sealed_count()
       and are_ordered(shortcut.absent)
       and every at, entry in @log {
@@ -77,9 +78,11 @@ spec fn Journal.is_settled(self, at: Int) -> Bool {
 // Restoring the version needn't write this entry, and the next shortcut needn't add it.
 spec fn Journal.can_pass_over(self, at: Int, version: Int) -> Bool {
   @is_settled(at)
-    or (0 <= at < @log.size and @shortcut is some(shortcut) and any absence in shortcut.absent {
-      absence.cell == @log[at].cell and version < absence.until <= @log[at].since
-    })
+    or (0 <= at < @log.size
+      and @indexes.shortcut is some(shortcut)
+      and any absence in shortcut.absent {
+        absence.cell == @log[at].cell and version < absence.until <= @log[at].since
+      })
 }
 
 spec fn Journal.is_route(self, route: Route, version: Int) -> Bool {

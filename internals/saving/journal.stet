@@ -59,7 +59,7 @@ pub fn Journal.load(
   journal.postponed = input.list_below(present)
   journal.canceled = input.list_below(present)
   journal.gaps_end = input.below(Int(present) + 1)
-  if not journal.postponed.is_empty() { journal.extend_landmarks() }
+  if not journal.postponed.is_empty() { journal.index_for_reading() }
   journal
 }
 
