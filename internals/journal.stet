@@ -133,15 +133,12 @@ fn Journal.segment_start(self, version: Version) -> Size {
 pub inline fn Journal.get(self, cell: u32) -> read T {
   claim if @is_sound() and @shown(cell) is some(value) { identical(result, value) }
 
-  if @postponed.last() is some(version) and version < @cells[cell].since {
-    return @log[@entry_for(cell, version)].value
-  }
-
+  if @postponed.last() is some(version) { return @get_at(cell, version) }
   @cells[cell].value
 }
 
 // The cell has to have a value in this sealed version.
-pub fn Journal.get_at(self, cell: u32, version: Version) -> read T {
+pub inline fn Journal.get_at(self, cell: u32, version: Version) -> read T {
   claim if @is_sound() and @value_at(cell, version) is some(value) { identical(result, value) }
 
   if version < @cells[cell].since { return @log[@entry_for(cell, version)].value }

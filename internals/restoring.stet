@@ -138,20 +138,40 @@ fn Journal.restore_part(edit self, version: Version, part: Part) {
       and every at in part.start..part.end { @has_written(at, version) }
   }
 
-  for at in part.start..part.end {
+  var rest = copy part
+  while @first_to_write(version, rest, _ => true) is some(at) {
+    invariant rest.end == part.end and part.start <= rest.start
     invariant if is_ready {
       @is_restoring(old self, version)
-        and every done in part.start..at { @has_written(done, version) }
+        and every done in part.start..rest.start { @has_written(done, version) }
     }
 
-    @prefetch_restored(at + lookahead, version)
-    entry = @log[at]
-    if entry.since <= version and entry.value != @cells[entry.cell].value {
-      cell = entry.cell
-      value = copy entry.value
-      @write(cell, value)
-    }
+    (cell, value) = (@log[at].cell, copy @log[at].value)
+    @write(cell, value)
+    rest.start = at + 1
   }
+}
+
+// The part's first entry that restoring the version would write back to its cell. Comparing values
+// can be slow, so it first passes over the cells that don't matter to the caller.
+inline fn Journal.first_to_write(
+  self,
+  version: Version,
+  part: Part,
+  matters: fn(Cell<T>) -> Bool,
+) -> Size? {
+  for at in part.start..part.end {
+    if @log.get(at + lookahead) is some(coming) and coming.since <= version {
+      @cells.prefetch(coming.cell)
+    }
+
+    entry = @log[at]
+    if entry.since > version { continue }
+    cell = @cells[entry.cell]
+    if matters(cell) and entry.value != cell.value { return at }
+  }
+
+  none
 }
 
 // Has the effect of restoring these versions in turn, but reads the log only twice. The first round
@@ -207,11 +227,11 @@ pub fn Journal.log_size(self) -> Size {
     }
 
     for part in parts {
-      for at in part.start..part.end {
-        @prefetch_restored(at + lookahead, version)
-        entry = @log[at]
-        if entry.since > version or @cells[entry.cell].since == @present() { continue }
-        if entry.value != @cells[entry.cell].value { unwritten.push(entry.cell) }
+      // A cell that the present has written already has its entry.
+      var rest = copy part
+      while @first_to_write(version, rest, cell => cell.since != @present()) is some(at) {
+        unwritten.push(@log[at].cell)
+        rest.start = at + 1
       }
     }
   }
@@ -219,10 +239,6 @@ pub fn Journal.log_size(self) -> Size {
   unwritten.sort_by_int(cell => cell)
   unwritten.dedup()
   @log.size + unwritten.size
-}
-
-fn Journal.prefetch_restored(self, at: Int, version: Version) {
-  if @log.get(at) is some(entry) and entry.since <= version { @cells.prefetch(entry.cell) }
 }
 
 // Whether restoring these versions, which have to be sorted, would add an entry for the cell.
