@@ -89,7 +89,7 @@ fn History.merge_fields(edit self, objects: [u32], edit merge: Merge<V>) {
   var batch_cells = List<u32>()
   for first in 0..objects.size by batch_size {
     batch = objects[first..].first_items(batch_size)
-    @list_cells(batch, edit batch_cells)
+    @slots.list_cells(batch, edit batch_cells)
     for cell in batch_cells { @fields.prefetch(cell) }
     @fields.prefetch_chains(merge, batch_cells)
     for at in first..first + batch.size {
@@ -190,92 +190,68 @@ fn History.move_object(edit self, slot: u32, start: u32) {
   @slots.move_cells(slot, start)
 }
 
-// The lists are for one batch, and are kept to save allocating them.
-type Scanner {
-  scanned_count: Size = 0,
-  cells: List<u32> = [],
-  joiner: LinkJoiner = LinkJoiner.new(),
-  links: List<Link> = [],
-}
-
 // Finds the versions that reach each object that may have come or gone in the window.
 fn History.trace(edit self, merge: Merge<V>) -> Findings {
   tested claim @can_rely_on(result, merge.window)
 
-  var scanner = Scanner {}
-  @support.begin_trace(@slots.count())
-  if @support.has_base() {
-    for batch in merge.changed_cells.chunks(batch_size) {
-      @read_values(merge, batch, edit scanner.joiner)
-      @list_links(edit scanner, link => not lasts_throughout(link.versions))
-      @support.add_changed_links(scanner.links, merge.window)
-    }
-  } else {
-    var changed = List<Link>()
-    while @scan_objects(merge, edit scanner) {
-      @support.rank_by_lasting_links(scanner.links, edit changed)
-    }
+  asked = @objects_to_review(merge)
+  var cells = List<u32>(), joiner = LinkJoiner.new()  // Every batch reuses their memory.
+  @support.trace(
+    merge.window,
+    @slots.count(),
+    asked,
+    visit => each_changed_link(@fields, merge, visit),
+    (objects, visit) => {
+      @slots.list_cells(objects, edit cells)
+      each_link_in(@fields, merge, cells, edit joiner, visit)
+    },
+  )
+}
 
-    @support.add_changed_links(changed, merge.window)
-  }
-
-  while @scan_objects(merge, edit scanner) {
-    @support.add_suspects_links(scanner.links, merge.window)
-    @support.try_to_clear_waiting(scanner.scanned_count, merge.window)
-  }
+// The objects that the later steps have to work on, whatever the trace finds.
+fn History.objects_to_review(self, merge: Merge<V>) -> List<u32> {
+  var objects = copy @slots.recent
 
   // Even an object that's been gone for a long time can be written to, by going back to it.
-  var asked = copy @slots.recent
   if @fields.has_rewritten_before(merge.window.start) {
     for cell in merge.changed_cells {
       owner = @fields.owner_of(cell)
-      if not @support.is_ranked(owner) { asked.push(owner) }
+      if not @support.is_ranked(owner) { objects.push(owner) }
     }
 
-    asked.sort_by_int(slot => slot)
-    asked.dedup()
+    objects.sort_by_int(slot => slot)
+    objects.dedup()
   }
 
-  @support.finish_trace(merge.window, asked)
+  objects
 }
 
-// Lists the links of the next objects that are to be scanned. Returns false if there are none.
-fn History.scan_objects(self, merge: Merge<V>, edit scanner: Scanner) -> Bool {
-  batch = @support.to_scan[scanner.scanned_count..].first_items(batch_size)
-  scanner.scanned_count += batch.size
-  @list_cells(batch, edit scanner.cells)
-  @read_values(merge, scanner.cells, edit scanner.joiner)
-  @list_links(edit scanner, _ => true)
-  not batch.is_empty()
-}
-
-fn History.list_cells(self, objects: [u32], edit cells: List<u32>) {
-  cells.clear()
-  for slot in objects { @slots.prefetch(slot) }
-  for slot in objects {
-    own = @slots.cells_of(slot)
-    for cell in own.start..own.end { cells.push(cell) }
+fn each_changed_link<V: Linked>(fields: Journal<V>, merge: Merge<V>, visit: fn(Link)) {
+  var joiner = LinkJoiner.new()
+  for cells in merge.changed_cells.chunks(batch_size) {
+    each_link_in(fields, merge, cells, edit joiner, visit)
   }
 }
 
-fn History.read_values(self, merge: Merge<V>, cells: [u32], edit joiner: LinkJoiner) {
-  @fields.prefetch_chains(merge, cells)
-  for cell in cells.first_items(lookahead) { @fields.prefetch(cell) }
+// Visits the links that a batch of cells have had in the window.
+fn each_link_in<V: Linked>(
+  fields: Journal<V>,
+  merge: Merge<V>,
+  cells: [u32],
+  edit joiner: LinkJoiner,
+  visit: fn(Link),
+) {
+  fields.prefetch_chains(merge, cells)
+  for cell in cells.first_items(lookahead) { fields.prefetch(cell) }
   for at, cell in cells {
-    if cells.get(at + lookahead) is some(coming) { @fields.prefetch(coming) }
-    if cells.get(at + lookahead / 2) is some(coming) { @fields.prefetch_entry(merge, coming) }
-    source = @fields.owner_of(cell)
-    @fields.each_value(merge, cell, (value, since) => {
+    if cells.get(at + lookahead) is some(coming) { fields.prefetch(coming) }
+    if cells.get(at + lookahead / 2) is some(coming) { fields.prefetch_entry(merge, coming) }
+    source = fields.owner_of(cell)
+    fields.each_value(merge, cell, (value, since) => {
       value.each_link(target => joiner.add_link(target.slot))
       joiner.end_value(source, since)
     })
   }
-}
 
-fn History.list_links(self, edit scanner: Scanner, is_wanted: fn(Link) -> Bool) {
-  scanner.links.clear()
-  scanner.joiner.drain(link => if is_wanted(link) {
-    @support.prefetch(link)
-    scanner.links.push(link)
-  })
+  joiner.drain(visit)
 }

@@ -18,7 +18,7 @@ import ./internals/journal { CellRange, Journal, Merge, entries_are_apart }
 import ./internals/links { LinkJoiner }
 import ./internals/prefetching { batch_size, lookahead }
 import ./internals/slots { Presence, Slots, are_distinct }
-import ./internals/support { Findings, Support, lasts_throughout }
+import ./internals/support { Findings, Support }
 import ./internals/tracing { Link }
 import ./internals/versions { Span, Version }
 import ./internals/window { Window }

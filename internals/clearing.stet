@@ -14,29 +14,52 @@ const first_try_factor = 4
 const few_links = 64
 const try_factor = 8
 
+// The next try comes when the suspects have this many links.
+type TrySchedule { due_at: Int }
+
+fn TrySchedule.new(changed_count: Size) -> TrySchedule {
+  TrySchedule { due_at: first_try_factor * changed_count + few_links }
+}
+
+// Whether a try is due. If it is, this schedules the next.
+fn TrySchedule.take_turn(edit self, link_count: Size) -> Bool {
+  if link_count < @due_at { return false }
+  @due_at = try_factor * link_count
+  true
+}
+
 // A link to a suspect, between nodes. If its source hasn't been scanned, that's the steady node.
 type Approach { link: Link, source_rank: Rank }
 
-data NewRank { object: u32, rank: Rank }
+// The rank that an object on a path to a cleared suspect has to get.
+data GapRank { object: u32, rank: Rank }
 
-// Call it after each `add_suspects_links`. It may shorten `to_scan` to those that have been
-// scanned.
-pub fn Support.try_to_clear_waiting(edit self, scanned_count: Size, window: Window) {
-  if not @has_base() or window.new_present() == 0 or @links.size < @next_try { return }
-  @next_try = try_factor * @links.size
-  if scanned_count > @standings.size / 4 { return }  // It could no longer save much.
+// Clears all the waiting suspects, which leaves none to scan. Returns none if it can't.
+fn Support.clear_waiting(edit self, edit suspects: Suspects, window: Window) -> List<GapRank>? {
+  if not @has_base() or window.new_present() == 0 { return none }
+  scanned_count = suspects.queue.scanned_count
+  if scanned_count > @standings.size / 4 { return none }  // It could no longer save much.
 
-  // With a base, the objects to scan are just the suspects, so the first ones have the first nodes.
-  waiting = @suspects[scanned_count..]
-  if waiting.is_empty() or not waiting.all(object => @is_ranked(object)) { return }
-  @low_ranks = @ranks_that_clear_waiting(scanned_count, window) else return
-  for object in @suspects.split_off(scanned_count) { @standings[object].node = steady }
-  @to_scan.truncate(scanned_count)
+  waiting = suspects.queue.waiting()
+  if waiting.is_empty() or not waiting.all(object => @is_ranked(object)) { return none }
+  gap_ranks = try @ranks_that_clear_waiting(suspects, window)
+  for object in waiting { @standings[object].node = steady }
+  suspects.queue.objects.truncate(scanned_count)
+  gap_ranks
 }
 
-fn Support.ranks_that_clear_waiting(self, scanned_count: Size, window: Window) -> List<NewRank>? {
-  var approaches = @approaches(scanned_count)
-  ceilings = try @ceilings(approaches, scanned_count)
+// A steady object may be ranked above one of these, so its link can't be counted as a support.
+fn Support.rank_in_gaps(edit self, gap_ranks: [GapRank]) {
+  for gap_rank in gap_ranks {
+    edit standing = @standings[gap_rank.object]
+    standing = Standing { rank: gap_rank.rank, other_links: standing.supports }
+  }
+}
+
+fn Support.ranks_that_clear_waiting(self, suspects: Suspects, window: Window) -> List<GapRank>? {
+  scanned_count = suspects.queue.scanned_count
+  var approaches = @approaches(suspects)
+  ceilings = try @ceilings(suspects, approaches)
   approaches.retain(
     approach => approach.link.source != steady
       or approach.source_rank < ceilings[approach.link.target]
@@ -45,66 +68,68 @@ fn Support.ranks_that_clear_waiting(self, scanned_count: Size, window: Window) -
   graph = Graph.new(ceilings.size, visit => for approach in approaches { visit(approach.link) })
   base = window.new_present() - 1
   order = graph.breadth_first(base)
-  if order.count(node => node > scanned_count) < @suspects.size - scanned_count { return none }
+  if order.count(node => node > scanned_count) < suspects.count() - scanned_count { return none }
   approaches.retain(approach => approach.link.versions.has(base))
-  ranks = try @spread_ranks(order, approaches, ceilings, scanned_count)
+  ranks = try suspects.spread_ranks(order, approaches, ceilings)
 
   throughout = VersionSet.of(window.span())
   traced = graph.trace(window.span()).reachable_in
   if traced[scanned_count + 1..].all(versions => versions == throughout) { ranks } else { none }
 }
 
-fn Support.approaches(self, scanned_count: Size) -> List<Approach> {
-  @links.filter_map(link => {
+fn Support.approaches(self, suspects: Suspects) -> List<Approach> {
+  suspects.links.filter_map(link => {
     (source, target) = (@standings[link.source], @standings[link.target])
     if target.node == steady { return none }
-    node = if source.node <= scanned_count { source.node } else { steady }
+    node = if source.node <= suspects.queue.scanned_count { source.node } else { steady }
     Approach { link: Link { ..link, source: node, target: target.node }, source_rank: source.rank }
   })
 }
 
 // For each node, the lowest rank of a waiting suspect that it leads to. That's `unranked` if it
 // leads to none, since a path through it is then of no use.
-fn Support.ceilings(self, approaches: [Approach], scanned_count: Size) -> List<Rank>? {
+fn Support.ceilings(self, suspects: Suspects, approaches: [Approach]) -> List<Rank>? {
+  scanned_count = suspects.queue.scanned_count
   pairs = approaches.map(approach => (Int(approach.link.source), Int(approach.link.target)))
-  graph = try graphs.Graph.from_edges(@suspects.size + 1, pairs)
-  var waiting = List.filled_by(@suspects.size - scanned_count, at => scanned_count + 1 + at)
-  waiting.sort_by_int(node => @rank_of_node(node))
+  graph = try graphs.Graph.from_edges(suspects.count() + 1, pairs)
+  var waiting = List.filled_by(suspects.count() - scanned_count, at => scanned_count + 1 + at)
+  waiting.sort_by_int(node => @rank_of_node(suspects, node))
 
   // allow(slow-guard): it looks once at each waiting suspect, as the sort has.
   graph.first_goal(waiting).map(goal => {
-    if goal is some(at) { @rank_of_node(waiting[at]) } else { unranked }
+    if goal is some(at) { @rank_of_node(suspects, waiting[at]) } else { unranked }
   })
 }
 
-fn Support.rank_of_node(self, node: Int) -> Rank { @standings[@suspects[node - 1]].rank }
+fn Support.rank_of_node(self, suspects: Suspects, node: Int) -> Rank {
+  @standings[suspects.object_of(node)].rank
+}
 
 // Ranks the objects on a shortest path to each waiting suspect, evenly between its two ends. It
 // takes the base's links, and the nodes that those lead to, nearest first.
 //
 // Returns none unless the gaps are at least as wide as the path is long. Suspicion then spreads to
 // where there's more room, so that many additions at one place seldom need a long path.
-fn Support.spread_ranks(
+fn Suspects.spread_ranks(
   self,
   order: [u32],
   approaches: [Approach],
   ceilings: [Rank],
-  scanned_count: Size,
-) -> List<NewRank>? {
+) -> List<GapRank>? {
   holders = nearest_holders(order, approaches, ceilings.size)
 
   // The most links from each node to a waiting suspect, if it's on a path to any.
   var heights = List<Int?>.filled(ceilings.size, none)
   for node in reverse order[1..] {
-    if node > scanned_count { heights[node] = 0 }
+    if node > @queue.scanned_count { heights[node] = 0 }
     height = heights[node] else continue
     holder = holders[node].link.source
     heights[holder] = max(heights[holder] else 0, height + 1)
   }
 
-  var ranks = List.filled(ceilings.size, unranked), new_ranks = List<NewRank>()
+  var ranks = List.filled(ceilings.size, unranked), gap_ranks = List<GapRank>()
   for node in order[1..] {
-    if node > scanned_count { continue }
+    if node > @queue.scanned_count { continue }
     height = heights[node] else continue
     holder = holders[node]
     floor = if holder.link.source == steady {
@@ -116,10 +141,10 @@ fn Support.spread_ranks(
     gap = (ceilings[node] - floor) / (height + 1)
     if gap < height { return none }
     ranks[node] = floor + gap
-    new_ranks.push(NewRank { object: @suspects[node - 1], rank: ranks[node] })
+    gap_ranks.push(GapRank { object: @object_of(node), rank: ranks[node] })
   }
 
-  new_ranks
+  gap_ranks
 }
 
 // For each node in the order, its link from the earliest one.

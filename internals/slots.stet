@@ -87,8 +87,18 @@ pub fn Slots.new() -> Slots {
 
 pub fn Slots.count(self) -> Size { @slots.size }
 pub fn Slots.cells_of(self, index: u32) -> CellRange { @slots[index].cells }
-pub fn Slots.prefetch(self, index: u32) { @slots.prefetch(index) }
+fn Slots.prefetch(self, index: u32) { @slots.prefetch(index) }
 pub fn Slots.generation_of(self, index: u32) -> u32 { @slots[index].generation }
+
+// Replaces the list's items with these objects' cells.
+pub fn Slots.list_cells(self, objects: [u32], edit cells: List<u32>) {
+  cells.clear()
+  for index in objects { @prefetch(index) }
+  for index in objects {
+    own = @cells_of(index)
+    for cell in own.start..own.end { cells.push(cell) }
+  }
+}
 
 // Returns the cells of the slot's object, if that's of this generation and exists at present.
 pub inline fn Slots.find(self, index: u32, generation: u32) -> CellRange? {
