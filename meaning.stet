@@ -107,7 +107,7 @@ pub spec fn History.is_sound(self) -> Bool { @has_sound_parts() and @has_ordered
 spec fn History.has_sound_parts(self) -> Bool {
   @fields.is_sound()
     and @slots.is_sound()
-    and @slots.present() == @present() < max_count
+    and @slots.sealed_count() == @present() < max_count
     and @owns_its_cells()
     and @has_all_values()
 }

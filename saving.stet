@@ -50,7 +50,7 @@ pub fn History.load(saved: [u8], read_value: fn([u8]) -> V?) -> History<V> fails
   first_fresh = Version(kept_marks.size)
   (slots, twins) = Slots.load(edit input, first_fresh)
   owners = slots.owners_of_cells(input.count()) else fail :damaged
-  fields = Journal<V>.load(edit input, owners, first_fresh, slots.sealed_count(), read_value)
+  fields = Journal<V>.load(edit input, owners, first_fresh, slots.present(), read_value)
   if not input.is_at_end() { fail :damaged }
 
   history = History {

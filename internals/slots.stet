@@ -23,8 +23,9 @@ type Lifetime = young(u32) | traced(VersionSet)
 // freed from this slot.
 pub type Slot { pub readonly cells: CellRange, pub readonly generation: u32, lifetime: Lifetime }
 
-// What decides which objects a version has, if it was sealed since the last collection.
-type FreshVersion { origin: Version, tip: u32 }
+// Says which objects a moment has: the traced ones that were reachable in its origin, and the young
+// ones that the lineage has at its tip.
+type Roster { origin: Version, tip: u32 }
 
 pub type Slots {
   pub readonly slots: List<Slot> = [],
@@ -36,28 +37,29 @@ pub type Slots {
   // to be absent from those, and from every later moment that's built on one of them. A moment's
   // origin is the version of the last collection that it's built on.
   present_origin: Version = 0,
-  fresh_versions: List<FreshVersion> = [],
+  // The rosters of the versions that were sealed since the last collection, from `first_fresh` on.
+  fresh_rosters: List<Roster> = [],
   pub readonly first_fresh: Version = 0,
   // The objects that are young, or that came or went after the last window's start.
   pub readonly recent: List<u32> = [],
   pub readonly last_start: Version = 0,
 }
 
-// The present counts as the version after the last sealed one.
-pub spec fn Slots.present(self) -> Int { @first_fresh + @fresh_versions.size }
+pub spec fn Slots.sealed_count(self) -> Int { @first_fresh + @fresh_rosters.size }
 
-spec fn Slots.moment_of(self, version: Int) -> FreshVersion {
-  if 0 <= version < @first_fresh { return FreshVersion { origin: Version(version), tip: 0 } }
-  @fresh_versions.get(version - @first_fresh)
-    else FreshVersion { origin: @present_origin, tip: @lineage.tip }
+// The present counts as the version after the last sealed one.
+spec fn Slots.roster_at(self, version: Int) -> Roster {
+  if 0 <= version < @first_fresh { return Roster { origin: Version(version), tip: 0 } }
+  @fresh_rosters.get(version - @first_fresh)
+    else Roster { origin: @present_origin, tip: @lineage.tip }
 }
 
 // Whether the slot's object exists in a version.
 pub spec fn Slots.exists_at(self, index: Int, version: Int) -> Bool {
   opaque
   0 <= index < @slots.size and match @slots[index].lifetime {
-    :young(number) => @lineage.had(@moment_of(version).tip, number)
-    :traced(versions) => versions.holds(@moment_of(version).origin)
+    :young(number) => @lineage.had(@roster_at(version).tip, number)
+    :traced(versions) => versions.holds(@roster_at(version).origin)
   }
 }
 
@@ -70,7 +72,7 @@ pub spec fn Slots.has_issued(self, index: Int, generation: Int) -> Bool {
 
 pub spec fn Slots.has_past_of(self, earlier: Slots) -> Bool {
   every index: u32 {
-    every version in 0..earlier.present() {
+    every version in 0..earlier.sealed_count() {
       @exists_at(index, version) == earlier.exists_at(index, version)
     }
   }
@@ -80,15 +82,24 @@ pub fn Slots.new() -> Slots {
   claim result.is_sound()
     and result.slots.is_empty()
     and result.first_fresh == 0
-    and result.present() == 0
+    and result.sealed_count() == 0
 
   Slots {}
 }
 
+pub fn Slots.present(self) -> Version { Version(@fresh_rosters.size + @first_fresh) }
 pub fn Slots.count(self) -> Size { @slots.size }
 pub fn Slots.cells_of(self, index: u32) -> CellRange { @slots[index].cells }
 fn Slots.prefetch(self, index: u32) { @slots.prefetch(index) }
 pub fn Slots.generation_of(self, index: u32) -> u32 { @slots[index].generation }
+
+// The version has to be sealed. One that the last collection kept is its own origin.
+fn Slots.roster_of(self, version: Version) -> Roster {
+  if version < @first_fresh { return Roster { origin: version, tip: 0 } }
+  @fresh_rosters[version - @first_fresh]
+}
+
+fn Slots.present_roster(self) -> Roster { Roster { origin: @present_origin, tip: @lineage.tip } }
 
 // Replaces the list's items with these objects' cells.
 pub fn Slots.list_cells(self, objects: [u32], edit cells: List<u32>) {
@@ -103,7 +114,7 @@ pub fn Slots.list_cells(self, objects: [u32], edit cells: List<u32>) {
 // Returns the cells of the slot's object, if that's of this generation and exists at present.
 pub inline fn Slots.find(self, index: u32, generation: u32) -> CellRange? {
   claim if @is_sound() {
-    if @exists_at(index, @present()) and @slots[index].generation == generation {
+    if @exists_at(index, @sealed_count()) and @slots[index].generation == generation {
       result == @slots[index].cells
     } else {
       result is none
@@ -131,15 +142,10 @@ fn Slots.find_in_slot(self, index: u32, generation: u32) -> CellRange? {
 pub fn Slots.has_at(self, index: u32, version: Version) -> Bool {
   claim result == @exists_at(index, version)
 
-  moment = if version < @first_fresh {
-    FreshVersion { origin: version, tip: 0 }
-  } else {
-    @fresh_versions[version - @first_fresh]
-  }
-
+  roster = @roster_of(version)
   match @slots[index].lifetime {
-    :young(number) => @lineage.has_at(moment.tip, number)
-    :traced(versions) => versions.has(moment.origin)
+    :young(number) => @lineage.has_at(roster.tip, number)
+    :traced(versions) => versions.has(roster.origin)
   }
 }
 
@@ -152,14 +158,15 @@ pub fn Slots.add(edit self, cells: CellRange) {
   claim if (old self).is_sound() {
     @is_sound()
       and @has_past_of(old self)
-      and @present() == (old self).present()
+      and @sealed_count() == (old self).sealed_count()
       and @slots.size == max(old @slots.size, added + 1)
       and added <= old @slots.size
       and @slots[added].cells == cells
       and (every index, slot in old @slots { index == added or identical(@slots[index], slot) })
-      and (every version in 0..=@present() { not (old self).exists_at(added, version) })
+      and (every version in 0..=@sealed_count() { not (old self).exists_at(added, version) })
       and every index: u32 {
-        @exists_at(index, @present()) == (index == added or (old self).exists_at(index, @present()))
+        @exists_at(index, @sealed_count())
+          == (index == added or (old self).exists_at(index, @sealed_count()))
       }
   }
 
@@ -222,30 +229,26 @@ fn Slots.update_directory(edit self, index: u32) {
 }
 
 pub fn Slots.seal(edit self) {
-  claim @present() == (old self).present() + 1 and if (old self).is_sound() { @is_sound() }
+  claim @sealed_count() == (old self).sealed_count() + 1
+    and if (old self).is_sound() { @is_sound() }
   claim every index: u32 {
-    every version in 0..=@present() {
-      @exists_at(index, version) == (old self).exists_at(index, min(version, @present() - 1))
+    every version in 0..=@sealed_count() {
+      @exists_at(index, version) == (old self).exists_at(index, min(version, @sealed_count() - 1))
     }
   }
 
-  @fresh_versions.push(FreshVersion { origin: @present_origin, tip: @lineage.tip })
+  @fresh_rosters.push(@present_roster())
 }
 
 pub fn Slots.restore(edit self, version: Version) {
-  claim @present() == (old self).present() and if (old self).is_sound() { @is_sound() }
+  claim @sealed_count() == (old self).sealed_count() and if (old self).is_sound() { @is_sound() }
   claim @has_past_of(old self) and every index: u32 {
-    @exists_at(index, @present()) == (old self).exists_at(index, version)
+    @exists_at(index, @sealed_count()) == (old self).exists_at(index, version)
   }
 
-  if version < @first_fresh {
-    @present_origin = version
-    @lineage.return_to(0)
-  } else {
-    fresh = @fresh_versions[version - @first_fresh]
-    @present_origin = fresh.origin
-    @lineage.return_to(fresh.tip)
-  }
+  roster = @roster_of(version)
+  @present_origin = roster.origin
+  @lineage.return_to(roster.tip)
 }
 
 // Chooses where a collection's window starts, and lists in `recent` the objects that it has to
@@ -307,7 +310,7 @@ pub fn Slots.finish_collection(
   spec is_ready =
     (old self).is_collecting() and (old self).can_take(objects, reachable_in) and present < open_end
 
-  claim @first_fresh == present and @present() == present
+  claim @first_fresh == present and @sealed_count() == present
   claim if is_ready {
     every index in 0..@slots.size {
       every version in 0..=present { @exists_at(index, version) == @was_traced_in(index, version) }
@@ -355,7 +358,7 @@ pub fn Slots.finish_collection(
 
   @recent = recent
   @lineage = Lineage.new()
-  @fresh_versions = []
+  @fresh_rosters = []
   (@present_origin, @first_fresh) = (present, present)
   freed.sorted()
 }

@@ -52,7 +52,7 @@ test "a table loads as it was saved, and knows which slots share a lifetime" {
   original = sample()
   (loaded, twins) = reload(original)
   expect loaded.slots == original.slots and loaded.vacant == original.vacant
-  expect loaded.lineage == original.lineage and loaded.fresh_versions == original.fresh_versions
+  expect loaded.lineage == original.lineage and loaded.fresh_rosters == original.fresh_rosters
   expect loaded.present_origin == 1 and twins == [0, 0, 2, 3, 4]
 }
 
@@ -67,7 +67,7 @@ test "a table that contradicts itself is damaged" {
     5 => slots.slots[3].lifetime = :young(2)
     6 => slots.slots[1].lifetime = :young(0)
     7 => slots.slots[1].lifetime = :traced(run(0, 4))
-    8 => slots.fresh_versions[0].tip = 3
+    8 => slots.fresh_rosters[0].tip = 3
     else => slots.present_origin = 4
   }
 

@@ -7,7 +7,7 @@ spec fn History.is_collecting(self, merge: Merge<V>) -> Bool {
     and identical(merge.original, @fields)
     and (every wanted in merge.wanted { wanted is none })
     and @slots.is_collecting()
-    and @slots.present() == @present() < max_count
+    and @slots.sealed_count() == @present() < max_count
     and @owns_its_cells()
     and every number in 0..=merge.window.kept_count() {
       @has_values_at(merge.window.old_number(number))

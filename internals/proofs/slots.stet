@@ -16,7 +16,7 @@ spec fn Slots.lists_the_young(self) -> Bool {
 spec fn Slots.is_sound_but_for(self, stale: [u32]) -> Bool {
   @present_origin <= @first_fresh < open_end
     and @slots.size <= 1 << 32
-    and (every fresh in @fresh_versions {
+    and (every fresh in @fresh_rosters {
       fresh.origin <= @first_fresh and fresh.tip <= @lineage.count
     })
     and (every slot in @slots {
@@ -126,11 +126,11 @@ pub spec fn Slots.are_lost(self, indexes: [u32]) -> Bool {
 pub spec fn Slots.changes_only(self, earlier: Slots, index: u32) -> Bool {
   @slots.size == earlier.slots.size
     and @first_fresh == earlier.first_fresh
-    and @present() == earlier.present()
+    and @sealed_count() == earlier.sealed_count()
     and (every other, slot in @slots { other == index or identical(slot, earlier.slots[other]) })
     and every other: u32 {
       (other == index or @vacant.has(other) == earlier.vacant.has(other))
-        and (every version in 0..=@present() {
+        and (every version in 0..=@sealed_count() {
           @exists_at(other, version) == earlier.exists_at(other, version)
         })
         and every generation: u32 {

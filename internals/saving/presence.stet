@@ -15,10 +15,10 @@ pub type Presence { origins: Timeline, places: Timeline, nodes: List<Node>, orig
 // It fails if a young object is at moments with different origins, which no calls can bring about.
 pub fn Presence.of(slots: Slots) -> Presence fails LoadProblem {
   origin_count = Int(slots.first_fresh) + 1
-  moments = slots.moments()
+  rosters = slots.rosters()
   var nodes = List.filled(origin_count + slots.lineage.count, Node {})
-  for moment in moments {
-    nodes[moment.node(origin_count)].add_moments(moment.origin, 1)
+  for roster in rosters {
+    nodes[roster.node(origin_count)].add_moments(roster.origin, 1)
   }
 
   // A child is newer than its parent. Its places are first counted from its parent's.
@@ -26,33 +26,31 @@ pub fn Presence.of(slots: Slots) -> Presence fails LoadProblem {
   for number, tip in reverse parent_tips {
     child = nodes[origin_count + number]
     if child.moment_count == 0 { continue }
-    parent = FreshVersion { origin: child.origin, tip }.node(origin_count)
+    parent = Roster { origin: child.origin, tip }.node(origin_count)
     nodes[origin_count + number].first_place = nodes[parent].moment_count
     nodes[parent].add_moments(child.origin, child.moment_count)
   }
 
   for origin in 1..origin_count { nodes[origin].first_place = nodes[origin - 1].places().end }
   for number, tip in parent_tips {
-    parent = FreshVersion { origin: nodes[origin_count + number].origin, tip }.node(origin_count)
+    parent = Roster { origin: nodes[origin_count + number].origin, tip }.node(origin_count)
     nodes[origin_count + number].first_place += nodes[parent].first_place
   }
 
   Presence {
-    origins: Timeline.new(moments.map(moment => moment.origin)),
-    places: Timeline.new(moments.map(moment => nodes[moment.node(origin_count)].first_place)),
+    origins: Timeline.new(rosters.map(roster => roster.origin)),
+    places: Timeline.new(rosters.map(roster => nodes[roster.node(origin_count)].first_place)),
     nodes,
     origin_count,
   }
 }
 
-// The present comes last.
-fn Slots.moments(self) -> List<FreshVersion> {
-  List.filled_by(@first_fresh, version => FreshVersion { origin: Version(version), tip: 0 })
-    + @fresh_versions
-    + [FreshVersion { origin: @present_origin, tip: @lineage.tip }]
+// Each moment's roster. The present's comes last.
+fn Slots.rosters(self) -> List<Roster> {
+  List.filled_by(@present(), version => @roster_of(Version(version))) + [@present_roster()]
 }
 
-fn FreshVersion.node(self, origin_count: Size) -> Int {
+fn Roster.node(self, origin_count: Size) -> Int {
   if @tip == 0 { @origin } else { origin_count + @tip - 1 }
 }
 

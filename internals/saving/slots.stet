@@ -9,9 +9,9 @@ type Form = young | traced | repeat
 // It leaves out `first_fresh`, which the caller has to give to `load`.
 pub fn Slots.save(self, edit out: Writer) {
   out.put_list(@lineage.parent_tips())
-  out.put(@fresh_versions.size)
-  for fresh in @fresh_versions { fresh.save(edit out) }
-  FreshVersion { origin: @present_origin, tip: @lineage.tip }.save(edit out)
+  out.put(@fresh_rosters.size)
+  for fresh in @fresh_rosters { fresh.save(edit out) }
+  @present_roster().save(edit out)
   out.put(@last_start)
 
   out.put(@slots.size)
@@ -36,17 +36,17 @@ pub fn Slots.load(edit input: Reader, first_fresh: Version) -> (Slots, List<u32>
   claim if succeeds {
     result.0.is_sound()
       and result.0.first_fresh == first_fresh
-      and result.0.present() < open_end
+      and result.0.sealed_count() < open_end
       and every slot in result.0.slots { slot.cells.start <= slot.cells.end }
   }
 
-  var lineage = load_lineage(edit input), fresh_versions = List<FreshVersion>()
+  var lineage = load_lineage(edit input), fresh_rosters = List<Roster>()
   for _ in 0..input.count() {
-    fresh_versions.push(FreshVersion.load(edit input, first_fresh, lineage.count))
+    fresh_rosters.push(Roster.load(edit input, first_fresh, lineage.count))
   }
 
-  if fresh_versions.size + first_fresh >= open_end { fail :damaged }
-  present = FreshVersion.load(edit input, first_fresh, lineage.count)
+  if fresh_rosters.size + first_fresh >= open_end { fail :damaged }
+  present = Roster.load(edit input, first_fresh, lineage.count)
   lineage.return_to(present.tip)
   last_start = input.below(Int(first_fresh) + 1)
 
@@ -57,7 +57,7 @@ pub fn Slots.load(edit input: Reader, first_fresh: Version) -> (Slots, List<u32>
     vacant,
     lineage,
     present_origin: present.origin,
-    fresh_versions,
+    fresh_rosters,
     first_fresh,
     last_start,
   }
@@ -77,14 +77,14 @@ fn load_lineage(edit input: Reader) -> Lineage fails LoadProblem {
   lineage
 }
 
-fn FreshVersion.save(self, edit out: Writer) {
+fn Roster.save(self, edit out: Writer) {
   out.put(@origin)
   out.put(@tip)
 }
 
-fn FreshVersion.load(edit input: Reader, first_fresh: Version, young_count: u32) -> FreshVersion
+fn Roster.load(edit input: Reader, first_fresh: Version, young_count: u32) -> Roster
     fails LoadProblem {
-  FreshVersion { origin: input.below(Int(first_fresh) + 1), tip: input.below(Int(young_count) + 1) }
+  Roster { origin: input.below(Int(first_fresh) + 1), tip: input.below(Int(young_count) + 1) }
 }
 
 // It leaves out the lifetime.
@@ -170,8 +170,6 @@ fn load_vacant(edit input: Reader, slots: [Slot]) -> List<u32> fails LoadProblem
   if is_unlisted.has(true) { fail :damaged }
   vacant
 }
-
-pub fn Slots.sealed_count(self) -> Version { Version(@fresh_versions.size + @first_fresh) }
 
 // The object that each cell is a field of. It's none unless each belongs to exactly one.
 pub fn Slots.owners_of_cells(self, cell_count: Size) -> List<u32>? {
