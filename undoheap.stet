@@ -5,7 +5,8 @@
 // does for one object. `collect` forgets all but the moments that you list, and frees whatever none
 // of those can show. `save` and `load`, in saving.stet, turn a history into bytes and back.
 //
-// The claims' terms are defined in meaning.stet.
+// The claims' terms are defined in meaning.stet. In internals/, a moment is a version, marking is
+// sealing and returning is restoring. internals/README.md has the rest of those words.
 
 pub module
 

@@ -18,7 +18,7 @@ part of journal
 
 type Indexes {
   landmarks: Landmarks = Landmarks.new(),
-  outline: List<Run> = [],
+  outline: List<Section> = [],
   shortcut: Shortcut? = none,
 }
 

@@ -1,7 +1,8 @@
 // An array of cells, with a log of the values that were overwritten in them.
 //
 // Writes go to the present version. Sealing it fixes its values, and starts the next version.
-// restoring.stet brings a sealed version back, and merging.stet drops those that aren't kept.
+// restoring.stet brings a sealed version back, and merging.stet drops those that aren't kept. Users
+// know these three as marking, returning and collecting.
 
 part indexes, merging, outline, proofs/journal, proofs/merging, proofs/shortcut
 part restoring, saving/journal, shortcut

@@ -5,35 +5,42 @@ part of journal
 
 const block_size = 32
 
-// The outline has a run of blocks for each block of the log, which ends with that block. Runs are
+// For each block of the log, the outline has a section that ends with that block. Sections are
 // 1, 2, 1, 4, 1, 2, 1, 8 … blocks long, as in a Fenwick tree, so a few of them span any part of the
 // log. One that only has entries whose `previous` is in the part can be skipped.
-type Run { first_block: Size, least_previous: Int }
+type Section { first_block: Size, least_previous: Int }
 
 fn Journal.extend_outline(edit self) {
   claim if (old self).is_sound() { @is_sound() }
 
   while @indexes.outline.size < @indexable_size() / block_size {
-    @indexes.outline.push(@next_run())
+    @indexes.outline.push(@next_section())
   }
 }
 
-fn Journal.next_run(self) -> Run {
-  claim if @is_sound() { is_run(@log, result, @indexes.outline.size) }
+fn Journal.next_section(self) -> Section {
+  claim if @is_sound() { is_section(@log, result, @indexes.outline.size) }
 
   (block, start) = (@indexes.outline.size, @indexes.outline.size * block_size)
-  var run = Run { first_block: block, least_previous: @log[start + block_size - 1].previous }
+  var section = Section {
+    first_block: block,
+    least_previous: @log[start + block_size - 1].previous,
+  }
+
   for at in start..start + block_size {
-    run.least_previous = min(run.least_previous, @log[at].previous)
+    section.least_previous = min(section.least_previous, @log[at].previous)
   }
 
-  while run.first_block > 0 {
-    earlier = @indexes.outline[run.first_block - 1]
-    if run.first_block - earlier.first_block != block + 1 - run.first_block { break }
-    run = Run { ..earlier, least_previous: min(earlier.least_previous, run.least_previous) }
+  while section.first_block > 0 {
+    earlier = @indexes.outline[section.first_block - 1]
+    if section.first_block - earlier.first_block != block + 1 - section.first_block { break }
+    section = Section {
+      ..earlier,
+      least_previous: min(earlier.least_previous, section.least_previous),
+    }
   }
 
-  run
+  section
 }
 
 // The entries from start up to, but not including, end.
@@ -54,9 +61,9 @@ fn Journal.parts_to_read(self, start: Size, end: Size) -> List<Part> {
     }
 
     block = (at - 1) / block_size
-    if @indexes.outline.get(block) is some(run) and run.least_previous >= start {
+    if @indexes.outline.get(block) is some(section) and section.least_previous >= start {
       if at < part_end { parts.push(Part { start: at, end: part_end }) }
-      at = run.first_block * block_size
+      at = section.first_block * block_size
       part_end = at
     } else {
       at = block * block_size

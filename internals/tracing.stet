@@ -39,11 +39,11 @@ pub spec fn Graph.is_traced_as(self, all_versions: Span, reachable_in: [VersionS
   }
 }
 
-spec data Route { length: Int }
+spec data LinkPath { length: Int }
 
 spec fn Graph.reaches(self, version: Version, object: Int) -> Bool {
   opaque
-  any path: Route { @reaches_within(version, object, path.length) }
+  any path: LinkPath { @reaches_within(version, object, path.length) }
 }
 
 spec fn Graph.reaches_within(self, version: Version, object: Int, length: Int) -> Bool {

@@ -1,4 +1,4 @@
-// Sets of versions. Versions of the heap are numbered from 0, oldest first.
+// Sets of versions. A version is what users call a moment, by its number from 0, oldest first.
 //
 // An object is nearly always reachable in one unbroken run of versions, which is stored as its two
 // ends. Any other set is a bit set in which equal neighboring words are stored once. So a set of a

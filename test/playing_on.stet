@@ -74,9 +74,9 @@ fn play(edit history: History<Value>, change: Change, crowd: [ObjectId], move: I
 }
 
 // Where each round goes back to. In all of them, a round changes only a few fields.
-type Route = retry | two_in_turn | retry_with_undo | undo | undo_five | redo | anywhere
+type Habit = retry | two_in_turn | retry_with_undo | undo | undo_five | redo | anywhere
 
-fn Route.move_of(self, round: Int, edit rng: random.Rng) -> Int {
+fn Habit.move_of(self, round: Int, edit rng: random.Rng) -> Int {
   match self {
     :retry | :retry_with_undo => 7
     :two_in_turn => 7 + round % 2 * 3
@@ -88,7 +88,7 @@ fn Route.move_of(self, round: Int, edit rng: random.Rng) -> Int {
 
 type Past = fresh | collected | loaded
 
-fn go_back_and_play(route: Route, change: Change, past: Past) {
+fn go_back_and_play(habit: Habit, change: Change, past: Past) {
   var history = History<Value>.new([:nothing, :nothing, :nothing]), rng = random.new(1)
   crowd = List.filled_by(move_count, _ => history.create([:nothing]))
   history.set(history.root(), 2, :links(crowd))
@@ -97,21 +97,21 @@ fn go_back_and_play(route: Route, change: Change, past: Past) {
   if past is :loaded { history = load(save(history)) }
 
   check_time(
-    "{route}, {change}, {past}",
+    "{habit}, {change}, {past}",
     2s,
     () => for round in 0..move_count {
-      move = route.move_of(round, edit rng)
+      move = habit.move_of(round, edit rng)
       history.return_to(marks[move])
       check_field(history, move)
-      if route is :undo_five and round % 5 < 4 { continue }
+      if habit is :undo_five and round % 5 < 4 { continue }
       _ = history.log_size()
       _ = history.mark()
       check_field(history, move)
 
       // With `anywhere`, a new move's object is the only one that differs from all the old moments.
       next =
-        play(edit history, if route is :anywhere { :another_object } else { change }, crowd, round)
-      if route is :retry_with_undo {
+        play(edit history, if habit is :anywhere { :another_object } else { change }, crowd, round)
+      if habit is :retry_with_undo {
         _ = play(edit history, change, crowd, 0)
         history.return_to(next)
         _ = history.mark()
@@ -123,10 +123,10 @@ fn go_back_and_play(route: Route, change: Change, past: Past) {
 fn main() {
   retry_one_move()
   undo_every_move()
-  for route in Route.all {
+  for habit in Habit.all {
     for change in Change.all {
-      if route is :anywhere and change is not :nothing_else { continue }
-      for past in Past.all { go_back_and_play(route, change, past) }
+      if habit is :anywhere and change is not :nothing_else { continue }
+      for past in Past.all { go_back_and_play(habit, change, past) }
     }
   }
 }

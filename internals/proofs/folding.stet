@@ -46,7 +46,7 @@ proof fn entrance_is_reached(graph: Graph, entrances: [u32?], version: Version, 
     entrances[object] is some(entrance) and graph.reaches(version, entrance)
   }
 
-  prove every path: Route {
+  prove every path: LinkPath {
     if graph.reaches_within(version, object, path.length) {
       entrances[object] is some(entrance) and graph.reaches(version, entrance)
     }
@@ -174,7 +174,7 @@ proof fn folding_keeps_reach(whole: Graph, folded: Graph, grouping: Grouping, pe
 
   prove every object, group in grouping.groups {
     every version in period.start..period.end {
-      every path: Route {
+      every path: LinkPath {
         (if whole.reaches_within(version, object, path.length) {
           group is some(number) and folded.reaches(version, number)
         })

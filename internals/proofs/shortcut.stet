@@ -9,14 +9,16 @@ spec fn Journal.is_first(self, at: Int, start: Int) -> Bool {
 
 spec fn Journal.has_outline_before(self, end: Int) -> Bool {
   @indexes.outline.size * block_size <= end
-    and every block, run in @indexes.outline { is_run(@log, run, block) }
+    and every block, section in @indexes.outline { is_section(@log, section, block) }
 }
 
-spec fn is_run<T: Owned>(log: [Entry<T>], run: Run, last_block: Int) -> Bool {
+spec fn is_section<T: Owned>(log: [Entry<T>], section: Section, last_block: Int) -> Bool {
   end = (last_block + 1) * block_size
-  run.first_block <= last_block
+  section.first_block <= last_block
     and end <= log.size
-    and every at in run.first_block * block_size..end { log[at].previous >= run.least_previous }
+    and every at in section.first_block * block_size..end {
+      log[at].previous >= section.least_previous
+    }
 }
 
 spec fn is_in(parts: [Part], at: Int) -> Bool {

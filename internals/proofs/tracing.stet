@@ -74,10 +74,10 @@ proof fn link_extends_path(graph: Graph, version: Version, source: Int, target: 
   require graph.reaches(version, source) and graph.has_link(version, source, target)
   claim graph.reaches(version, target)
 
-  prove every path: Route {
+  prove every path: LinkPath {
     if graph.reaches_within(version, source, path.length) { graph.reaches(version, target) }
   } by {
-    longer = Route { length: max(path.length, 0) + 1 }
+    longer = LinkPath { length: max(path.length, 0) + 1 }
     prove graph.reaches_within(version, source, max(path.length, 0))
     prove graph.reaches_within(version, target, longer.length)
   }
@@ -110,7 +110,7 @@ proof fn settled_sets_are_whole(graph: Graph, all_versions: Span, sets: [Version
 
   prove every object in 0..sets.size {
     every version: Version {
-      every path: Route {
+      every path: LinkPath {
         if all_versions.has(version) and graph.reaches_within(version, object, path.length) {
           sets[object].holds(version)
         }
@@ -159,7 +159,7 @@ proof fn same_links_same_trace(part: Graph, whole: Graph, period: Span, sets: [V
 
   prove every object in 0..sets.size {
     every version in period.start..period.end {
-      every path: Route {
+      every path: LinkPath {
         part.reaches_within(version, object, path.length)
           == whole.reaches_within(version, object, path.length)
       }
