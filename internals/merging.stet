@@ -12,8 +12,10 @@ pub unique type Merge<T: Owned + Copy + Key> {
   first_entry: Size,
   // For each of them, the new number of the version at which it ends, or `dropped`.
   ends: List<Version>,
-  // Whether the cells average more than two entries, in which case the log has been thinned.
-  has_long_chains: Bool,
+  // Whether `thin` has dropped entries, which may have left equal values next to each other.
+  was_thinned: Bool,
+  // Whether the cells have enough entries for `prefetch_chains` to pay.
+  is_worth_prefetching: Bool,
   first_fresh: Version,
   old_present: Version,
   // For proofs: the journal as it was when merging began, and the versions that each cell has been
@@ -22,10 +24,10 @@ pub unique type Merge<T: Owned + Copy + Key> {
   pub readonly wanted: ProofOnly<List<VersionSet?>>,
 } must finish
 
-// Whether a value that began at this old version may equal the one before it. Comparing them can be
-// slow, and a seal or a collection has usually done that already.
-fn Merge.may_repeat(self, since: Version) -> Bool {
-  @has_long_chains or since == @first_fresh or since == @old_present
+// Takes the old version at which a value began, and the entry before it. Returns that entry if a
+// seal or a collection has already found that the two differ, since comparing them can be slow.
+fn Merge.known_to_differ(self, since: Version, previous: Int) -> Int {
+  if @was_thinned or since == @first_fresh or since == @old_present { no_entry } else { previous }
 }
 
 const dropped: Version = 0
@@ -60,7 +62,8 @@ pub fn Journal.begin_merge(edit self, take window: Window) -> Merge<T> {
     changed_cells,
     first_entry,
     ends,
-    has_long_chains,
+    was_thinned: has_long_chains,
+    is_worth_prefetching: has_long_chains,
     first_fresh: @first_fresh,
     old_present: @present(),
     original: proof_only(self),
@@ -170,7 +173,7 @@ pub fn Journal.prefetch_entry(self, merge: Merge<T>, cell: u32) {
 
 // Following one cell's entries means waiting for each in turn, so this follows many side by side.
 pub fn Journal.prefetch_chains(self, merge: Merge<T>, cells: [u32]) {
-  if not merge.has_long_chains { return }
+  if not merge.is_worth_prefetching { return }
   var cursors = cells.map(cell => @cells[cell].previous)
   for _ in 0..max_prefetch_depth {
     cursors.retain(at => at >= merge.first_entry)
@@ -184,6 +187,24 @@ pub fn Journal.prefetch_chains(self, merge: Merge<T>, cells: [u32]) {
 
 // Much more than this for each cell of a batch would push the first entries out of the cache again.
 const max_prefetch_depth = 64
+
+// Fetches the changed cells' chains a batch at a time, for a pass along the window's entries. That
+// meets their oldest entries in the order of `changed_cells`.
+type ChainPrefetcher { met_count: Int = 0 }
+
+inline fn ChainPrefetcher.pass<T: Owned + Copy + Key>(
+  edit self,
+  journal: Journal<T>,
+  merge: Merge<T>,
+  at: Size,
+) {
+  if not merge.is_worth_prefetching or journal.log[at].previous >= merge.first_entry { return }
+  if @met_count % batch_size == 0 {
+    journal.prefetch_chains(merge, merge.changed_cells[@met_count..].first_items(batch_size))
+  }
+
+  @met_count += 1
+}
 
 // Visits the values that a cell has in the window's kept versions, or in the last version that the
 // previous collection kept. They come newest first, each with the old number of its first version.
@@ -260,8 +281,12 @@ fn Merge.note(edit self, cell: u32, wanted: VersionSet) {
     proof_only(if cell < @wanted.size { @wanted.with_item_at(cell, some(wanted)) } else { @wanted })
 }
 
-// This leaves the cell linked to its last entry before the window, and `finish_merge` links the
-// rest.
+// Where the oldest of a cell's values that have been kept so far is.
+type OldestKept = none_yet | in_cell | in_log(Size)
+
+// Goes back through the cell's values in the window. Each is dropped, joined to the oldest one
+// that's been kept, or kept itself. This leaves the cell linked to its last entry before the
+// window, and `finish_merge` links the rest.
 inline fn Journal.merge_values(
   edit self,
   edit merge: Merge<T>,
@@ -285,11 +310,15 @@ inline fn Journal.merge_values(
   }
 
   edit newest = @cells[cell]
-  var may_repeat = merge.may_repeat(newest.since)
+  var differing_entry = merge.known_to_differ(newest.since, newest.previous)
   newest.since = start
 
-  // The successor is the wanted value after the entry at hand. It's in the cell if it has no entry.
-  var has_successor = wanted.meets(Span { start, end: open_end }), successor = no_entry
+  var kept: OldestKept = if wanted.meets(Span { start, end: open_end }) {
+    :in_cell
+  } else {
+    :none_yet
+  }
+
   while newest.previous >= merge.first_entry {
     invariant if is_ready {
       merge.differs_only_in(@log, before, old @log, cell)
@@ -299,10 +328,9 @@ inline fn Journal.merge_values(
     }
 
     invariant if is_ready { merge.is_renumbered(@log, cell, newest) }
-    invariant if is_ready { merge.is_next_live(cell, newest.previous, successor) }
-    invariant if is_ready and not has_successor {
-      successor == no_entry
-        and every number: Version { not merge.is_due(cell, newest.previous, wanted, number) }
+    invariant if is_ready { merge.is_next_live(cell, newest.previous, kept.entry()) }
+    invariant if is_ready and kept is :none_yet {
+      every number: Version { not merge.is_due(cell, newest.previous, wanted, number) }
     }
 
     invariant if is_ready { merge.gives_all(@log, cell, newest, wanted) }
@@ -314,25 +342,28 @@ inline fn Journal.merge_values(
     proof if is_ready { entry_is_all_that_is_due(merge, cell, at, since) }
     edit end = merge.ends[at - merge.first_entry]
     if not wanted.meets(Span { start: since, end }) {
-      (end, may_repeat) = (dropped, true)
+      end = dropped
       continue
     }
 
-    if not has_successor {
-      // The present value isn't wanted, so the last one that is can live in the cell.
-      swap(edit newest.value, edit @log[at].value)
-      (newest.since, end, has_successor) = (since, dropped, true)
-    } else if may_repeat and successor == no_entry and newest.value == @log[at].value {
-      (newest.since, end) = (since, dropped)
-    } else if may_repeat and successor != no_entry and @log[successor].value == @log[at].value {
-      (@log[successor].since, end) = (since, dropped)
-    } else {
-      next_start = if successor == no_entry { newest.since } else { @log[successor].since }
-      if end < next_start { @gaps_end = max(@gaps_end, next_start) }
-      (@log[at].since, successor) = (since, at)
+    match kept {
+      :none_yet => {
+        // The present value isn't wanted, so the last one that is can live in the cell.
+        swap(edit newest.value, edit @log[at].value)
+        (newest.since, end, kept) = (since, dropped, :in_cell)
+      }
+      :in_cell if at != differing_entry and newest.value == @log[at].value =>
+        (newest.since, end) = (since, dropped)
+      :in_log(next) if at != differing_entry and @log[next].value == @log[at].value =>
+        (@log[next].since, end) = (since, dropped)
+      :in_cell | :in_log(_) => {
+        next_start = if kept is :in_log(next) { @log[next].since } else { newest.since }
+        if end < next_start { @gaps_end = max(@gaps_end, next_start) }
+        (@log[at].since, kept) = (since, :in_log(at))
+      }
     }
 
-    may_repeat = merge.may_repeat(old_since)
+    differing_entry = merge.known_to_differ(old_since, newest.previous)
   }
 }
 
@@ -343,7 +374,7 @@ pub fn Journal.finish_merge(edit self, take merge: Merge<T>) {
 
   claim if is_ready { @is_result_of(old merge) }
 
-  var size = merge.first_entry, cell_count = 0
+  var size = merge.first_entry, prefetcher = ChainPrefetcher {}
   @segment_starts.truncate(merge.window.start)
   spec var staged = Staged { log: @log, cells: @cells, sources: range_list(0, size) }
   for at in merge.first_entry..@log.size {
@@ -353,14 +384,7 @@ pub fn Journal.finish_merge(edit self, take merge: Merge<T>) {
     }
 
     if @log.get(at + lookahead) is some(coming) { @cells.prefetch(coming.cell) }
-
-    if merge.has_long_chains and @log[at].previous < merge.first_entry {
-      if cell_count % batch_size == 0 {
-        @prefetch_chains(merge, merge.changed_cells[cell_count..].first_items(batch_size))
-      }
-
-      cell_count += 1
-    }
+    prefetcher.pass(self, merge, at)
 
     // A cell is merged when its oldest entry comes up, since that needs all of them in place.
     cell = @log[at].cell

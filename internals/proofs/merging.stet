@@ -333,6 +333,10 @@ spec fn Merge.is_on_chain(self, cell: Int, at: Int) -> Bool {
   @is_own(at, cell) or is_last(@original.log, @first_entry, cell, at)
 }
 
+spec fn OldestKept.entry(self) -> Int {
+  if self is :in_log(at) { at } else { no_entry }
+}
+
 spec fn Merge.is_next_live(self, cell: Int, last: Int, next: Int) -> Bool {
   (next == no_entry or (next > last and @is_live(next, cell)))
     and every at in last + 1..@original.log.size {
