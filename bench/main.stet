@@ -1,4 +1,4 @@
-// Times the ticket's campaign. Its argument is how many times to play it, which is once by default.
+// Times the long campaign. Its argument is how many times to play it, which is once by default.
 import ./campaign { Plan, play }
 
 data InvalidCount {}

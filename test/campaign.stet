@@ -1,4 +1,4 @@
-// Plays the ticket's whole campaign, and checks that it ends as it did before the package was
+// Plays the benchmark's whole campaign, and checks that it ends as it did before the package was
 // tuned. Then it does so again, going on twice from a save.
 import ../bench/campaign { Outcome, Plan, play, play_with_breaks }
 import ./timing { timed_reload }

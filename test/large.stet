@@ -61,7 +61,7 @@ fn make_chain(edit history: History<Value>, size: Size) -> Value {
 
 // Ten years of weekly sessions, with a bookmark after every move. Each holder is a character or a
 // place, with a number that keeps changing and a few items, and each item links back to its holder.
-fn campaign() {
+fn weekly_sessions() {
   (session_count, moves_per_session, recent_moves, holder_count) = (520, 2000, 1000, 50_000)
   start = Clock.monotonic()
   var rng = random.new(1), history = History<Value>.new(List.filled(holder_count, :number(0)))
@@ -89,12 +89,13 @@ fn campaign() {
     if move % moves_per_session == 0 or move > move_count - recent_moves { keep.push(bookmark) }
   }
 
-  Console.print("campaign: played {move_count} moves in {Clock.monotonic() - start}")
-  collect_and_check("campaign", edit history, keep)
-  collect_and_check("campaign again", edit history, keep)
+  Console.print("weekly sessions: played {move_count} moves in {Clock.monotonic() - start}")
+  collect_and_check("weekly sessions", edit history, keep)
+  collect_and_check("weekly sessions again", edit history, keep)
   return_start = Clock.monotonic()
   history.return_to(keep[0])
-  Console.print("campaign: went back ten years in {Clock.monotonic() - return_start}")
+  _ = history.mark()  // This is what carries the return out.
+  Console.print("weekly sessions: went back ten years in {Clock.monotonic() - return_start}")
 }
 
 // Every moment reaches the same old entries, each by a path of a different length.
@@ -271,7 +272,7 @@ fn linked_regions() {
 }
 
 fn main() {
-  campaign()
+  weekly_sessions()
   diary()
   flickering_map()
   hot_potato()
