@@ -58,11 +58,16 @@ fn Journal.cells_written(self, start: Size, end: Size) -> List<u32> {
   @first_entries(start, end).map(at => @log[at].cell)
 }
 
+// In a list of up to this many cells, finding the repeats is quicker than looking them up again.
+const few_cells = 32
+
+// A busy cell is usually listed several times, and is the slowest kind to look up.
 fn Journal.look_up(self, cells: [u32], version: Version) -> List<Size> {
   claim if @is_sound() { @are_firsts_of(result, cells, version) }
 
   var entries = List<Size>()
-  for cell in cells {
+  for done, cell in cells {
+    if cells.size <= few_cells and cells[..done].has(cell) { continue }
     if @cells[cell].previous >= @segment_starts[version] { entries.push(@entry_for(cell, version)) }
   }
 
