@@ -134,13 +134,11 @@ fn Journal.thin(edit self, window: Window) {
     invariant size == sources.size
       and 0 <= passed_count <= needed.size
       and @segment_starts.size == before.segment_starts.size
-    invariant every passed in needed[..passed_count] { passed < needed_end }
     invariant if is_ready {
       @is_thinning(before, window, sources, version, before.start_of(version))
     }
 
     while needed.get(passed_count) is some(passed) and passed <= version {
-      invariant 0 <= passed_count <= needed.size
       invariant every earlier in needed[..passed_count] { earlier < needed_end }
 
       (passed_count, needed_end) = (passed_count + 1, passed + 1)

@@ -541,7 +541,6 @@ proof fn cell_is_merged<T: Owned + Copy + Key>(
   spec new_log = staged.log[..at] + log[at..]
   claim noted.describes(new_log, staged.cells.with_item_at(cell, newest))
 
-  prove noted.describes_cell(log, cell, newest)
   own_entries_decide(noted, log, noted, new_log, cell, newest)
   prove every other, unchanged in staged.cells {
     if other != cell { noted.describes_cell(new_log, other, unchanged) }
