@@ -65,7 +65,7 @@ A call fails with a `Problem`, and changes nothing, if it names an object, a fie
 - A field's type has to be usable as a Map's key, so store a float as its `bits()`.
 
 ## Saving and loading
-You handle the disk, and say how a value becomes bytes and comes back. `bytes.encode` and `bytes.try_decode` work on ids and bookmarks, alone or inside your own types. Each run of this program, which is demo/weekly.stet, carries on from the last:
+You handle the disk, and say how a value becomes bytes and comes back. `bytes.encode` and `bytes.try_decode` work on ids and bookmarks, alone or inside your own types. Each run of this program, which is demo/weekly.stet, carries on from the last. If your project limits which files it may edit, `stet needs --fix` allows this one.
 
 ```stet
 import bytes { Bytes }
